@@ -53,6 +53,9 @@ pub fn catch_up(trailer: Trailer, order: [Text]) -> List<Move> {
     }
   }
 
+  // Each pallet past the correct ones is unloaded once, or loaded once, or both.
+  claim result.size == trailer.line.size + order.size - 2 * count_correct(trailer.line, order)
+
   correct = count_correct(trailer.line, order)
   listed = Set.of(order)
   var moves = List<Move>()
@@ -72,4 +75,24 @@ pub fn catch_up(trailer: Trailer, order: [Text]) -> List<Move> {
   }
 
   moves
+}
+
+pub proof fn no_plan_is_shorter(trailer: Trailer, order: [Text], other: [Move]) {
+  require line_after(trailer.line, other) == order
+  claim catch_up(trailer, order).size <= other.size
+
+  each_unloading_frees_one_place(trailer.line, other)
+}
+
+// The places that are further from the door than the number of unloadings keep their pallets.
+proof fn each_unloading_frees_one_place(line: [Text], moves: [Move]) {
+  spec unloadings = moves.count(move => move.action.is_unloading)
+  claim if line_after(line, moves) is some(after) {
+    after.size == line.size + moves.size - 2 * unloadings
+      and every place in 0..line.size - unloadings { after[place] == line[place] }
+  }
+
+  if not moves.is_empty() {
+    each_unloading_frees_one_place(line, moves[..moves.size - 1])
+  }
 }
