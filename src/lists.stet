@@ -1,0 +1,73 @@
+// Reads a loading list, and decides whether it replaces the one in force.
+//
+// A list has its revision number at both ends. A save that's cut short lacks the second, and one
+// that stops partway through overwriting an older list leaves the older number there.
+import ./syntax { Line, is_pallet_id }
+import ./trailer { has_no_repeats }
+
+// `order` runs from the front of the trailer to its door.
+pub type LoadingList { pub readonly revision: u64, pub readonly order: List<Text> }
+  claim has_no_repeats(@order)
+
+pub type Refusal =
+  | no_heading
+  | unfinished(revision: u64)
+  | not_a_pallet(line_number: Int)
+  | repeated(pallet: Text)
+  | not_newer(in_force: u64)
+
+pub Refusal is Shown {
+  fn text(self) -> LogLine {
+    match self {
+      :no_heading => "it doesn't begin with LIST and a revision number"
+      :unfinished(revision) => "it doesn't end with END {revision}, so it may be half saved"
+      :not_a_pallet(line_number) => "line {line_number} isn't one pallet ID"
+      :repeated(pallet) => "it has {pallet} twice"
+      :not_newer(in_force) => "a change needs a revision number above {in_force}"
+    }
+  }
+}
+
+// Returns the list that takes over from the one in force, or none if it's that same list.
+pub fn successor(in_force: LoadingList?, contents: [u8]) -> LoadingList? {
+  claim if succeeds and result is some(next) and in_force is some(last) {
+    next.revision > last.revision
+  }
+
+  saved = parse(contents)
+  current = in_force else return saved
+  if saved == current { return none }
+  if saved.revision <= current.revision { fail Refusal.not_newer(current.revision) }
+  saved
+}
+
+pub fn parse(contents: [u8]) -> LoadingList { from_lines(syntax.lines(contents)) }
+
+fn from_lines(lines: [Line]) -> LoadingList {
+  // The revision is at both ends, and the order is every line in between.
+  claim if succeeds {
+    lines.size == result.order.size + 2
+      and revision_after("LIST", lines[0]) == result.revision
+      and revision_after("END", lines[lines.size - 1]) == result.revision
+      and every place, pallet in result.order { lines[place + 1].words == [pallet] }
+  }
+
+  heading = lines.first() else fail Refusal.no_heading
+  revision = revision_after("LIST", heading) else fail Refusal.no_heading
+  last = lines.size - 1
+  if revision_after("END", lines[last]) != revision { fail Refusal.unfinished(revision) }
+
+  var pallets = Set<Text>()
+  for line in lines[1..last] {
+    [pallet] = line.words else fail Refusal.not_a_pallet(line.number)
+    if not is_pallet_id(pallet) { fail Refusal.not_a_pallet(line.number) }
+    if not pallets.add(pallet) { fail Refusal.repeated(pallet) }
+  }
+
+  LoadingList { revision, order: pallets.keys() }
+}
+
+fn revision_after(keyword: Str, line: Line) -> u64? {
+  [first, number] = line.words else return none
+  if first == keyword { number.to_u64() } else { none }
+}
