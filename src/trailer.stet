@@ -66,6 +66,19 @@ pub fn Trailer.unload(edit self, pallet: Text) -> Bool {
   @set_aside.has(pallet)
 }
 
+// Takes the word of someone who has looked inside. Pallets that they didn't find are set aside.
+pub fn Trailer.correct_to(edit self, found: [Text]) {
+  proved require has_no_repeats(found)
+  claim @line == found
+
+  while not @line.is_empty() { @unload_at_door() }
+  for place, pallet in found {
+    invariant @line == found[..place]
+
+    _ = @load(pallet)
+  }
+}
+
 fn Trailer.unload_at_door(edit self) {
   require not @line.is_empty()
 

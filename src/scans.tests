@@ -1,0 +1,27 @@
+test "scans count in the order of the log" {
+  progress = replay("LOAD A\r\nLOAD B\n\n# tea break\nUNLOAD B\nLOAD C\n")
+  expect progress.trailer.line == ["A", "C"] and progress.trailer.set_aside.keys() == ["B"]
+  expect progress.doubt is none
+}
+
+test "a line doesn't count until it ends" {
+  line = "LOAD P12\r\n"
+  expect replay("LOAD A\n{line[..each(0..line.size)]}") == replay("LOAD A\n")
+}
+
+test "a line that isn't a scan raises a doubt, and later scans still count" {
+  line = each("LOAD", "LOAD BLOAD C", "UNLOAD A B", "load B", "LOAD B\u{0}", "TRAILER B B")
+  progress = replay("LOAD A\n{line}\nLOAD D\n")
+  expect progress.doubt == :garbled(2) and progress.trailer.line == ["A", "D"]
+}
+
+expect replay("LOAD A\nLOAD B\nLOAD A\n").doubt == :already_inside(3, "A")
+expect replay("LOAD A\nUNLOAD B\n").doubt == :never_loaded(2, "B")
+
+test "a stocktake settles a doubt" {
+  progress = replay("LOAD A\nLOAD B\nLOAD C\nLOAD A\nTRAILER B A\nLOAD D\n")
+  expect progress.trailer.line == ["B", "A", "D"] and progress.trailer.set_aside.keys() == ["C"]
+  expect progress.doubt is none
+}
+
+expect replay("LOAD A\n???\nTRAILER\n") == replay("LOAD A\nUNLOAD A\n")
