@@ -1,0 +1,94 @@
+// Decides what to tell the driver, and words it.
+import system { FsError }
+import ./lists { LoadingList }
+import ./plan { Move, line_after }
+import ./scans { Progress }
+
+// Why the planners' file isn't the list in force.
+pub type ListProblem = unreadable(FsError) | refused(lists.Refusal)
+
+pub ListProblem is Shown {
+  fn text(self) -> LogLine {
+    match self {
+      :unreadable(reason) => "it can't be read ({reason})"
+      :refused(refusal) => "{refusal}"
+    }
+  }
+}
+
+pub type LogState = whole | mid_line | unreadable(FsError)
+
+pub data Situation {
+  list: LoadingList?,
+  list_problem: ListProblem? = none,
+  progress: Progress,
+  log_state: LogState = :whole,
+}
+
+type Advice = stop(reason: LogLine) | go(moves: List<Move>)
+
+fn Situation.advice(self) -> Advice {
+  // There are moves exactly when both the order and the trailer's contents are known.
+  claim (result is :go(_))
+    == (@list is not none and @progress.doubt is none and @log_state is :whole | :mid_line)
+
+  // They lead to the list in force, whatever is wrong with the planners' file.
+  claim if result is :go(moves) and @list is some(in_force) {
+    moves == plan.catch_up(@progress.trailer, in_force.order)
+      and line_after(@progress.trailer.line, moves) == in_force.order
+  }
+
+  match @log_state {
+    :unreadable(reason) => return :stop("the scan log can't be read ({reason})")
+    :whole | :mid_line => {}
+  }
+
+  if @progress.doubt is some(doubt) {
+    return :stop("{doubt}. Look inside, and log TRAILER and its pallets, front first")
+  }
+
+  list = @list else return :stop("there's no valid list yet")
+  :go(plan.catch_up(@progress.trailer, list.order))
+}
+
+// Returns the whole instruction file.
+pub fn Situation.instructions(self) -> Text {
+  body: Text = match @advice() {
+    :stop(reason) => "STOP: {reason}.\n"
+    :go(moves) if moves.is_empty() => "DONE: the trailer matches the list.\n"
+    :go(moves) => numbered(moves)
+  }
+
+  "{@heading()}\n{body}"
+}
+
+fn Situation.heading(self) -> Text {
+  var text = if @list is some(list) { "List: revision {list.revision}\n" } else { "List: none\n" }
+  text.add("Loaded, front first: {named(@progress.trailer.line)}\n")
+  text.add("Set aside: {named(@progress.trailer.set_aside.keys().sorted())}\n")
+  if @list_problem is some(problem) { text.add("Note: list.txt is ignored, as {problem}.\n") }
+  if @log_state is :mid_line {
+    text.add("Note: the last scan doesn't count until its line ends.\n")
+  }
+
+  text
+}
+
+fn named(pallets: [Text]) -> Text {
+  if pallets.is_empty() { "no pallets" } else { pallets.join(" ") }
+}
+
+fn numbered(moves: [Move]) -> Text {
+  var text = ""
+  for index, move in moves { text.add("{index + 1}. {worded(move)}\n") }
+  text
+}
+
+fn worded(move: Move) -> Text {
+  match move.action {
+    :unload_to_reload => "UNLOAD {move.pallet} and SET ASIDE to reload"
+    :unload_to_leave_off => "UNLOAD {move.pallet} and SET ASIDE to stay behind"
+    :reload => "RELOAD {move.pallet}"
+    :fetch => "FETCH {move.pallet} and load it"
+  }
+}
