@@ -16,7 +16,7 @@ pub ListProblem is Shown {
   }
 }
 
-pub type LogState = whole | mid_line | unreadable(FsError)
+pub type LogState = whole | mid_line | rewritten | unreadable(FsError)
 
 pub data Situation {
   list: LoadingList?,
@@ -40,6 +40,8 @@ fn Situation.advice(self) -> Advice {
 
   match @log_state {
     :unreadable(reason) => return :stop("the scan log can't be read ({reason})")
+    :rewritten =>
+      return :stop("scans.log has lost or changed scans. It has to begin with kept/scans.log")
     :whole | :mid_line => {}
   }
 

@@ -1,6 +1,7 @@
 // These tests run the real main on a simulated machine.
 import server/scenarios {
-  CommandResult, main_host, read_file, remove_file, run_command, write_file,
+  CommandResult, check_concurrent, main_host, power_loss, read_file, remove_file, run_command,
+  write_file,
 }
 
 // The driver has loaded two of the three pallets.
@@ -63,4 +64,75 @@ test "a mistyped folder is reported" with scenarios {
     expect run_command("bat")
       == CommandResult { exit_code: 1, stderr: "loadwatch: \"bat\": no such file or folder\n" }
   })
+}
+
+test "the last valid list stays in force while the next is half saved or missing" with scenarios {
+  with_truck(() => {
+    run_once()
+    write_file("bay/scans.log", "LOAD A\nLOAD B\nLOAD C\n")
+    for size in 0..second_list.trim().size {
+      write_file("bay/list.txt", second_list[..size])
+      run_once()
+      expect orders() == "DONE: the trailer matches the list.\n" and is_shown("list.txt is ignored")
+    }
+
+    remove_file("bay/list.txt")
+    run_once()
+    expect orders() == "DONE: the trailer matches the list.\n" and is_shown("list.txt is ignored")
+  })
+}
+
+test "a log that loses or changes scans stops the driver until they're back" with scenarios {
+  with_truck(() => {
+    run_once()
+    log: Str? = each(none, "", "LOAD A\n", "LOAD A\nLOAD C\n", "LOAD B\nLOAD A\nLOAD C\n")
+    if log is some(text) { write_file("bay/scans.log", text) } else { remove_file("bay/scans.log") }
+    run_once()
+    expect orders()
+      == "STOP: scans.log has lost or changed scans. It has to begin with kept/scans.log.\n"
+    expect is_shown("Loaded, front first: A B\n")
+
+    write_file("bay/scans.log", read_file("bay/kept/scans.log") else panic("the scans were kept"))
+    run_once()
+    expect orders() == first_moves
+  })
+}
+
+test "a damaged copy of the list is reported" with scenarios {
+  with_truck(() => {
+    write_file("bay/kept/list.txt", "LIST 7\n")
+    run = run_command("bay")
+    expect run.exit_code == 1 and run.stderr.contains("kept/list.txt is damaged")
+  })
+}
+
+test "whatever fails, what the driver was told is whole, and isn't forgotten" with scenarios {
+  with_truck(() => {
+    run_once()
+    write_file("bay/list.txt", second_list)
+    write_file("bay/scans.log", "LOAD A\nLOAD B\nUNLOAD B\n")
+    moves = "1. FETCH C and load it\n2. RELOAD B\n"
+
+    run = simulate(() => run_command("bay"))
+    if is_shown("list.txt is ignored, as it can't be read") {
+      expect orders() == "1. RELOAD B\n2. FETCH C and load it\n"
+    } else if is_shown("STOP: the scan log can't be read") {
+      expect is_shown("List: revision 2\nLoaded, front first: A B\n")
+    } else {
+      expect orders() == moves or (run.exit_code != 0 and orders() == first_moves)
+    }
+
+    if orders() != moves { run_once() }
+
+    power_loss()
+    main_host().start()
+    write_file("bay/list.txt", "LIST 3\n")
+    write_file("bay/scans.log", "")
+    run_once()
+    expect is_shown("List: revision 2\nLoaded, front first: A\nSet aside: B\n")
+  })
+}
+
+test "two runs at once act as if one ran after the other" with scenarios {
+  with_truck(() => check_concurrent("bay", "bay", busy: ["busy"]))
 }

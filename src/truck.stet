@@ -1,54 +1,86 @@
 // A truck's folder, where the planners, the scanner and the driver each have a file.
+//
+// Its subfolder kept/ has copies of the list in force and the scans that were counted, which are
+// saved before the driver is told anything that depends on them.
 import io
-import ./instructions { Situation }
-import ./lists
+import ./instructions { ListProblem, LogState, Situation }
+import ./lists { LoadingList }
 import ./scans
 
 const list_name = "list.txt"
 const log_name = "scans.log"
 const instructions_name = "instructions.txt"
 
-pub type Truck { folder: Path }
+// What's in kept/ isn't a list that this program could have put there.
+pub data DamagedCopy { refusal: lists.Refusal }
 
+pub DamagedCopy is Shown {
+  fn text(self) -> LogLine {
+    "kept/list.txt is damaged, as {@refusal}. Remove it to start again from list.txt"
+  }
+}
+
+pub type Truck { folder: Path, _lock: io.Lock }
+
+// Fails with :busy if another run has the folder.
 pub fn Truck.open(folder: Path) -> Truck {
   found = io.stat(folder) else fail io.error(folder, :missing)
   if found.kind is not :folder { fail io.error(folder, :not_folder) }
-  Truck { folder }
+  io.make_folders("{folder}/kept")
+  Truck { folder, _lock: io.lock("{folder}/kept/", 0s) }
 }
 
-// Brings the instruction file up to date.
+// Brings the instruction file up to date. It starts from the disk each time, so the first call
+// after a crash is like any other.
 pub fn Truck.refresh(self) {
-  var situation = Situation { list: none, progress: scans.replay("") }
-  @read_list(edit situation)
-  @read_log(edit situation)
+  (list, list_problem) = @follow_list()
+  (counted, log_state) = @follow_log()
+  situation = Situation { list, list_problem, progress: scans.replay(counted), log_state }
   @publish(situation.instructions())
 }
 
-fn Truck.read_list(self, edit situation: Situation) {
-  situation.list = lists.parse(read_regular_file("{@folder}/{list_name}")) catch e {
-    situation.list_problem = match e {
-      io.Error(failure) => :unreadable(failure.reason)
-      lists.Refusal(refusal) => :refused(refusal)
-    }
-
-    return
+// Returns the list in force, and what's wrong with the planners' file if it isn't that list.
+fn Truck.follow_list(self) -> (LoadingList?, ListProblem?) {
+  in_force = @kept_list()
+  contents = read_regular_file("{@folder}/{list_name}") catch e {
+    return (in_force, :unreadable(e.reason))
   }
+
+  successor = lists.successor(in_force, contents) catch refusal {
+    return (in_force, :refused(refusal))
+  }
+
+  if successor is none { return (in_force, none) }
+  io.save("{@folder}/kept/{list_name}", contents)
+  (successor, none)
 }
 
-fn Truck.read_log(self, edit situation: Situation) {
+fn Truck.kept_list(self) -> LoadingList? {
+  contents = try read_if_present("{@folder}/kept/{list_name}")
+  lists.parse(contents) catch refusal { fail DamagedCopy { refusal } }
+}
+
+// Returns the lines that count. If the log has lost any, that doesn't mean that pallets came out.
+fn Truck.follow_log(self) -> (List<u8>, LogState) {
+  counted = read_if_present("{@folder}/kept/{log_name}") else []
   log = (read_if_present("{@folder}/{log_name}") else []) catch e {
-    situation.log_state = :unreadable(e.reason)
-    return
+    return (counted, :unreadable(e.reason))
   }
 
-  situation.progress = scans.replay(log)
-  if scans.whole_lines(log).size < log.size { situation.log_state = :mid_line }
+  whole = scans.whole_lines(log)
+  if not whole.starts_with(counted) { return (counted, :rewritten) }
+  if whole.size > counted.size { io.save("{@folder}/kept/{log_name}", whole) }
+  (copy whole, if whole.size < log.size { :mid_line } else { :whole })
 }
 
 // The file is only replaced if it would change, so that the driver's screen can alert on that.
 fn Truck.publish(self, text: Str) {
   path: Path = "{@folder}/{instructions_name}"
-  if read_if_present(path) != text.bytes { io.save(path, text) }
+  if read_if_present(path) == text.bytes { return }
+
+  // A save that was interrupted may have left a copy that can be read, but isn't durable yet.
+  io.sync("{@folder}/kept")
+  io.save(path, text)
 }
 
 fn read_if_present(path: Path) -> List<u8>? {
