@@ -1,20 +1,42 @@
-// loadwatch FOLDER
+// loadwatch FOLDER [--once]
 //
-// Compares FOLDER/list.txt with FOLDER/scans.log, and writes the moves that are left to
+// Follows FOLDER/list.txt and FOLDER/scans.log, and keeps the moves that are left in
 // FOLDER/instructions.txt.
 import cli
 import io
+import sockets
+import tasks
 import ./truck { Truck }
+import ./watcher
 
 // Tells a forklift driver how to catch up with a truck's latest loading list.
 data Options {
   folder: cli.File,  // has list.txt and scans.log, and gets instructions.txt
+  once: Bool,        // write the instructions and exit, without watching
 }
 
 Options is cli.Cli { folder as "FOLDER" }
 
+const shutdown_grace = 5s
+
+fn run(options: Options) -> u8 {
+  opened = Truck.open(options.folder.path()) catch io.Error { reason: :busy, .. } {
+    return io.report(1, "loadwatch: another loadwatch is using {options.folder}")
+  }
+
+  if options.once { opened.refresh() } else { watcher.run(opened) }
+  0
+}
+
 fn main() -> u8 {
   options = cli.read<Options>("loadwatch") catch e { return cli.report(e) }
-  Truck.open(options.folder.path()).refresh() catch e { return io.report(1, "loadwatch: {e}") }
-  0
+  (exit_code, received) = sockets.until_signal([:int, :term, :hup], shutdown_grace, () => {
+    // A signal also makes file calls fail, which isn't worth reporting.
+    run(options) catch e {
+      if tasks.is_canceled() { 1 } else { io.report(1, "loadwatch: {e}") }
+    }
+  })
+
+  if received is some(signal) { Signals.exit_with_signal(signal) }
+  exit_code
 }

@@ -1,7 +1,9 @@
 // These tests run the real main on a simulated machine.
+import io
+import tasks
 import server/scenarios {
-  CommandResult, check_concurrent, main_host, power_loss, read_file, remove_file, run_command,
-  write_file,
+  CommandResult, HostProcess, becomes_true, check_concurrent, main_host, power_loss, read_file,
+  remove_file, run_command, start_command, wait, write_file,
 }
 
 // The driver has loaded two of the three pallets.
@@ -15,10 +17,11 @@ fn with_truck(scene: fn()) {
 }
 
 const second_list = "LIST 2\nA\nC\nB\nEND 2\n"
+const done = "DONE: the trailer matches the list.\n"
 const first_moves = "1. FETCH C and load it\n"
 const second_moves = "1. UNLOAD B and SET ASIDE to reload\n2. FETCH C and load it\n3. RELOAD B\n"
 
-fn run_once() { expect run_command("bay") == CommandResult {} }
+fn run_once() { expect run_command("bay --once") == CommandResult {} }
 
 // The part of the instruction file that's below its heading.
 fn orders() -> Text? {
@@ -73,12 +76,12 @@ test "the last valid list stays in force while the next is half saved or missing
     for size in 0..second_list.trim().size {
       write_file("bay/list.txt", second_list[..size])
       run_once()
-      expect orders() == "DONE: the trailer matches the list.\n" and is_shown("list.txt is ignored")
+      expect orders() == done and is_shown("list.txt is ignored")
     }
 
     remove_file("bay/list.txt")
     run_once()
-    expect orders() == "DONE: the trailer matches the list.\n" and is_shown("list.txt is ignored")
+    expect orders() == done and is_shown("list.txt is ignored")
   })
 }
 
@@ -101,7 +104,7 @@ test "a log that loses or changes scans stops the driver until they're back" wit
 test "a damaged copy of the list is reported" with scenarios {
   with_truck(() => {
     write_file("bay/kept/list.txt", "LIST 7\n")
-    run = run_command("bay")
+    run = run_command("bay --once")
     expect run.exit_code == 1 and run.stderr.contains("kept/list.txt is damaged")
   })
 }
@@ -113,7 +116,7 @@ test "whatever fails, what the driver was told is whole, and isn't forgotten" wi
     write_file("bay/scans.log", "LOAD A\nLOAD B\nUNLOAD B\n")
     moves = "1. FETCH C and load it\n2. RELOAD B\n"
 
-    run = simulate(() => run_command("bay"))
+    run = simulate(() => run_command("bay --once"))
     if is_shown("list.txt is ignored, as it can't be read") {
       expect orders() == "1. RELOAD B\n2. FETCH C and load it\n"
     } else if is_shown("STOP: the scan log can't be read") {
@@ -134,5 +137,100 @@ test "whatever fails, what the driver was told is whole, and isn't forgotten" wi
 }
 
 test "two runs at once act as if one ran after the other" with scenarios {
-  with_truck(() => check_concurrent("bay", "bay", busy: ["busy"]))
+  with_truck(() => check_concurrent("bay --once", "bay --once", busy: ["another loadwatch"]))
+}
+
+fn start_watcher() -> HostProcess {
+  process = start_command("bay")
+  expect_orders(first_moves)
+  process
+}
+
+// The limit is below the interval between rechecks, so only an event can meet it.
+fn expect_orders(expected: Str) { expect becomes_true(500ms, () => orders() == expected) }
+
+fn scan(line: Str) { io.append_lines("bay/scans.log", "{line}\n") }
+
+test "a scan that was made under the old instructions counts" with scenarios {
+  with_truck(() => {
+    _ = start_watcher()
+    io.save("bay/list.txt", second_list)
+    expect_orders(second_moves)
+    scan("LOAD C")
+    expect_orders("""
+      1. UNLOAD C and SET ASIDE to reload
+      2. UNLOAD B and SET ASIDE to reload
+      3. RELOAD C
+      4. RELOAD B
+
+      """)
+  })
+}
+
+test "a change that the system doesn't report is still found" with scenarios {
+  with_truck(() => {
+    _ = start_watcher()
+    main_host().edit_disk(disk => { disk.files["bay/list.txt"] = second_list.bytes })
+    expect becomes_true(3s, () => orders() == second_moves)
+  })
+}
+
+test "a second watcher is turned away" with scenarios {
+  with_truck(() => {
+    _ = start_watcher()
+    expect run_command("bay")
+      == CommandResult { exit_code: 1, stderr: "loadwatch: another loadwatch is using bay\n" }
+    expect orders() == first_moves
+  })
+}
+
+// Reads the first move, and takes so long over it that it may be out of date when it's scanned.
+fn make_next_move(time: Duration) {
+  text = orders() else panic("there are always instructions")
+  words = text.words().list()
+  wait(time)
+  if words[0] != "DONE:" {
+    expect words[0] == "1." and words[2] != "A"  // A is at the front in every revision.
+    scan("{if words[1] == "UNLOAD" { "UNLOAD" } else { "LOAD" }} {words[2]}")
+  }
+
+  wait(300ms)
+}
+
+fn save_slowly(text: Str) {
+  file = io.open_to_write("bay/list.txt")
+  file.resize(0)
+  for piece in text.bytes.chunks(5) {
+    file.add(piece)
+    wait(100ms)
+  }
+}
+
+test "a driver catches up while a planner keeps saving and the watcher restarts" with scenarios {
+  with_truck(() => {
+    process = start_watcher()
+    move_time = each(10ms, 250ms, 700ms)
+    simulate(only: [], () => {
+      _ = tasks.all(
+        () => for list in [second_list, "LIST 3\nA\nEND 3\n", "LIST 4\nA\nD\nB\nC\nEND 4\n"] {
+          save_slowly(list)
+          wait(400ms)
+        },
+        () => for _ in 0..14 { make_next_move(move_time) },
+        () => {
+          wait(1s)
+          process.signal(:kill)
+          _ = process.wait_for_exit(1s)
+          _ = start_command("bay")
+        },
+      )
+    })
+
+    // The simulator holds tasks up for seconds, so the watcher may still be held, and the last save
+    // may have come after the driver's last turn. A plan here has at most six moves.
+    wait(1m)
+    for _ in 0..6 { make_next_move(move_time) }
+    expect read_file("bay/instructions.txt")
+      == "List: revision 4\nLoaded, front first: A D B C\nSet aside: no pallets\n\n{done}"
+  })
 }

@@ -7,8 +7,8 @@ import ./instructions { ListProblem, LogState, Situation }
 import ./lists { LoadingList }
 import ./scans
 
-const list_name = "list.txt"
-const log_name = "scans.log"
+pub const list_name = "list.txt"
+pub const log_name = "scans.log"
 const instructions_name = "instructions.txt"
 
 // What's in kept/ isn't a list that this program could have put there.
@@ -20,7 +20,7 @@ pub DamagedCopy is Shown {
   }
 }
 
-pub type Truck { folder: Path, _lock: io.Lock }
+pub type Truck { pub readonly folder: Path, _lock: io.Lock }
 
 // Fails with :busy if another run has the folder.
 pub fn Truck.open(folder: Path) -> Truck {

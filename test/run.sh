@@ -1,15 +1,63 @@
 #!/bin/sh
-# Runs the built program, $PROGRAM, on real files. It starts in an empty folder.
+# Runs the built program, $PROGRAM, with real files, events and signals, in an empty folder.
 set -eu
 
+wait_for() {
+  for _ in $(seq 200); do
+    grep -qsF -- "$1" bay/instructions.txt && return
+    sleep 0.1
+  done
+  echo "expected '$1', but got: $(cat bay/instructions.txt)"
+  exit 1
+}
+
+start_watcher() {
+  timeout --foreground 120 "$PROGRAM" bay &
+  watcher=$!
+  trap 'kill "$watcher"' EXIT
+}
+
+expect_exit() {
+  code=0
+  wait "$watcher" || code=$?
+  trap - EXIT
+  [ "$code" = "$1" ] || { echo "expected exit code $1, but got $code"; exit 1; }
+}
+
 mkdir bay
+start_watcher
+wait_for "STOP: there's no valid list yet"
 printf 'LIST 1\nA\nB\nC\nEND 1\n' > bay/list.txt
-printf 'LOAD A\nLOAD B\n' > bay/scans.log
-"$PROGRAM" bay
-grep -qF '1. FETCH C' bay/instructions.txt
+wait_for '1. FETCH A'
+
+# The scanner keeps its log open, and writes a line in two pieces.
+exec 3>> bay/scans.log
+printf 'LOAD A\nLOAD B' >&3
+wait_for '1. FETCH B'
+printf '\n' >&3
+wait_for '1. FETCH C'
+exec 3>&-
+
+# One save is cut short, and the next arrives by a rename.
+printf 'LIST 2\nA\n' > bay/list.txt
+wait_for 'may be half saved'
+wait_for '1. FETCH C'
+printf 'LIST 2\nA\nC\nB\nEND 2\n' > draft
+mv draft bay/list.txt
+wait_for '1. UNLOAD B'
+
+kill "$watcher"
+expect_exit 143
+
+# The watcher ends when its folder is filed away.
+echo 'UNLOAD B' >> bay/scans.log
+start_watcher
+wait_for 'Set aside: B'
+mv bay departed
+expect_exit 1
 
 # A named pipe in place of a file doesn't hang it.
-mkdir piped
-mkfifo piped/list.txt piped/scans.log
-timeout 20 "$PROGRAM" piped
-grep -qF "STOP: the scan log can't be read" piped/instructions.txt
+mkdir bay
+mkfifo bay/list.txt bay/scans.log
+timeout 20 "$PROGRAM" bay --once
+wait_for "STOP: the scan log can't be read"

@@ -1,0 +1,37 @@
+// The event loop, which refreshes the instructions whenever a truck's files change.
+import file_watch { TreeWatch }
+import io
+import tasks
+import unix
+import ./truck { Truck }
+
+// One save makes a burst of events, and a pause keeps its middle from flashing up as a note.
+// Nothing relies on the save being over by then.
+const settle_time = 50ms
+
+// Linux doesn't report every change, such as one that another machine makes on a network share.
+const recheck_interval = 2s
+
+// Runs until the task is canceled.
+pub fn run(watched: Truck) {
+  // The watch begins before the first look, so that no change falls between the two.
+  var watch = file_watch.watch_tree(watched.folder, ["/kept"])
+  while not tasks.is_canceled() {
+    watched.refresh()
+    tasks.limit_waits(recheck_interval, () => wait_for_change(edit watch, watched.folder))
+    _ = tasks.sleep(settle_time)
+  }
+}
+
+fn wait_for_change(edit watch: TreeWatch, folder: Path) {
+  while watch.next() is some(changes) {
+    if changes.any(change => change.kind is :watch_ended) { fail io.error(folder, :missing) }
+    if changes.any(may_change_input) { return }
+  }
+}
+
+fn may_change_input(change: unix.Change) -> Bool {
+  change.kind is :events_lost
+    or change.name == truck.list_name.bytes
+    or change.name == truck.log_name.bytes
+}
