@@ -5,11 +5,12 @@ import ./plan { Move, line_after }
 import ./scans { Progress }
 
 // Why the planners' file isn't the list in force.
-pub type ListProblem = unreadable(FsError) | refused(lists.Refusal)
+pub type ListProblem = being_saved | unreadable(FsError) | refused(lists.Refusal)
 
 pub ListProblem is Shown {
   fn text(self) -> LogLine {
     match self {
+      :being_saved => "a program is still writing it"
       :unreadable(reason) => "it can't be read ({reason})"
       :refused(refusal) => "{refusal}"
     }

@@ -1,9 +1,10 @@
 // These tests run the real main on a simulated machine.
 import io
+import sim
 import tasks
 import server/scenarios {
-  CommandResult, HostProcess, becomes_true, check_concurrent, main_host, power_loss, read_file,
-  remove_file, run_command, start_command, wait, write_file,
+  CommandResult, HostProcess, becomes_true, check_concurrent, consistently, main_host, power_loss,
+  read_file, remove_file, run_command, start_command, wait, write_file,
 }
 
 // The driver has loaded two of the three pallets.
@@ -232,5 +233,43 @@ test "a driver catches up while a planner keeps saving and the watcher restarts"
     for _ in 0..6 { make_next_move(move_time) }
     expect read_file("bay/instructions.txt")
       == "List: revision 4\nLoaded, front first: A D B C\nSet aside: no pallets\n\n{done}"
+  })
+}
+
+test "a list that looks whole doesn't count until its writer closes it" with scenarios {
+  with_truck(() => {
+    _ = start_watcher()
+    file = io.open_to_write("bay/list.txt")
+    file.write_at(0, "LIST 2\nX\nB\nC\nEND 2\n")
+    expect consistently(5s, () => orders() == first_moves)
+    expect is_shown("list.txt is ignored, as a program is still writing it")
+
+    file.write_at(0, second_list)
+    file.close()
+    expect_orders(second_moves)
+  })
+}
+
+test "a save that ends just after it was read doesn't put what was read in force" with scenarios {
+  with_truck(() => {
+    run_once()
+    operation = each(1..=80)
+
+    // The save ends during the run's pause, which comes before each file operation in turn.
+    (_, (_, pause)) = tasks.all(
+      () => {
+        file = io.open_to_write("bay/list.txt")
+        file.write_at(0, "LIST 2\nX\nB\nC\nEND 2\n")
+        wait(2s)
+        file.write_at(0, second_list)
+      },
+      () => {
+        wait(1s)
+        sim.pause_at_file_operation(operation, 1m, () => run_once(), _ => wait(2s))
+      },
+    )
+
+    if operation == 80 { expect pause is none }  // So no operation was left out.
+    expect orders() == first_moves or orders() == second_moves
   })
 }

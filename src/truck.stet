@@ -41,18 +41,36 @@ pub fn Truck.refresh(self) {
 
 // Returns the list in force, and what's wrong with the planners' file if it isn't that list.
 fn Truck.follow_list(self) -> (LoadingList?, ListProblem?) {
-  in_force = @kept_list()
-  contents = read_regular_file("{@folder}/{list_name}") catch e {
-    return (in_force, :unreadable(e.reason))
+  // A file that has any problem leaves the same list in force, both now and after a restart.
+  claim if succeeds and result.1 is not none {
+    io.save never called and any Truck.kept_list(_) returned kept { result.0 == kept }
   }
 
+  // Only a valid, newer list whose save is over is ever kept.
+  claim before io.save(_, saved, _) {
+    lists.successor(_, saved) returned some(_) and is_finished(_, saved) returned true
+  }
+
+  in_force = @kept_list()
+  path: Path = "{@folder}/{list_name}"
+  contents = read_regular_file(path) catch e { return (in_force, :unreadable(e.reason)) }
   successor = lists.successor(in_force, contents) catch refusal {
     return (in_force, :refused(refusal))
   }
 
   if successor is none { return (in_force, none) }
+  finished = is_finished(path, contents) catch e { return (in_force, :unreadable(e.reason)) }
+  if not finished { return (in_force, :being_saved) }
+
   io.save("{@folder}/kept/{list_name}", contents)
   (successor, none)
+}
+
+// A writer that fills in a list's ends before its middle can make it look whole too soon. If one
+// was at work when `contents` was read, it either has the file open still or has changed it since.
+// Where Linux can't say who has a file open, this relies on the list's ends.
+fn is_finished(path: Path, contents: [u8]) -> Bool {
+  io.is_open_for_writing(path) != true and read_regular_file(path) == contents
 }
 
 fn Truck.kept_list(self) -> LoadingList? {

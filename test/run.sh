@@ -46,6 +46,16 @@ printf 'LIST 2\nA\nC\nB\nEND 2\n' > draft
 mv draft bay/list.txt
 wait_for '1. UNLOAD B'
 
+# A list that's patched in place looks whole, and for a while has X at the front.
+exec 3<> bay/list.txt
+printf 'LIST 3\nX\nC\nB\nEND 3\n' >&3
+wait_for 'a program is still writing it'
+wait_for 'List: revision 2'
+printf 'LIST 3\nA' 1<> bay/list.txt
+exec 3>&-
+wait_for 'List: revision 3'
+wait_for '2. FETCH C'
+
 kill "$watcher"
 expect_exit 143
 
