@@ -4,6 +4,9 @@ import ./lists { LoadingList }
 import ./plan { Move, line_after }
 import ./scans { Progress }
 
+// The whole instruction file, when nothing is keeping it up to date.
+pub const withdrawn = "STOP: loadwatch isn't following this truck.\n"
+
 // Why the planners' file isn't the list in force.
 pub type ListProblem = being_saved | unreadable(FsError) | refused(lists.Refusal)
 

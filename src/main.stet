@@ -24,8 +24,19 @@ fn run(options: Options) -> u8 {
     return io.report(1, "loadwatch: another loadwatch is using {options.folder}")
   }
 
-  if options.once { opened.refresh() } else { watcher.run(opened) }
+  (if options.once { opened.refresh() } else { watcher.run(opened) }) catch e {
+    sign_off(opened)
+    fail e
+  }
+
+  if not options.once { sign_off(opened) }
   0
+}
+
+fn sign_off(opened: Truck) {
+  as_cleanup(() => opened.withdraw()) catch e {
+    Log.line("loadwatch: the instructions may be out of date: {e}")
+  }
 }
 
 fn main() -> u8 {

@@ -4,7 +4,7 @@ import sim
 import tasks
 import server/scenarios {
   CommandResult, HostProcess, becomes_true, check_concurrent, consistently, main_host, power_loss,
-  read_file, remove_file, run_command, start_command, wait, write_file,
+  read_file, remove_file, run_command, set_disk_fault, start_command, wait, write_file,
 }
 
 // The driver has loaded two of the three pallets.
@@ -31,6 +31,12 @@ fn orders() -> Text? {
 }
 
 fn is_shown(words: Str) -> Bool { read_file("bay/instructions.txt")?.contains(words) == true }
+
+const notice = "STOP: loadwatch isn't following this truck.\n"
+
+fn is_withdrawn() -> Bool {
+  (read_file("bay/instructions.txt") else return true) == notice
+}
 
 test "a revised list gets the moves that catch up with it" with scenarios {
   with_truck(() => {
@@ -107,6 +113,7 @@ test "a damaged copy of the list is reported" with scenarios {
     write_file("bay/kept/list.txt", "LIST 7\n")
     run = run_command("bay --once")
     expect run.exit_code == 1 and run.stderr.contains("kept/list.txt is damaged")
+    expect read_file("bay/instructions.txt") == notice
   })
 }
 
@@ -122,8 +129,10 @@ test "whatever fails, what the driver was told is whole, and isn't forgotten" wi
       expect orders() == "1. RELOAD B\n2. FETCH C and load it\n"
     } else if is_shown("STOP: the scan log can't be read") {
       expect is_shown("List: revision 2\nLoaded, front first: A B\n")
+    } else if run.exit_code == 0 {
+      expect orders() == moves
     } else {
-      expect orders() == moves or (run.exit_code != 0 and orders() == first_moves)
+      expect orders() == moves or orders() == first_moves or is_withdrawn()
     }
 
     if orders() != moves { run_once() }
@@ -271,5 +280,30 @@ test "a save that ends just after it was read doesn't put what was read in force
 
     if operation == 80 { expect pause is none }  // So no operation was left out.
     expect orders() == first_moves or orders() == second_moves
+  })
+}
+
+test "a watcher that's stopped leaves no moves to go stale" with scenarios {
+  with_truck(() => {
+    process = start_watcher()
+    io.save("bay/list.txt", second_list)
+    wait(5ms * each(0..25))  // The signal comes before, during and after the refresh.
+    process.signal(:term)
+    expect process.wait_for_exit(1s) == 143 and process.stderr() == ""
+    expect read_file("bay/instructions.txt") == notice
+  })
+}
+
+test "a full disk leaves no stale moves, and the watcher recovers" with scenarios {
+  with_truck(() => {
+    process = start_watcher()
+    io.save("bay/list.txt", second_list)
+    set_disk_fault(:full)
+    wait(10s)
+    expect read_file("bay/instructions.txt") is none
+    expect process.stderr().count("trying again") == 1
+
+    set_disk_fault(:ok)
+    expect becomes_true(3s, () => orders() == second_moves)
   })
 }

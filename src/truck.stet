@@ -9,7 +9,6 @@ import ./scans
 
 pub const list_name = "list.txt"
 pub const log_name = "scans.log"
-const instructions_name = "instructions.txt"
 
 // What's in kept/ isn't a list that this program could have put there.
 pub data DamagedCopy { refusal: lists.Refusal }
@@ -38,6 +37,14 @@ pub fn Truck.refresh(self) {
   situation = Situation { list, list_problem, progress: scans.replay(counted), log_state }
   @publish(situation.instructions())
 }
+
+// Takes back instructions that can't be kept up to date. A full disk has no room for the notice,
+// but still lets the file be removed.
+pub fn Truck.withdraw(self) {
+  @publish(instructions.withdrawn) catch _ { io.remove(@instructions_path()) }
+}
+
+fn Truck.instructions_path(self) -> Path { "{@folder}/instructions.txt" }
 
 // Returns the list in force, and what's wrong with the planners' file if it isn't that list.
 fn Truck.follow_list(self) -> (LoadingList?, ListProblem?) {
@@ -93,7 +100,7 @@ fn Truck.follow_log(self) -> (List<u8>, LogState) {
 
 // The file is only replaced if it would change, so that the driver's screen can alert on that.
 fn Truck.publish(self, text: Str) {
-  path: Path = "{@folder}/{instructions_name}"
+  path = @instructions_path()
   if read_if_present(path) == text.bytes { return }
 
   // A save that was interrupted may have left a copy that can be read, but isn't durable yet.

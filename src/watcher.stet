@@ -16,11 +16,32 @@ const recheck_interval = 2s
 pub fn run(watched: Truck) {
   // The watch begins before the first look, so that no change falls between the two.
   var watch = file_watch.watch_tree(watched.folder, ["/kept"])
+  var reported: io.Error? = none
   while not tasks.is_canceled() {
-    watched.refresh()
+    refresh_or_withdraw(watched, edit reported)
     tasks.limit_waits(recheck_interval, () => wait_for_change(edit watch, watched.folder))
     _ = tasks.sleep(settle_time)
   }
+}
+
+// A disk that's full or failing may recover, so its failure is logged once and the watch goes on.
+// A folder that's gone took the lock with it, which ends the watch.
+fn refresh_or_withdraw(watched: Truck, edit reported: io.Error?) {
+  watched.refresh() catch io.Error(failure) {
+    if failure.reason is :missing or tasks.is_canceled() { fail failure }
+    is_new = reported != failure
+    if is_new { Log.line("loadwatch: {failure}; trying again") }
+    watched.withdraw() catch e {
+      if is_new {
+        Log.line("loadwatch: the instructions may be out of date: {e}")
+      }
+    }
+
+    reported = failure
+    return
+  }
+
+  if reported.take() is not none { Log.line("loadwatch: the instructions are up to date again") }
 }
 
 fn wait_for_change(edit watch: TreeWatch, folder: Path) {

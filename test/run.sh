@@ -58,6 +58,7 @@ wait_for '2. FETCH C'
 
 kill "$watcher"
 expect_exit 143
+wait_for "STOP: loadwatch isn't following"
 
 # The watcher ends when its folder is filed away.
 echo 'UNLOAD B' >> bay/scans.log
