@@ -87,7 +87,16 @@ fn Truck.kept_list(self) -> LoadingList? {
 
 // Returns the lines that count. If the log has lost any, that doesn't mean that pallets came out.
 fn Truck.follow_log(self) -> (List<u8>, LogState) {
-  counted = read_if_present("{@folder}/kept/{log_name}") else []
+  // A scan that has been counted is never dropped, from the result or from the kept copy.
+  claim if succeeds {
+    any Truck.kept_log(_) returned kept { result.0.starts_with(kept) }
+  }
+
+  claim before io.save(_, saved, _) {
+    any Truck.kept_log(_) returned kept { saved.starts_with(kept) }
+  }
+
+  counted = @kept_log()
   log = (read_if_present("{@folder}/{log_name}") else []) catch e {
     return (counted, :unreadable(e.reason))
   }
@@ -97,6 +106,8 @@ fn Truck.follow_log(self) -> (List<u8>, LogState) {
   if whole.size > counted.size { io.save("{@folder}/kept/{log_name}", whole) }
   (copy whole, if whole.size < log.size { :mid_line } else { :whole })
 }
+
+fn Truck.kept_log(self) -> List<u8> { read_if_present("{@folder}/kept/{log_name}") else [] }
 
 // The file is only replaced if it would change, so that the driver's screen can alert on that.
 fn Truck.publish(self, text: Str) {
