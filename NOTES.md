@@ -1,8 +1,8 @@
 # Notes
 
 ## Open questions
-- **What do the planners' and scanners' real files look like?** SPEC.md gives no formats, so this program has plain-text ones of its own.
-- **Can planners number their revisions?** A save that dies while it writes over the old list can leave a believable mix of the two. So a list has its revision number on its first and last lines, and a change only counts under a higher number. A planner who forgets is refused, and that shows only in the instructions and the watcher's log.
+- **What do the planners' and scanners' real files look like?** SPEC.md gives no formats, so this program has plain-text ones of its own (README.md).
+- **Can planners number their revisions?** A save that dies while it writes over the old list can leave a believable mix of the two. So a list has its revision number on its first and last lines, and a change only counts under a higher number. A planner who forgets is refused, and that shows only as a note in the instructions.
 - **Should the driver stop when the scans can't all be true?** Here they do, until someone checks the trailer, because a guess could unload a correct pallet.
 
 ## Rules that must always hold
@@ -12,3 +12,15 @@
 4. What I scanned counts as what happened, whichever instructions I was following.
 5. A half-saved list never sends me to unload. The last valid list stays in force.
 6. A restart or a power cut forgets neither that list nor a counted scan, and I never see half an instruction file.
+
+## Other rules
+- A pallet ID is one word of visible ASCII, and its case matters. Both files may have blank lines, comment lines that begin with `#`, CR LF and a byte-order mark.
+- A list with no pallets is valid, and empties the trailer. A log that has never existed means that nothing is loaded.
+- A list doesn't count while a program has it open for writing. Linux only tells that to the file's owner or root, on a local disk. Elsewhere the list's two ends decide alone, which is enough for a save that has a new number and is written from start to end.
+- A revision that's saved over before the watcher has read it never comes into force.
+- Loading the pallet that's at the door, or unloading one that's set aside, is a double scan and changes nothing.
+- Unloading a pallet from further in also sets aside those behind it, since they had to come out first.
+- Loading a pallet that's already further in, or unloading one that was never loaded, can't be true, and stops the driver.
+- Pallets that were thought to be inside, and that a `TRAILER` line leaves out, count as set aside.
+- A change that Linux doesn't report, as on a network share, is found in about two seconds.
+- A watcher that exits or can't save replaces the moves with STOP, or removes the file if even that can't be written. After a failed save it keeps trying. SIGKILL or a power cut leaves the last instructions until it starts again.
