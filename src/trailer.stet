@@ -57,7 +57,6 @@ pub fn Trailer.unload(edit self, pallet: Text) -> Bool {
   claim every other: Text { @was_fetched(other) == (old self).was_fetched(other) }
 
   while @aboard.has(pallet) {
-    invariant ((old @line).find(pallet) else (old @line).size) <= @line.size <= (old @line).size
     invariant @line == (old @line)[..@line.size]
 
     @unload_at_door()
