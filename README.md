@@ -65,7 +65,7 @@ Of lists and scans:
 
 ## What's only tested
 
-- Splitting the files into lines and words, replaying the log, and wording the instructions.
+- Splitting the files into lines and words, replaying the log, wording the instructions, and passing each step's result to the next.
 - That a save which stops at any byte gives the whole new list or none of it, and that a list waits for its writer to close it.
 - That a scan under older instructions counts, with a planner and a driver working at once.
 - Everything that touches the system: events, the lock, signals, kills, power cuts and a full disk. src/main.tests simulates those, and test/ runs the built program, on up to 300,000 pallets.

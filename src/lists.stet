@@ -68,6 +68,10 @@ fn from_lines(lines: [Line]) -> LoadingList {
 }
 
 fn revision_after(keyword: Str, line: Line) -> u64? {
+  claim if result is not none {
+    line.words.size == 2 and line.words[0] == keyword and line.words[1].to_u64() == result
+  }
+
   [first, number] = line.words else return none
   if first == keyword { number.to_u64() } else { none }
 }

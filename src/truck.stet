@@ -55,7 +55,17 @@ fn Truck.follow_list(self) -> (LoadingList?, ListProblem?) {
 
   // Only a valid, newer list whose save is over is ever kept.
   claim before io.save(_, saved, _) {
-    lists.successor(_, saved) returned some(_) and is_finished(_, saved) returned true
+    is_finished(_, saved) returned true
+      and any Truck.kept_list(_) returned kept { lists.successor(kept, saved) returned some(_) }
+  }
+
+  // The list in force is the kept one, or else its successor, which has then been saved.
+  claim if succeeds {
+    any Truck.kept_list(_) returned kept {
+      result.0 == kept
+        or (io.save returned _
+          and any lists.successor(given, _) returned next { given == kept and result.0 == next })
+    }
   }
 
   in_force = @kept_list()
