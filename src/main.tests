@@ -125,10 +125,12 @@ test "whatever fails, what the driver was told is whole, and isn't forgotten" wi
     moves = "1. FETCH C and load it\n2. RELOAD B\n"
 
     run = simulate(() => run_command("bay --once"))
-    if is_shown("list.txt is ignored, as it can't be read") {
+    is_list_unread = is_shown("list.txt is ignored, as it can't be read")
+    if is_shown("STOP: the scan log can't be read") {
+      revision = if is_list_unread { 1 } else { 2 }
+      expect is_shown("List: revision {revision}\nLoaded, front first: A B\n")
+    } else if is_list_unread {
       expect orders() == "1. RELOAD B\n2. FETCH C and load it\n"
-    } else if is_shown("STOP: the scan log can't be read") {
-      expect is_shown("List: revision 2\nLoaded, front first: A B\n")
     } else if run.exit_code == 0 {
       expect orders() == moves
     } else {
