@@ -28,7 +28,7 @@ It runs until it gets a signal, or with `--once` writes the instructions and exi
 
 ## A truck's folder
 
-**list.txt** has `LIST` and a revision number, then one pallet ID on each line, starting at the front of the trailer, and then `END` and the same number. **Give every save a higher number.** That's how a whole list is told from one that was cut short, or that only partly overwrote the last. While the file is unfinished, wrong or missing, the last valid list stays in force, and a note in the instructions says why.
+**list.txt** has `LIST` and a revision number, then one pallet ID on each line, starting at the front of the trailer, and then `END` and the same number. **Give every save a higher number,** even one that mends a refused list. That's how a whole list is told from one that was cut short, or that only partly overwrote the last. While the file is unfinished, wrong or missing, the last valid list stays in force, and a note in the instructions says why.
 
 **scans.log** may only grow. A line counts once its newline is written.
 
@@ -48,7 +48,7 @@ It runs until it gets a signal, or with `--once` writes the instructions and exi
 | the log can't be read | mend what it names, such as the permissions |
 | loadwatch isn't following the truck | see its standard error, and start it again if it has exited |
 
-**kept/** has loadwatch's copies of the list in force and the counted scans, so that they outlast a restart. Use a new folder for each load.
+**kept/** has loadwatch's copies of the list in force, the counted scans and a refused list whose end a later save could inherit, so that they outlast a restart. Use a new folder for each load.
 
 ## What's proved
 

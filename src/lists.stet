@@ -1,7 +1,8 @@
 // Reads a loading list, and decides whether it replaces the one in force.
 //
 // A list has its revision number at both ends. A save that's cut short lacks the second, and one
-// that stops partway through overwriting an older list leaves the older number there.
+// that stops partway through overwriting an older list leaves the older number there. A file that
+// was refused may end with a newer number, so a list that could have inherited that end is refused.
 import ./syntax { Line, is_pallet_id }
 import ./trailer { has_no_repeats }
 
@@ -15,6 +16,7 @@ pub type Refusal =
   | not_a_pallet(line_number: Int)
   | repeated(pallet: Text)
   | not_newer(in_force: u64)
+  | same_end_as_refused(revision: u64)
 
 pub Refusal is Shown {
   fn text(self) -> LogLine {
@@ -24,22 +26,41 @@ pub Refusal is Shown {
       :not_a_pallet(line_number) => "line {line_number} isn't one pallet ID"
       :repeated(pallet) => "it has {pallet} twice"
       :not_newer(in_force) => "a change needs a revision number above {in_force}"
+      :same_end_as_refused(revision) =>
+        "it may be half saved over a refused list, and needs a revision number above {revision}"
     }
   }
 }
 
 // Returns the list that takes over from the one in force, or none if it's that same list.
-pub fn successor(in_force: LoadingList?, contents: [u8]) -> LoadingList? {
+// `refused` is the last refused file for which `has_newer_end` held, and is empty if there's none.
+pub fn successor(in_force: LoadingList?, refused: [u8], contents: [u8]) -> LoadingList? {
   claim if succeeds and result is some(next) and in_force is some(last) {
     next.revision > last.revision
   }
 
   saved = parse(contents)
-  current = in_force else return saved
-  if saved == current { return none }
-  if saved.revision <= current.revision { fail Refusal.not_newer(current.revision) }
+  if in_force is some(current) {
+    if saved == current { return none }
+    if saved.revision <= current.revision { fail Refusal.not_newer(current.revision) }
+  }
+
+  // A save that dies before it reaches the old end leaves the file's size as it was.
+  if contents.size == refused.size and end_revision(refused) == saved.revision {
+    fail Refusal.same_end_as_refused(saved.revision)
+  }
+
   saved
 }
+
+// Whether half a save over this file could pass for a list that's newer than the one in force.
+pub fn has_newer_end(in_force: LoadingList?, contents: [u8]) -> Bool {
+  revision = end_revision(contents) else return false
+  current = in_force else return true
+  revision > current.revision
+}
+
+fn end_revision(contents: [u8]) -> u64? { revision_after("END", try syntax.lines(contents).last()) }
 
 pub fn parse(contents: [u8]) -> LoadingList { from_lines(syntax.lines(contents)) }
 

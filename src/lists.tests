@@ -25,11 +25,20 @@ test "a line between the ends has to be one pallet that isn't listed yet" {
 
 test "only a higher revision takes over" {
   in_force = parse("LIST 9\nA\nEND 9")
-  expect successor(none, "LIST 9\nA\nEND 9") == in_force
-  expect successor(in_force, "LIST 9\n# checked\nA\nEND 9") is none
-  expect successor(in_force, "LIST 10\nB\nEND 10") == LoadingList { revision: 10, order: ["B"] }
-  expect successor(in_force, "LIST 9\nB\nEND 9") fails :not_newer(9)
-  expect successor(in_force, "LIST 8\nB\nEND 8") fails :not_newer(9)
+  expect successor(none, [], "LIST 9\nA\nEND 9") == in_force
+  expect successor(in_force, [], "LIST 9\n# checked\nA\nEND 9") is none
+  expect successor(in_force, [], "LIST 10\nB\nEND 10") == LoadingList { revision: 10, order: ["B"] }
+  expect successor(in_force, [], "LIST 9\nB\nEND 9") fails :not_newer(9)
+  expect successor(in_force, [], "LIST 8\nB\nEND 8") fails :not_newer(9)
+}
+
+test "a list is refused only if it has both the number and the size of a refused one" {
+  in_force = each(none, parse("LIST 1\nA\nEND 1"))
+  refused = "LIST 2\nA\nA\nEND 2"
+  expect has_newer_end(in_force, refused)
+  expect successor(in_force, refused, "LIST 2\nA\nB\nEND 2") fails :same_end_as_refused(2)
+  expect successor(in_force, refused, "LIST 3\nA\nB\nEND 3")?.revision == 3
+  expect successor(in_force, refused, "LIST 2\nA\nEND 2")?.revision == 2
 }
 
 // Pieces of these can pass for each other, or for the list's ends.
@@ -56,7 +65,7 @@ test "a save that stops at any byte gives the whole new list or none of it" (
     after = list_text(new_revision, new_pallets).into_bytes()
     in_force = parse(before)
     whole = parse(after)
-    expect successor(in_force, after) == whole
+    expect successor(in_force, [], after) == whole
 
     for size in 0..=after.size {
       // The rest of the file was emptied, is still the old list, or was only reserved.
@@ -66,8 +75,55 @@ test "a save that stops at any byte gives the whole new list or none of it" (
         List.filled(after.size - size, u8(0)),
       ]
       for rest in rests {
-        taken = successor(in_force, after[..size] + rest) catch _ { none }
+        taken = successor(in_force, [], after[..size] + rest) catch _ { none }
         expect taken is none or taken == whole
+      }
+    }
+  }
+}
+
+// What a truck keeps, as it looks at each save in turn.
+data Seen { in_force: LoadingList, refused: List<u8> = [] }
+
+fn Seen.after(self, contents: [u8]) -> Seen {
+  next = successor(@in_force, @refused, contents) catch _ {
+    return if has_newer_end(@in_force, contents) {
+      Seen { ..self, refused: contents }
+    } else {
+      self
+    }
+  }
+
+  Seen { ..self, in_force: next else @in_force }
+}
+
+fn written_over(file: [u8], start: [u8]) -> List<u8> { start + file[min(start.size, file.size)..] }
+
+// One has a pallet twice, and pieces of others can pass for a list's end.
+const bodies: List<Text> = ["", "A\nB\n", "A\nA\n", "E\nB\n", "END\n", "B\nA\n2\n"]
+
+test "half a save over a refused or half-saved list never comes into force" {
+  set_time_limit(120s)
+
+  // The number is used again, or is new. "END 20" over "END 19" passes through "END 29".
+  revisions = each((1, 2, 2), (1, 2, 3), (9, 10, 10), (19, 20, 29), (1, 20, 2))
+  original = "LIST {revisions.0}\nA\nC\nEND {revisions.0}\n".into_bytes()
+  first = "LIST {revisions.1}\n{bodies[each(0..bodies.size)]}END {revisions.1}\n".into_bytes()
+  start = Seen { in_force: parse(original) }
+  whole_first: LoadingList? = parse(first) catch _ { none }
+
+  for first_size in 0..=first.size {
+    for file in [copy first[..first_size], written_over(original, first[..first_size])] {
+      seen = start.after(file)
+      expect seen.in_force == start.in_force or seen.in_force == whole_first
+
+      for body in bodies {
+        second = "LIST {revisions.2}\n{body}END {revisions.2}\n".into_bytes()
+        whole_second: LoadingList? = parse(second) catch _ { none }
+        for second_size in 0..=second.size {
+          in_force = seen.after(written_over(file, second[..second_size])).in_force
+          expect in_force == seen.in_force or in_force == whole_second
+        }
       }
     }
   }

@@ -92,6 +92,36 @@ test "the last valid list stays in force while the next is half saved or missing
   })
 }
 
+// Writes over the start of the list, as a save does that dies without having emptied the file.
+fn save_partly(start: Str) { io.open_to_write("bay/list.txt").write_at(0, start) }
+
+test "half a save over a refused or half-saved list sends nobody to unload" with scenarios {
+  with_truck(() => {
+    write_file("bay/list.txt", "LIST 19\nA\nB\nC\nEND 19\n")
+    run_once()
+
+    // Either pair leaves a list that looks whole, and has D in place of B.
+    (first, second, revision) = each(
+      ("LIST 20\nD\nD\nC\nEND 20\n", "LIST 20\nA\n", 20),
+      ("LIST 20\nB\nD\nC\nEND 2", "LIST 29\nA\n", 29),
+    )
+
+    save_partly(first)
+    run_once()
+    io.sync("bay/list.txt")
+    power_loss()
+    main_host().start()
+    save_partly(second)
+    run_once()
+    expect orders() == first_moves
+    expect is_shown("half saved over a refused list, and needs a revision number above {revision}.")
+
+    write_file("bay/list.txt", "LIST 30\nA\nC\nB\nEND 30\n")
+    run_once()
+    expect orders() == second_moves
+  })
+}
+
 test "a log that loses or changes scans stops the driver until they're back" with scenarios {
   with_truck(() => {
     run_once()
@@ -251,6 +281,8 @@ test "a list that looks whole doesn't count until its writer closes it" with sce
   with_truck(() => {
     _ = start_watcher()
     file = io.open_to_write("bay/list.txt")
+    file.write_at(0, "LIST 2\nX\nX\nC\nEND 2\n")  // This is refused, but doesn't use up its number.
+    expect consistently(5s, () => orders() == first_moves)
     file.write_at(0, "LIST 2\nX\nB\nC\nEND 2\n")
     expect consistently(5s, () => orders() == first_moves)
     expect is_shown("list.txt is ignored, as a program is still writing it")

@@ -1,7 +1,7 @@
 // A truck's folder, where the planners, the scanner and the driver each have a file.
 //
-// Its subfolder kept/ has copies of the list in force and the scans that were counted, which are
-// saved before the driver is told anything that depends on them.
+// Its subfolder kept/ has copies of the list in force, a refused list and the scans that were
+// counted, which are saved before the driver is told anything that depends on them.
 import io
 import ./instructions { ListProblem, LogState, Situation }
 import ./lists { LoadingList }
@@ -50,28 +50,37 @@ fn Truck.instructions_path(self) -> Path { "{@folder}/instructions.txt" }
 fn Truck.follow_list(self) -> (LoadingList?, ListProblem?) {
   // A file that has any problem leaves the same list in force, both now and after a restart.
   claim if succeeds and result.1 is not none {
-    io.save never called and any Truck.kept_list(_) returned kept { result.0 == kept }
+    Truck.keep_list never called and any Truck.kept_list(_) returned kept { result.0 == kept }
   }
 
   // Only a valid, newer list whose save is over is ever kept.
-  claim before io.save(_, saved, _) {
+  claim before Truck.keep_list(_, saved) {
     is_finished(_, saved) returned true
-      and any Truck.kept_list(_) returned kept { lists.successor(kept, saved) returned some(_) }
+      and any Truck.kept_list(_) returned kept { lists.successor(kept, _, saved) returned some(_) }
   }
+
+  claim never uses files except [files.read, Truck.keep_list, Truck.keep_refused]
 
   // The list in force is the kept one, or else its successor, which has then been saved.
   claim if succeeds {
     any Truck.kept_list(_) returned kept {
       result.0 == kept
-        or (io.save returned _
-          and any lists.successor(given, _) returned next { given == kept and result.0 == next })
+        or (Truck.keep_list returned _
+          and any lists.successor(given, _, _) returned next { given == kept and result.0 == next })
     }
   }
 
   in_force = @kept_list()
+  refused = @kept_refused()
   path: Path = "{@folder}/{list_name}"
   contents = read_regular_file(path) catch e { return (in_force, :unreadable(e.reason)) }
-  successor = lists.successor(in_force, contents) catch refusal {
+  successor = lists.successor(in_force, refused, contents) catch refusal {
+    if contents != refused and lists.has_newer_end(in_force, contents) {
+      // A writer that's still at work may yet fill in the middle, and that list has to count.
+      finished = is_finished(path, contents) catch e { return (in_force, :unreadable(e.reason)) }
+      if finished { @keep_refused(contents) }
+    }
+
     return (in_force, :refused(refusal))
   }
 
@@ -79,7 +88,7 @@ fn Truck.follow_list(self) -> (LoadingList?, ListProblem?) {
   finished = is_finished(path, contents) catch e { return (in_force, :unreadable(e.reason)) }
   if not finished { return (in_force, :being_saved) }
 
-  io.save("{@folder}/kept/{list_name}", contents)
+  @keep_list(contents)
   (successor, none)
 }
 
@@ -94,6 +103,12 @@ fn Truck.kept_list(self) -> LoadingList? {
   contents = try read_if_present("{@folder}/kept/{list_name}")
   lists.parse(contents) catch refusal { fail DamagedCopy { refusal } }
 }
+
+fn Truck.keep_list(self, contents: [u8]) { io.save("{@folder}/kept/{list_name}", contents) }
+
+fn Truck.kept_refused(self) -> List<u8> { read_if_present("{@folder}/kept/refused.txt") else [] }
+
+fn Truck.keep_refused(self, contents: [u8]) { io.save("{@folder}/kept/refused.txt", contents) }
 
 // Returns the lines that count. If the log has lost any, that doesn't mean that pallets came out.
 fn Truck.follow_log(self) -> (List<u8>, LogState) {
