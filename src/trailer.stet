@@ -69,10 +69,21 @@ pub fn Trailer.unload(edit self, pallet: Text) -> Bool {
 pub fn Trailer.correct_to(edit self, found: [Text]) {
   proved require has_no_repeats(found)
   claim @line == found
+  claim every pallet: Text {
+    @set_aside.has(pallet) == ((old self).was_fetched(pallet) and not found.has(pallet))
+  }
 
-  while not @line.is_empty() { @unload_at_door() }
+  while not @line.is_empty() {
+    invariant every other: Text { @was_fetched(other) == (old self).was_fetched(other) }
+
+    @unload_at_door()
+  }
+
   for place, pallet in found {
     invariant @line == found[..place]
+    invariant every other: Text {
+      @set_aside.has(other) == ((old self).was_fetched(other) and not @line.has(other))
+    }
 
     _ = @load(pallet)
   }

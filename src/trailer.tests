@@ -31,3 +31,10 @@ test "a scan that can't be true is refused, and changes nothing" {
   expect not trailer.unload("Z")
   expect trailer == loaded(["A", "B"])
 }
+
+test "a stocktake sets aside the pallets that it leaves out, and only those" {
+  var trailer = loaded(["A", "B", "C", "D", "E"])
+  expect trailer.unload("D")
+  trailer.correct_to(["D", "Z", "A"])
+  expect trailer.line == ["D", "Z", "A"] and trailer.set_aside.keys().sorted() == ["B", "C", "E"]
+}
