@@ -9,6 +9,7 @@ import ./trailer { has_no_repeats }
 // `order` runs from the front of the trailer to its door.
 pub type LoadingList { pub readonly revision: u64, pub readonly order: List<Text> }
   claim has_no_repeats(@order)
+  claim every pallet in @order { is_pallet_id(pallet) }
 
 pub type Refusal =
   | no_heading
@@ -32,11 +33,56 @@ pub Refusal is Shown {
   }
 }
 
+// The number on a line such as "END 3".
+pub spec fn number_after(keyword: Str, line: Line) -> u64? {
+  if line.words.size == 2 and line.words[0] == keyword { line.words[1].to_u64() } else { none }
+}
+
+// The revision of a list that's whole and valid. It has that number at both ends, and each line in
+// between is a different pallet.
+pub spec fn valid_revision(lines: [Line]) -> u64? {
+  last = lines.size - 1
+  is_valid = last >= 1
+    and number_after("LIST", lines[0]) == number_after("END", lines[last])
+    and every place in 1..last {
+      lines[place].words.size == 1
+        and is_pallet_id(lines[place].words[0])
+        and every earlier in 1..place { lines[earlier].words != lines[place].words }
+    }
+
+  if is_valid { number_after("LIST", lines[0]) } else { none }
+}
+
+// Whether the lines are valid, and give exactly this list.
+pub spec fn spell_out(lines: [Line], list: LoadingList) -> Bool {
+  valid_revision(lines) == list.revision
+    and lines.size == list.order.size + 2
+    and every place, pallet in list.order { lines[place + 1].words == [pallet] }
+}
+
+pub spec fn ends_with_revision(lines: [Line], revision: u64) -> Bool {
+  lines.last() is some(last) and number_after("END", last) == revision
+}
+
+// Whether a file is a whole, valid, newer list, whose end can't be left over from a refused one.
+pub spec fn takes_over(in_force: LoadingList?, refused: [u8], contents: [u8]) -> Bool {
+  valid_revision(syntax.lines(contents)) is some(revision)
+    and (if in_force is some(current) { revision > current.revision })
+    and not (contents.size == refused.size and ends_with_revision(syntax.lines(refused), revision))
+}
+
 // Returns the list that takes over from the one in force, or none if it's that same list.
 // `refused` is the last refused file for which `has_newer_end` held, and is empty if there's none.
 pub fn successor(in_force: LoadingList?, refused: [u8], contents: [u8]) -> LoadingList? {
   claim if succeeds and result is some(next) and in_force is some(last) {
     next.revision > last.revision
+  }
+
+  claim (succeeds and result is not none) == takes_over(in_force, refused, contents)
+
+  // Unless the file is refused, the list that's then in force is the one that it gives.
+  claim if succeeds {
+    (result else in_force) is some(list) and spell_out(syntax.lines(contents), list)
   }
 
   saved = parse(contents)
@@ -55,6 +101,11 @@ pub fn successor(in_force: LoadingList?, refused: [u8], contents: [u8]) -> Loadi
 
 // Whether half a save over this file could pass for a list that's newer than the one in force.
 pub fn has_newer_end(in_force: LoadingList?, contents: [u8]) -> Bool {
+  claim result
+    == (syntax.lines(contents).last() is some(last)
+      and number_after("END", last) is some(number)
+      and (if in_force is some(list) { number > list.revision }))
+
   revision = end_revision(contents) else return false
   current = in_force else return true
   revision > current.revision
@@ -62,7 +113,12 @@ pub fn has_newer_end(in_force: LoadingList?, contents: [u8]) -> Bool {
 
 fn end_revision(contents: [u8]) -> u64? { revision_after("END", try syntax.lines(contents).last()) }
 
-pub fn parse(contents: [u8]) -> LoadingList { from_lines(syntax.lines(contents)) }
+pub fn parse(contents: [u8]) -> LoadingList {
+  claim succeeds == (valid_revision(syntax.lines(contents)) is not none)
+  claim if succeeds { spell_out(syntax.lines(contents), result) }
+
+  from_lines(syntax.lines(contents))
+}
 
 fn from_lines(lines: [Line]) -> LoadingList {
   // The revision is at both ends, and the order is every line in between.
@@ -72,6 +128,8 @@ fn from_lines(lines: [Line]) -> LoadingList {
       and revision_after("END", lines[lines.size - 1]) == result.revision
       and every place, pallet in result.order { lines[place + 1].words == [pallet] }
   }
+
+  claim succeeds == (valid_revision(lines) is not none)
 
   heading = lines.first() else fail Refusal.no_heading
   revision = revision_after("LIST", heading) else fail Refusal.no_heading
@@ -89,9 +147,7 @@ fn from_lines(lines: [Line]) -> LoadingList {
 }
 
 fn revision_after(keyword: Str, line: Line) -> u64? {
-  claim if result is not none {
-    line.words.size == 2 and line.words[0] == keyword and line.words[1].to_u64() == result
-  }
+  claim result == number_after(keyword, line)
 
   [first, number] = line.words else return none
   if first == keyword { number.to_u64() } else { none }

@@ -16,5 +16,7 @@ pub fn lines(contents: [u8]) -> List<Line> {
 
 // An ID is visible ASCII, so that two which look the same are the same.
 pub fn is_pallet_id(word: Str) -> Bool {
+  claim result == (word.bytes.first() != '#' and every byte in word.bytes { 0x20 < byte < 0x7f })
+
   not word.starts_with("#") and word.bytes.all(byte => byte is '!'..='~')
 }
