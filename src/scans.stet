@@ -1,6 +1,6 @@
 // Replays the scan log, to find what's in the trailer.
 import ./syntax { Line, is_pallet_id }
-import ./trailer { Trailer }
+import ./trailer { Trailer, has_no_repeats }
 
 // In a stocktake, someone has looked in the trailer and listed its pallets, front first.
 type Scan = load(Text) | unload(Text) | stocktake(List<Text>)
@@ -25,6 +25,43 @@ pub Doubt is Shown {
 
 pub data Progress { trailer: Trailer, doubt: Doubt? = none }
 
+// What the scans mean, for claims. `fetched` has every pallet that has ever been in the trailer.
+pub spec data Bay { line: List<Text>, fetched: List<Text>, is_in_doubt: Bool }
+
+pub spec fn bay_after(scans: [Line]) -> Bay {
+  latest = scans.last() else return Bay { line: [], fetched: [], is_in_doubt: false }
+  after_scan(bay_after(scans[..scans.size - 1]), latest.words)
+}
+
+pub spec fn after_scan(bay: Bay, words: [Text]) -> Bay {
+  doubted = Bay { ..bay, is_in_doubt: true }
+  keyword = words.first() else return doubted
+  pallets = words[1..]
+  if any pallet in pallets { not is_pallet_id(pallet) } { return doubted }
+  if keyword == "TRAILER" and has_no_repeats(pallets) {
+    return Bay { line: pallets, fetched: bay.fetched + pallets, is_in_doubt: false }
+  }
+
+  if pallets.size != 1 { return doubted }
+  pallet = pallets[0]
+  if keyword == "LOAD" and bay.line.last() == pallet { return bay }
+  if keyword == "LOAD" and not bay.line.has(pallet) {
+    return Bay { ..bay, line: bay.line + [pallet], fetched: bay.fetched + [pallet] }
+  }
+
+  if keyword == "UNLOAD" and bay.fetched.has(pallet) {
+    return Bay { ..bay, line: bay.line[..bay.line.find(pallet) else bay.line.size] }
+  }
+
+  doubted
+}
+
+pub spec fn Progress.shows(self, bay: Bay) -> Bool {
+  @trailer.line == bay.line
+    and (@doubt is not none) == bay.is_in_doubt
+    and every pallet: Text { @trailer.was_fetched(pallet) == bay.fetched.has(pallet) }
+}
+
 // Leaves off a line that's still being written, since "LOAD P1" may yet become "LOAD P12".
 pub fn whole_lines(log: [u8]) -> [u8] {
   claim log.starts_with(result)
@@ -36,12 +73,25 @@ pub fn whole_lines(log: [u8]) -> [u8] {
 }
 
 pub fn replay(log: [u8]) -> Progress {
+  // Every whole line counts, in order, and nothing else does.
+  claim result.shows(bay_after(syntax.lines(whole_lines(log))))
+
   var progress = Progress { trailer: Trailer.new() }
-  for line in syntax.lines(whole_lines(log)) { progress.count(line) }
+  lines = syntax.lines(whole_lines(log))
+  for index, line in lines {
+    invariant progress.shows(bay_after(lines[..index]))
+
+    progress.count(line)
+  }
+
   progress
 }
 
 fn Progress.count(edit self, line: Line) {
+  claim every bay: Bay {
+    if (old self).shows(bay) { @shows(after_scan(bay, line.words)) }
+  }
+
   match parse(line.words) {
     none => @doubt = :garbled(line.number)
     some(:load(pallet)) => if not @trailer.load(pallet) {
