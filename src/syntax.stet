@@ -4,15 +4,31 @@ pub data Line { number: Int, words: List<Text> }
 
 // Leaves out blank lines and comments. A comment may be in any encoding.
 pub fn lines(contents: [u8]) -> List<Line> {
+  // Every other line is there, once and in order, with its number and all of its words.
+  spec all = contents.utf8_lossy().trim_prefix("\u{feff}").lines()
+  claim result.map(line => line.number - 1)
+    == range_list(0, all.size).filter(index => is_significant(all[index]))
+  claim every line in result {
+    1 <= line.number <= all.size and line.words == all[line.number - 1].word_list()
+  }
+
   text = contents.utf8_lossy()
   var found = List<Line>()
   for index, line in text.trim_prefix("\u{feff}").lines() {
     if line.is_blank() or line.trim().starts_with("#") { continue }
-    found.push(Line { number: index + 1, words: line.words().map(word => copy word) })
+    found.push(Line { number: index + 1, words: words_of(line) })
   }
 
   found
 }
+
+fn words_of(line: Str) -> List<Text> {
+  claim result == line.word_list()
+
+  line.words().map(word => copy word)
+}
+
+pub spec fn is_significant(line: Str) -> Bool { not line.is_blank() and line.trim().first() != '#' }
 
 // An ID is visible ASCII, so that two which look the same are the same.
 pub fn is_pallet_id(word: Str) -> Bool {
