@@ -57,8 +57,35 @@ fn Situation.advice(self) -> Advice {
   :go(plan.catch_up(@progress.trailer, list.order))
 }
 
+// What the driver reads for these moves: a line for each, in order, numbered from 1.
+pub spec fn lines_for(moves: [Move]) -> [u8] {
+  move = moves.last() else return []
+  lines_for(moves[..moves.size - 1]) + signed_decimal(moves.size) + ". " + words_for(move) + "\n"
+}
+
+pub spec fn words_for(move: Move) -> [u8] {
+  match move.action {
+    :unload_to_reload => "UNLOAD " + move.pallet + " and SET ASIDE to reload"
+    :unload_to_leave_off => "UNLOAD " + move.pallet + " and SET ASIDE to stay behind"
+    :reload => "RELOAD " + move.pallet
+    :fetch => "FETCH " + move.pallet + " and load it"
+  }
+}
+
 // Returns the whole instruction file.
 pub fn Situation.instructions(self) -> Text {
+  // Below the heading are exactly the planned moves, DONE if the trailer is right, or else STOP.
+  spec top = @heading() + "\n"
+  claim if @list is some(list) and @progress.doubt is none and @log_state is :whole | :mid_line {
+    if @progress.trailer.line == list.order {
+      result == top + "DONE: the trailer matches the list.\n"
+    } else {
+      result == top + lines_for(plan.catch_up(@progress.trailer, list.order))
+    }
+  } else {
+    result.starts_with(top + "STOP: ")
+  }
+
   body: Text = match @advice() {
     :stop(reason) => "STOP: {reason}.\n"
     :go(moves) if moves.is_empty() => "DONE: the trailer matches the list.\n"
@@ -85,8 +112,15 @@ fn named(pallets: [Text]) -> Text {
 }
 
 fn numbered(moves: [Move]) -> Text {
+  claim result == lines_for(moves)
+
   var text = ""
-  for index, move in moves { text.add("{index + 1}. {worded(move)}\n") }
+  for index, move in moves {
+    invariant text == lines_for(moves[..index])
+
+    text.add("{index + 1}. {worded(move)}\n")
+  }
+
   text
 }
 
