@@ -6,6 +6,7 @@ import io
 import ./instructions { ListProblem, LogState, Situation }
 import ./lists { LoadingList }
 import ./scans
+import ./syntax
 
 pub const list_name = "list.txt"
 pub const log_name = "scans.log"
@@ -45,6 +46,9 @@ pub fn Truck.withdraw(self) {
 }
 
 fn Truck.instructions_path(self) -> Path { "{@folder}/instructions.txt" }
+fn Truck.list_path(self) -> Path { "{@folder}/{list_name}" }
+fn Truck.kept_list_path(self) -> Path { "{@folder}/kept/{list_name}" }
+fn Truck.refused_path(self) -> Path { "{@folder}/kept/refused.txt" }
 
 // Returns the list in force, and what's wrong with the planners' file if it isn't that list.
 fn Truck.follow_list(self) -> (LoadingList?, ListProblem?) {
@@ -55,8 +59,39 @@ fn Truck.follow_list(self) -> (LoadingList?, ListProblem?) {
 
   // Only a valid, newer list whose save is over is ever kept.
   claim before Truck.keep_list(_, saved) {
-    is_finished(_, saved) returned true
-      and any Truck.kept_list(_) returned kept { lists.successor(kept, _, saved) returned some(_) }
+    is_finished(@list_path(), saved) returned true and would_take_over(saved)
+  }
+
+  // Such a list always comes into force, and is kept.
+  claim if succeeds { Truck.kept_refused returned _ }
+  claim if succeeds {
+    Truck.read_list failed _
+      or any Truck.read_list(_) returned contents {
+        not would_take_over(contents)
+          or is_unconfirmed(@list_path(), contents)
+          or (Truck.keep_list(_, contents) returned _
+            and result.0 is some(list)
+            and lists.spell_out(syntax.lines(contents), list))
+      }
+  }
+
+  // A refused file whose end could pass for a newer list's is remembered once its save is over.
+  claim before Truck.keep_refused(_, saved) { is_finished(@list_path(), saved) returned true }
+  claim if succeeds {
+    Truck.read_list failed _
+      or any Truck.read_list(_) returned contents {
+        not lists.has_newer_end(result.0, contents)
+          or is_unconfirmed(@list_path(), contents)
+          or Truck.kept_refused returned contents
+          or Truck.keep_refused(_, contents) returned _
+      }
+  }
+
+  // If the planners' file isn't the list in force, there's a note.
+  claim if succeeds and result.1 is none {
+    any Truck.read_list(_) returned contents {
+      result.0 is some(list) and lists.spell_out(syntax.lines(contents), list)
+    }
   }
 
   claim never uses files except [files.read, Truck.keep_list, Truck.keep_refused]
@@ -72,8 +107,8 @@ fn Truck.follow_list(self) -> (LoadingList?, ListProblem?) {
 
   in_force = @kept_list()
   refused = @kept_refused()
-  path: Path = "{@folder}/{list_name}"
-  contents = read_regular_file(path) catch e { return (in_force, :unreadable(e.reason)) }
+  path = @list_path()
+  contents = @read_list() catch e { return (in_force, :unreadable(e.reason)) }
   successor = lists.successor(in_force, refused, contents) catch refusal {
     if contents != refused and lists.has_newer_end(in_force, contents) {
       // A writer that's still at work may yet fill in the middle, and that list has to count.
@@ -92,23 +127,74 @@ fn Truck.follow_list(self) -> (LoadingList?, ListProblem?) {
   (successor, none)
 }
 
+spec fn would_take_over(contents: [u8]) -> Bool {
+  any Truck.kept_list(_) returned kept {
+    any Truck.kept_refused(_) returned refused { lists.takes_over(kept, refused, contents) }
+  }
+}
+
+spec fn is_unconfirmed(path: Path, contents: [u8]) -> Bool {
+  is_finished(path, contents) returned false or is_finished(path, contents) failed _
+}
+
+fn Truck.read_list(self) -> List<u8> {
+  claim if succeeds { read_regular_file(@list_path()) returned result }
+  claim if fails { read_regular_file failed _ }
+
+  read_regular_file(@list_path())
+}
+
 // A writer that fills in a list's ends before its middle can make it look whole too soon. If one
 // was at work when `contents` was read, it either has the file open still or has changed it since.
 // Where Linux can't say who has a file open, this relies on the list's ends.
 fn is_finished(path: Path, contents: [u8]) -> Bool {
+  claim if succeeds {
+    any io.is_open_for_writing(asked) returned is_open {
+      asked == path and result == (is_open != true and read_regular_file(path) returned contents)
+    }
+  }
+
+  // In the other order, a writer could change the file and close it between the two.
+  claim before read_regular_file(_) { io.is_open_for_writing(path) returned _ }
+  claim if fails {
+    io.is_open_for_writing failed _ or read_regular_file failed _
+  }
+
   io.is_open_for_writing(path) != true and read_regular_file(path) == contents
 }
 
 fn Truck.kept_list(self) -> LoadingList? {
-  contents = try read_if_present("{@folder}/kept/{list_name}")
+  claim if succeeds {
+    any read_if_present(path) returned contents {
+      path == @kept_list_path()
+        and (contents is none) == (result is none)
+        and (if contents is some(kept) and result is some(list) {
+          lists.spell_out(syntax.lines(kept), list)
+        })
+    }
+  }
+
+  contents = try read_if_present(@kept_list_path())
   lists.parse(contents) catch refusal { fail DamagedCopy { refusal } }
 }
 
-fn Truck.keep_list(self, contents: [u8]) { io.save("{@folder}/kept/{list_name}", contents) }
+fn Truck.keep_list(self, contents: [u8]) {
+  claim if succeeds { io.save(@kept_list_path(), contents) returned _ }
 
-fn Truck.kept_refused(self) -> List<u8> { read_if_present("{@folder}/kept/refused.txt") else [] }
+  io.save(@kept_list_path(), contents)
+}
 
-fn Truck.keep_refused(self, contents: [u8]) { io.save("{@folder}/kept/refused.txt", contents) }
+fn Truck.kept_refused(self) -> List<u8> {
+  claim if succeeds { was_read(@refused_path(), result) }
+
+  read_if_present(@refused_path()) else []
+}
+
+fn Truck.keep_refused(self, contents: [u8]) {
+  claim if succeeds { io.save(@refused_path(), contents) returned _ }
+
+  io.save(@refused_path(), contents)
+}
 
 // Returns the lines that count. If the log has lost any, that doesn't mean that pallets came out.
 fn Truck.follow_log(self) -> (List<u8>, LogState) {
@@ -144,12 +230,31 @@ fn Truck.publish(self, text: Str) {
   io.save(path, text)
 }
 
+// A missing file counts as empty.
+spec fn was_read(path: Path, contents: [u8]) -> Bool {
+  any read_if_present(from) returned found { from == path and contents == (found else []) }
+}
+
 fn read_if_present(path: Path) -> List<u8>? {
+  // A file that's there but can't be read is never taken for a missing one.
+  claim if succeeds {
+    match result {
+      some(contents) => read_regular_file(path) returned contents
+      none => any read_regular_file(from) failed e { from == path and e.reason is :missing }
+    }
+  }
+
   read_regular_file(path) catch io.Error { reason: :missing, .. } { none }
 }
 
 // Reading a named pipe could hold up the instructions forever.
 fn read_regular_file(path: Path) -> List<u8> {
+  claim if succeeds {
+    any io.File.read_all(file, _) returned contents {
+      file.name == path.display() and result == contents
+    }
+  }
+
   file = io.open(path)
   if file.stat().kind is not :file { fail file.error(:not_file) }
   file.read_all()
