@@ -138,6 +138,19 @@ test "a log that loses or changes scans stops the driver until they're back" wit
   })
 }
 
+test "half a scan isn't counted or kept until its line ends" with scenarios {
+  with_truck(() => {
+    write_file("bay/scans.log", "LOAD A\nLOAD B\nLOAD C")
+    run_once()
+    expect orders() == first_moves and is_shown("the last scan doesn't count until its line ends")
+    expect read_file("bay/kept/scans.log") == "LOAD A\nLOAD B\n"
+
+    write_file("bay/scans.log", "LOAD A\nLOAD B\nLOAD C2\n")
+    run_once()
+    expect orders() == "1. UNLOAD C2 and SET ASIDE to stay behind\n2. FETCH C and load it\n"
+  })
+}
+
 test "a damaged copy of the list is reported" with scenarios {
   with_truck(() => {
     write_file("bay/kept/list.txt", "LIST 7\n")

@@ -49,6 +49,8 @@ fn Truck.instructions_path(self) -> Path { "{@folder}/instructions.txt" }
 fn Truck.list_path(self) -> Path { "{@folder}/{list_name}" }
 fn Truck.kept_list_path(self) -> Path { "{@folder}/kept/{list_name}" }
 fn Truck.refused_path(self) -> Path { "{@folder}/kept/refused.txt" }
+fn Truck.log_path(self) -> Path { "{@folder}/{log_name}" }
+fn Truck.kept_log_path(self) -> Path { "{@folder}/kept/{log_name}" }
 
 // Returns the list in force, and what's wrong with the planners' file if it isn't that list.
 fn Truck.follow_list(self) -> (LoadingList?, ListProblem?) {
@@ -207,18 +209,50 @@ fn Truck.follow_log(self) -> (List<u8>, LogState) {
     any Truck.kept_log(_) returned kept { saved.starts_with(kept) }
   }
 
-  counted = @kept_log()
-  log = (read_if_present("{@folder}/{log_name}") else []) catch e {
-    return (counted, :unreadable(e.reason))
+  // Every whole line of a log that has only grown counts. Any other log stops the driver.
+  claim if succeeds {
+    any Truck.kept_log(_) returned kept {
+      (Truck.read_log failed _ and result.0 == kept and result.1 is :unreadable(_))
+        or any Truck.read_log(_) returned log {
+          if scans.whole_lines(log).starts_with(kept) {
+            result.0 == scans.whole_lines(log)
+              and result.1 == if result.0 == log { :whole } else { :mid_line }
+          } else {
+            result.0 == kept and result.1 is :rewritten
+          }
+        }
+    }
   }
 
+  // What counts has been kept.
+  claim if succeeds {
+    counting = result.0
+    Truck.kept_log returned counting or io.save(@kept_log_path(), counting) returned _
+  }
+
+  claim before io.save(path, _, _) { path == @kept_log_path() }
+  claim never uses files except [files.read, io.save]
+
+  counted = @kept_log()
+  log = @read_log() catch e { return (counted, :unreadable(e.reason)) }
   whole = scans.whole_lines(log)
   if not whole.starts_with(counted) { return (counted, :rewritten) }
-  if whole.size > counted.size { io.save("{@folder}/kept/{log_name}", whole) }
+  if whole.size > counted.size { io.save(@kept_log_path(), whole) }
   (copy whole, if whole.size < log.size { :mid_line } else { :whole })
 }
 
-fn Truck.kept_log(self) -> List<u8> { read_if_present("{@folder}/kept/{log_name}") else [] }
+fn Truck.read_log(self) -> List<u8> {
+  claim if succeeds { was_read(@log_path(), result) }
+  claim if fails { read_regular_file failed _ }
+
+  read_if_present(@log_path()) else []
+}
+
+fn Truck.kept_log(self) -> List<u8> {
+  claim if succeeds { was_read(@kept_log_path(), result) }
+
+  read_if_present(@kept_log_path()) else []
+}
 
 // The file is only replaced if it would change, so that the driver's screen can alert on that.
 fn Truck.publish(self, text: Str) {
