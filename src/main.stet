@@ -19,7 +19,14 @@ Options is cli.Cli { folder as "FOLDER" }
 
 const shutdown_grace = 5s
 
+// No other code can get round the claims in truck.stet. Every file is replaced whole, and durably.
+claim never uses files except [files.read, Truck.open, Truck.refresh, Truck.withdraw]
+claim before io.save(_, _, durable) { durable }
+
 fn run(options: Options) -> u8 {
+  // A run that has the folder tries to withdraw its instructions, unless it's a good `--once`.
+  claim Truck.open failed _ or Truck.withdraw called or (options.once and Truck.refresh returned _)
+
   opened = Truck.open(options.folder.path()) catch io.Error { reason: :busy, .. } {
     return io.report(1, "loadwatch: another loadwatch is using {options.folder}")
   }

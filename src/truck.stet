@@ -33,6 +33,26 @@ pub fn Truck.open(folder: Path) -> Truck {
 // Brings the instruction file up to date. It starts from the disk each time, so the first call
 // after a crash is like any other.
 pub fn Truck.refresh(self) {
+  // The driver is told just what follows from the list in force and the scans that count, and only
+  // after both have been kept.
+  claim before Truck.publish(_, text) {
+    any Truck.follow_list(_) returned (in_force, problem) {
+      any Truck.follow_log(_) returned (log, state) {
+        progress = scans.replay(log)
+        text
+          == Situation {
+            list: in_force,
+            list_problem: problem,
+            progress,
+            log_state: state,
+          }.instructions()
+      }
+    }
+  }
+
+  claim if succeeds { Truck.publish returned _ }
+  claim never uses files except [Truck.follow_list, Truck.follow_log, Truck.publish]
+
   (list, list_problem) = @follow_list()
   (counted, log_state) = @follow_log()
   situation = Situation { list, list_problem, progress: scans.replay(counted), log_state }
@@ -42,10 +62,16 @@ pub fn Truck.refresh(self) {
 // Takes back instructions that can't be kept up to date. A full disk has no room for the notice,
 // but still lets the file be removed.
 pub fn Truck.withdraw(self) {
+  claim before Truck.publish(_, text) { text == instructions.withdrawn }
+  claim before io.remove(path, _) { path == @instructions_path() }
+  claim if succeeds { Truck.publish returned _ or io.remove returned _ }
+  claim never uses files except [Truck.publish, io.remove]
+
   @publish(instructions.withdrawn) catch _ { io.remove(@instructions_path()) }
 }
 
 fn Truck.instructions_path(self) -> Path { "{@folder}/instructions.txt" }
+fn Truck.kept_path(self) -> Path { "{@folder}/kept" }
 fn Truck.list_path(self) -> Path { "{@folder}/{list_name}" }
 fn Truck.kept_list_path(self) -> Path { "{@folder}/kept/{list_name}" }
 fn Truck.refused_path(self) -> Path { "{@folder}/kept/refused.txt" }
@@ -256,11 +282,24 @@ fn Truck.kept_log(self) -> List<u8> {
 
 // The file is only replaced if it would change, so that the driver's screen can alert on that.
 fn Truck.publish(self, text: Str) {
+  claim if succeeds {
+    io.save(@instructions_path(), text.bytes) returned _
+      or any read_if_present(from) returned shown {
+        from == @instructions_path() and shown == text.bytes
+      }
+  }
+
+  claim before io.save(to, saved, _) {
+    to == @instructions_path() and saved == text.bytes and io.sync(@kept_path()) returned _
+  }
+
+  claim never uses files except [files.read, io.sync, io.save]
+
   path = @instructions_path()
   if read_if_present(path) == text.bytes { return }
 
   // A save that was interrupted may have left a copy that can be read, but isn't durable yet.
-  io.sync("{@folder}/kept")
+  io.sync(@kept_path())
   io.save(path, text)
 }
 
