@@ -3,13 +3,13 @@
 // A list has its revision number at both ends. A save that's cut short lacks the second, and one
 // that stops partway through overwriting an older list leaves the older number there. A file that
 // was refused may end with a newer number, so a list that could have inherited that end is refused.
-import ./syntax { Line, is_pallet_id }
+import ./syntax { Line, is_pallet_id, is_valid_id }
 import ./trailer { has_no_repeats }
 
 // `order` runs from the front of the trailer to its door.
 pub type LoadingList { pub readonly revision: u64, pub readonly order: List<Text> }
   claim has_no_repeats(@order)
-  claim every pallet in @order { is_pallet_id(pallet) }
+  claim every pallet in @order { is_valid_id(pallet) }
 
 pub type Refusal =
   | no_heading
@@ -46,7 +46,7 @@ pub spec fn valid_revision(lines: [Line]) -> u64? {
     and number_after("LIST", lines[0]) == number_after("END", lines[last])
     and every place in 1..last {
       lines[place].words.size == 1
-        and is_pallet_id(lines[place].words[0])
+        and is_valid_id(lines[place].words[0])
         and every earlier in 1..place { lines[earlier].words != lines[place].words }
     }
 

@@ -53,6 +53,15 @@ pub fn catch_up(trailer: Trailer, order: [Text]) -> List<Move> {
     }
   }
 
+  // The first move takes out the pallet at the door, unless all those inside are right.
+  claim if result.first() is some(move) {
+    if count_correct(trailer.line, order) < trailer.line.size {
+      move.action.is_unloading and trailer.line.last() == move.pallet
+    } else {
+      not move.action.is_unloading and order.get(trailer.line.size) == move.pallet
+    }
+  }
+
   // Each pallet past the correct ones is unloaded once, or loaded once, or both.
   claim result.size == trailer.line.size + order.size - 2 * count_correct(trailer.line, order)
 

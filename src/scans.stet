@@ -1,5 +1,5 @@
 // Replays the scan log, to find what's in the trailer.
-import ./syntax { Line, is_pallet_id }
+import ./syntax { Line, is_pallet_id, is_valid_id }
 import ./trailer { Trailer, has_no_repeats }
 
 // In a stocktake, someone has looked in the trailer and listed its pallets, front first.
@@ -29,6 +29,8 @@ pub data Progress { trailer: Trailer, doubt: Doubt? = none }
 pub spec data Bay { line: List<Text>, fetched: List<Text>, is_in_doubt: Bool }
 
 pub spec fn bay_after(scans: [Line]) -> Bay {
+  claim every pallet in result.line { is_valid_id(pallet) }
+
   latest = scans.last() else return Bay { line: [], fetched: [], is_in_doubt: false }
   after_scan(bay_after(scans[..scans.size - 1]), latest.words)
 }
@@ -37,7 +39,7 @@ pub spec fn after_scan(bay: Bay, words: [Text]) -> Bay {
   doubted = Bay { ..bay, is_in_doubt: true }
   keyword = words.first() else return doubted
   pallets = words[1..]
-  if any pallet in pallets { not is_pallet_id(pallet) } { return doubted }
+  if any pallet in pallets { not is_valid_id(pallet) } { return doubted }
   if keyword == "TRAILER" and has_no_repeats(pallets) {
     return Bay { line: pallets, fetched: bay.fetched + pallets, is_in_doubt: false }
   }

@@ -32,7 +32,11 @@ pub spec fn is_significant(line: Str) -> Bool { not line.is_blank() and line.tri
 
 // An ID is visible ASCII, so that two which look the same are the same.
 pub fn is_pallet_id(word: Str) -> Bool {
-  claim result == (word.bytes.first() != '#' and every byte in word.bytes { 0x20 < byte < 0x7f })
+  claim result == is_valid_id(word)
 
   not word.starts_with("#") and word.bytes.all(byte => byte is '!'..='~')
+}
+
+pub spec fn is_valid_id(word: [u8]) -> Bool {
+  word.first() != '#' and every byte in word { 0x20 < byte < 0x7f }
 }

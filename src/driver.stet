@@ -1,0 +1,60 @@
+// What a driver can rely on, from the bytes of the log to the lines that they read, and back again.
+// It joins the other modules' claims, and none of it runs.
+import ./instructions { Situation, lines_for }
+import ./lists { LoadingList }
+import ./plan { Move, catch_up, count_correct, line_after }
+import ./scans { Bay, Progress, after_scan, bay_after }
+import ./syntax { Line, is_valid_id }
+
+// The numbered lines take the trailer that the scans describe to exactly the list, and unload no
+// pallet that's right with only right ones in front of it.
+pub proof fn lines_lead_to_the_list(situation: Situation, log: [u8], list: LoadingList) {
+  spec bay = bay_after(syntax.lines(scans.whole_lines(log)))
+  spec moves = catch_up(situation.progress.trailer, list.order)
+
+  require identical(situation.progress, scans.replay(log)), situation.list == list
+  require not bay.is_in_doubt, situation.log_state is :whole | :mid_line
+
+  claim line_after(bay.line, moves) == list.order
+  claim bay.line == list.order or situation.instructions().ends_with("\n" + lines_for(moves))
+  claim every place in 0..min(bay.line.size, list.order.size) {
+    if bay.line[..place + 1] == list.order[..place + 1] {
+      every move in moves {
+        not (move.action.is_unloading and move.pallet == bay.line[place])
+      }
+    }
+  }
+}
+
+spec fn scan_of(move: Move) -> [Text] {
+  [if move.action.is_unloading { "UNLOAD" } else { "LOAD" }, move.pallet]
+}
+
+// Scanning the first move never stops the driver, and leaves one move fewer. So they get to DONE.
+pub proof fn first_move_makes_headway(
+  scanned: [Line],
+  before: Progress,
+  after: Progress,
+  list: LoadingList,
+) {
+  spec moves = catch_up(before.trailer, list.order)
+
+  require before.shows(bay_after(scanned)), before.doubt is none, not moves.is_empty()
+  require after.shows(after_scan(bay_after(scanned), scan_of(moves[0])))
+
+  claim after.doubt is none
+  claim catch_up(after.trailer, list.order).size == moves.size - 1
+
+  spec line = before.trailer.line
+  spec move = moves[0]
+  prove is_valid_id(move.pallet)
+  if move.action.is_unloading {
+    prove line.find(move.pallet) == line.size - 1
+    prove after.doubt is none and after.trailer.line == line[..line.size - 1]
+    prove count_correct(after.trailer.line, list.order) == count_correct(line, list.order)
+  } else {
+    prove not line.has(move.pallet)
+    prove after.doubt is none and after.trailer.line == line + [move.pallet]
+    prove count_correct(after.trailer.line, list.order) == line.size + 1
+  }
+}
