@@ -6,6 +6,7 @@ import server/scenarios {
   CommandResult, HostProcess, becomes_true, check_concurrent, consistently, main_host, power_loss,
   read_file, remove_file, run_command, set_disk_fault, start_command, wait, write_file,
 }
+import ./model { Model, has_repeat }
 
 // The driver has loaded two of the three pallets.
 fn with_truck(scene: fn()) {
@@ -352,5 +353,93 @@ test "a full disk leaves no stale moves, and the watcher recovers" with scenario
 
     set_disk_fault(:ok)
     expect becomes_true(3s, () => orders() == second_moves)
+  })
+}
+
+table Pallet | id: Str {
+  a          | "A"
+  b          | "B"
+  c          | "C"
+  d          | "D"
+}
+
+type Pallets = List<Pallet> where it.size <= 4
+
+type Step =
+  | save(Pallets)
+  | save_half(Pallets)
+  | save_unnumbered(Pallets)
+  | lose_list
+  | load(Pallet)
+  | unload(Pallet)
+  | take_stock(Pallets)
+  | garble
+  | cut_power
+
+type Steps = List<Step> where it.size <= 12
+
+fn ids(pallets: Pallets) -> List<Text> { pallets.map(pallet => copy pallet.id) }
+
+fn list_text(revision: Int, pallets: Pallets) -> Text {
+  "LIST {revision}\n{ids(pallets).join("\n")}\nEND {revision}"
+}
+
+// Takes the step on the machine, and in the model. `revision` is one that hasn't been used.
+fn take_step(edit expected: Model, step: Step, revision: Int) {
+  match step {
+    :save(pallets) => {
+      io.save("bay/list.txt", list_text(revision, pallets))
+      if not has_repeat(ids(pallets)) {
+        (expected.revision, expected.order) = (revision, ids(pallets))
+      }
+    }
+    :save_half(pallets) => {
+      text = list_text(revision, pallets)
+      save_partly(text[..text.size - "END {revision}".size])
+    }
+    :save_unnumbered(pallets) => io.save("bay/list.txt", list_text(expected.revision, pallets))
+    :lose_list => io.remove("bay/list.txt")
+    :load(pallet) => {
+      scan("LOAD {pallet.id}")
+      expected.load(pallet.id)
+    }
+    :unload(pallet) => {
+      scan("UNLOAD {pallet.id}")
+      expected.unload(pallet.id)
+    }
+    :take_stock(pallets) => {
+      scan("TRAILER {ids(pallets).join(" ")}")
+      expected.take_stock(ids(pallets))
+    }
+    :garble => {
+      scan("1. UNLOAD A")
+      expected.is_stopped = true
+    }
+    :cut_power => {
+      power_loss()
+      main_host().start()
+      _ = start_command("bay")
+    }
+  }
+}
+
+test "the watcher agrees with a plain model after every step" (steps: Steps) with scenarios {
+  set_time_limit(120s)
+  with_truck(() => {
+    _ = start_watcher()
+    var expected = Model { revision: 1, order: ["A", "B", "C"], line: ["A", "B"] }
+    for index, step in steps {
+      take_step(edit expected, step, index + 2)
+      wait(500ms)
+      text = read_file("bay/instructions.txt") else panic("there are always instructions")
+      (top, some(body)) = text.cut_text("\n\n") else panic("a blank line ends the heading")
+      heading = top.lines().filter(line => not line.starts_with("Note: ")).join("\n")
+      expect "{heading}\n" == expected.heading()
+      if expected.is_stopped {
+        expect body.starts_with("STOP: line ") and body.lines().size == 1
+      } else {
+        expect body == expected.orders()
+      }
+    }
   })
 }

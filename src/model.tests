@@ -1,0 +1,66 @@
+// A slow, plain version of the rules in NOTES.md. It shares no code with the program.
+
+pub data Model {
+  revision: Int,
+  order: List<Text>,
+  line: List<Text>,
+  set_aside: List<Text> = [],
+  is_stopped: Bool = false,
+}
+
+pub fn Model.load(edit self, pallet: Text) {
+  if @line.last() == pallet { return }
+  if @line.has(pallet) {
+    @is_stopped = true
+    return
+  }
+
+  @set_aside.retain(other => other != pallet)
+  @line.push(pallet)
+}
+
+pub fn Model.unload(edit self, pallet: Text) {
+  while @line.has(pallet) { @set_aside.push(@line.remove(@line.size - 1)) }
+  if not @set_aside.has(pallet) { @is_stopped = true }
+}
+
+pub fn Model.take_stock(edit self, found: [Text]) {
+  if has_repeat(found) {
+    @is_stopped = true
+    return
+  }
+
+  @set_aside = (@set_aside + @line).filter(pallet => not found.has(pallet))
+  @line = found
+  @is_stopped = false
+}
+
+pub fn has_repeat(pallets: [Text]) -> Bool { Set.of(pallets).size < pallets.size }
+
+pub fn Model.heading(self) -> Text {
+  loaded = "Loaded, front first: {named(@line)}"
+  "List: revision {@revision}\n{loaded}\nSet aside: {named(@set_aside.sorted())}\n"
+}
+
+fn named(pallets: [Text]) -> Text {
+  if pallets.is_empty() { "no pallets" } else { pallets.join(" ") }
+}
+
+// Unloads until what's left begins the order, and then loads the rest.
+pub fn Model.orders(self) -> Text {
+  var bay = copy self, moves = List<Text>()
+  while @order.first_items(bay.line.size) != bay.line {
+    pallet = copy bay.line[bay.line.size - 1]
+    fate = if @order.has(pallet) { "reload" } else { "stay behind" }
+    moves.push("UNLOAD {pallet} and SET ASIDE to {fate}")
+    bay.unload(pallet)
+  }
+
+  for pallet in @order[bay.line.size..] {
+    is_here = bay.set_aside.has(pallet)
+    moves.push(if is_here { "RELOAD {pallet}" } else { "FETCH {pallet} and load it" })
+  }
+
+  if moves.is_empty() { return "DONE: the trailer matches the list.\n" }
+  List.filled_by(moves.size, index => "{index + 1}. {moves[index]}\n").join("")
+}
