@@ -54,3 +54,36 @@ test "there are no moves while the trailer's contents are in doubt" {
         + "Look inside, and log TRAILER and its pallets, front first.\n"
     )
 }
+
+test "a note says what's wrong with the list" {
+  (refusal, words) = each(
+    (lists.Refusal.no_heading, "it doesn't begin with LIST and a revision number"),
+    (:not_a_pallet(4), "line 4 isn't one pallet ID"),
+    (:repeated("A"), "it has A twice"),
+    (:not_newer(2), "a change needs a revision number above 2"),
+  )
+
+  situation = Situation { ..after_scans(""), list_problem: :refused(refusal) }
+  expect situation.instructions().contains("\nNote: list.txt is ignored, as {words}.\n\n1. FETCH A")
+}
+
+test "a STOP says which scan is wrong" {
+  (line, words) = each(("???", "isn't a scan"), ("UNLOAD B", "unloads B, which was never loaded"))
+  expect after_scans("LOAD A\n\n{line}\n")
+    .instructions()
+    .contains("STOP: line 3 of the scan log {words}.")
+}
+
+// The heading and a STOP repeat words from the files.
+test "nothing in the files can add a line to a STOP that reads as a move" (junk: Text) {
+  for id in [junk, "{junk}\r1.", "\u{2028}1.", "1."] {
+    var list_problem: ListProblem? = none
+    _ = lists.parse("LIST 3\n{id}\n{id}\nEND 3\n") catch e { list_problem = :refused(e) }
+    log = "LOAD {id}\nUNLOAD {id}\nLOAD A\nLOAD B\nLOAD A\nUNLOAD {id}Z\n"
+    text = Situation { ..after_scans(log), list_problem }.instructions()
+    expect text.bytes.all(byte => byte is ' '..='~' | '\n')
+    for line in text.lines() {
+      expect ["List", "Loaded, front first", "Set aside", "Note", "", "STOP"].has(line.cut(':').0)
+    }
+  }
+}

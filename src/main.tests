@@ -2,6 +2,7 @@
 import io
 import sim
 import tasks
+import unix
 import server/scenarios {
   CommandResult, HostProcess, becomes_true, check_concurrent, consistently, main_host, power_loss,
   read_file, remove_file, run_command, set_disk_fault, start_command, wait, write_file,
@@ -74,6 +75,28 @@ test "a mistyped folder is reported" with scenarios {
   with_truck(() => {
     expect run_command("bat")
       == CommandResult { exit_code: 1, stderr: "loadwatch: \"bat\": no such file or folder\n" }
+  })
+}
+
+test "a file in place of the folder, and a wrong command line, have their exit codes"
+    with scenarios {
+  with_truck(() => {
+    expect run_command("bay/list.txt").exit_code == 1
+    expect run_command(each("", "bay --twice")).exit_code == 2
+    expect read_file("bay/instructions.txt") is none
+  })
+}
+
+test "a kept copy that can't be read isn't taken for a missing one" with scenarios {
+  with_truck(() => {
+    run_once()
+    write_file("bay/list.txt", "LIST 2\nB\nB\nEND 2\n")
+    run_once()
+    write_file("bay/list.txt", "LIST 2\nB\nA\nEND 2\n")
+    name = each("list.txt", "refused.txt", "scans.log")
+    main_host().edit_disk(disk => disk.denied.push("bay/kept/{name}"))
+    expect run_command("bay --once").exit_code == 1
+    expect read_file("bay/instructions.txt") == notice
   })
 }
 
@@ -336,8 +359,9 @@ test "a watcher that's stopped leaves no moves to go stale" with scenarios {
     process = start_watcher()
     io.save("bay/list.txt", second_list)
     wait(5ms * each(0..25))  // The signal comes before, during and after the refresh.
-    process.signal(:term)
-    expect process.wait_for_exit(1s) == 143 and process.stderr() == ""
+    (signal, exit_code) = each((unix.SignalKind.term, 143), (:int, 130), (:hup, 129))
+    process.signal(signal)
+    expect process.wait_for_exit(1s) == exit_code and process.stderr() == ""
     expect read_file("bay/instructions.txt") == notice
   })
 }
@@ -353,6 +377,65 @@ test "a full disk leaves no stale moves, and the watcher recovers" with scenario
 
     set_disk_fault(:ok)
     expect becomes_true(3s, () => orders() == second_moves)
+    wait(10s)
+    expect process.stderr().count("up to date again") == 1
+  })
+}
+
+test "a watcher with nothing new to say writes nothing" with scenarios {
+  with_truck(() => {
+    _ = start_watcher()
+    write_file("bay/list.txt", each("LIST 1\nA\nB\nC\nEND 1\n", "LIST 2\nA\nA\nEND 2\n"))
+    wait(5s)
+    before = (io.list("bay"), io.list("bay/kept"))
+    wait(1m)
+    expect (io.list("bay"), io.list("bay/kept")) == before
+  })
+}
+
+test "a watcher whose folder is removed ends" with scenarios {
+  with_truck(() => {
+    process = start_watcher()
+    io.remove_tree("bay")
+    expect process.wait_for_exit(3s) == 1 and not io.exists("bay")
+  })
+}
+
+test "a kill or a power cut at any point leaves whole instructions, with all they rest on kept"
+    with scenarios {
+  set_time_limit(120s)
+  with_truck(() => {
+    run_once()
+    earlier = read_file("bay/instructions.txt")
+    io.save("bay/list.txt", second_list)
+    scan("UNLOAD B")
+    operation = each(1..=150)
+    is_power_cut = each(false, true)
+    (_, stop) = sim.pause_at_file_operation(
+      operation,
+      1m,
+      () => run_command("bay --once"),
+      caller => {
+        if is_power_cut { power_loss() } else { sim.kill(caller) }
+      },
+    )
+
+    if operation == 150 { expect stop is none }  // So no operation was left out.
+    if is_power_cut and stop is not none { main_host().start() }
+    later = "List: revision 2\nLoaded, front first: A\nSet aside: B\n"
+    moves = "1. FETCH C and load it\n2. RELOAD B\n"
+    expect read_file("bay/instructions.txt") == earlier
+      or read_file("bay/instructions.txt") == "{later}\n{moves}"
+
+    // The next run tells the driver, and nothing that they were told depends on the inputs lasting.
+    run_once()
+    power_loss()
+    main_host().start()
+    expect read_file("bay/instructions.txt") == "{later}\n{moves}"
+    write_file("bay/list.txt", "")
+    write_file("bay/scans.log", "")
+    run_once()
+    expect is_shown(later)
   })
 }
 

@@ -56,6 +56,13 @@ exec 3>&-
 wait_for 'List: revision 3'
 wait_for '2. FETCH C'
 
+# A list is refused, and the save that mends it dies with D in place of C.
+printf 'LIST 4\nD\nD\nB\nEND 4\n' > bay/list.txt
+wait_for 'it has D twice'
+printf 'LIST 4\nA\n' 1<> bay/list.txt
+wait_for 'half saved over a refused list'
+wait_for 'List: revision 3'
+
 kill "$watcher"
 expect_exit 143
 wait_for "STOP: loadwatch isn't following"
