@@ -1,4 +1,5 @@
 // These tests run the real main on a simulated machine.
+import file_details
 import io
 import sim
 import tasks
@@ -327,6 +328,22 @@ test "a list that looks whole doesn't count until its writer closes it" with sce
     file.write_at(0, second_list)
     file.close()
     expect_orders(second_moves)
+  })
+}
+
+test "where Linux can't say who has the list open, its two ends decide" with scenarios {
+  with_truck(() => {
+    run_once()
+    io.remove("bay/list.txt")
+    write_file("bay/linked.txt", second_list[..12])
+    file_details.make_symlink("linked.txt", "bay/list.txt")
+    expect io.is_open_for_writing("bay/list.txt") is none
+    run_once()
+    expect orders() == first_moves
+
+    write_file("bay/linked.txt", second_list)
+    run_once()
+    expect orders() == second_moves
   })
 }
 

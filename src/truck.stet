@@ -51,6 +51,10 @@ pub fn Truck.refresh(self) {
   }
 
   claim if succeeds { Truck.publish returned _ }
+  claim if fails {
+    Truck.follow_list failed _ or Truck.follow_log failed _ or Truck.publish failed _
+  }
+
   claim never uses files except [Truck.follow_list, Truck.follow_log, Truck.publish]
 
   (list, list_problem) = @follow_list()
@@ -122,6 +126,11 @@ fn Truck.follow_list(self) -> (LoadingList?, ListProblem?) {
     }
   }
 
+  // Only trouble with kept/ makes this fail, and nothing that a planner saves.
+  claim if fails {
+    Truck.kept_list failed _ or Truck.kept_refused failed _ or io.save failed _
+  }
+
   claim never uses files except [files.read, Truck.keep_list, Truck.keep_refused]
 
   // The list in force is the kept one, or else its successor, which has then been saved.
@@ -178,7 +187,12 @@ fn Truck.read_list(self) -> List<u8> {
 fn is_finished(path: Path, contents: [u8]) -> Bool {
   claim if succeeds {
     any io.is_open_for_writing(asked) returned is_open {
-      asked == path and result == (is_open != true and read_regular_file(path) returned contents)
+      asked == path
+        and if is_open == true {
+          not result
+        } else {
+          any read_regular_file(from) returned now { from == path and result == (now == contents) }
+        }
     }
   }
 
@@ -256,6 +270,7 @@ fn Truck.follow_log(self) -> (List<u8>, LogState) {
     Truck.kept_log returned counting or io.save(@kept_log_path(), counting) returned _
   }
 
+  claim if fails { Truck.kept_log failed _ or io.save failed _ }
   claim before io.save(path, _, _) { path == @kept_log_path() }
   claim never uses files except [files.read, io.save]
 
