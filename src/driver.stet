@@ -44,17 +44,4 @@ pub proof fn first_move_makes_headway(
 
   claim after.doubt is none
   claim catch_up(after.trailer, list.order).size == moves.size - 1
-
-  spec line = before.trailer.line
-  spec move = moves[0]
-  prove is_valid_id(move.pallet)
-  if move.action.is_unloading {
-    prove line.find(move.pallet) == line.size - 1
-    prove after.doubt is none and after.trailer.line == line[..line.size - 1]
-    prove count_correct(after.trailer.line, list.order) == count_correct(line, list.order)
-  } else {
-    prove not line.has(move.pallet)
-    prove after.doubt is none and after.trailer.line == line + [move.pallet]
-    prove count_correct(after.trailer.line, list.order) == line.size + 1
-  }
 }

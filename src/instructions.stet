@@ -115,12 +115,7 @@ fn numbered(moves: [Move]) -> Text {
   claim result == lines_for(moves)
 
   var text = ""
-  for index, move in moves {
-    invariant text == lines_for(moves[..index])
-
-    text.add("{index + 1}. {worded(move)}\n")
-  }
-
+  for index, move in moves { text.add("{index + 1}. {worded(move)}\n") }
   text
 }
 

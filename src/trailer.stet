@@ -81,9 +81,6 @@ pub fn Trailer.correct_to(edit self, found: [Text]) {
 
   for place, pallet in found {
     invariant @line == found[..place]
-    invariant every other: Text {
-      @set_aside.has(other) == ((old self).was_fetched(other) and not @line.has(other))
-    }
 
     _ = @load(pallet)
   }
