@@ -24,6 +24,9 @@ pub type Truck { pub readonly folder: Path, _lock: io.Lock }
 
 // Fails with :busy if another run has the folder.
 pub fn Truck.open(folder: Path) -> Truck {
+  claim if succeeds { io.lock returned _ }
+  claim never uses files except [files.read, io.make_folders, io.lock]
+
   found = io.stat(folder) else fail io.error(folder, :missing)
   if found.kind is not :folder { fail io.error(folder, :not_folder) }
   io.make_folders("{folder}/kept")
