@@ -52,20 +52,37 @@ It runs until it gets a signal, or with `--once` writes the instructions and exi
 
 ## What's proved
 
-For any trailer and any order:
-- The planned moves only unload the pallet at the door, and end in exactly that order. No shorter series of loadings and unloadings does.
+The proofs are about one refresh, and start from the bytes that it read. They cover the calls that return, so they don't rule out a crash.
+
+**The moves,** for any log and any list:
+- If there's a list in force, and the log isn't unreadable, rewritten or in doubt, the text below the heading is DONE when the trailer matches, and otherwise exactly the planned moves, numbered in order. In every other case it begins with STOP.
+- Those moves only unload the pallet at the door, and take the trailer that the scans describe to exactly the list. No shorter series of loadings and unloadings does.
 - A pallet isn't unloaded if it and all those in front of it are right.
 - Nobody is sent to fetch a pallet that's in the trailer or set aside, or told that a listed one stays behind.
+- While the list stays the same, scanning the first move raises no doubt and leaves one move fewer.
 
-Of lists and scans:
-- Loading a pallet that's outside the trailer puts it at the door. Unloading one takes out just it and those behind it.
-- The list in force is only replaced by one that has a higher number at both ends, and no pallet twice. A file that's ignored leaves it in force.
-- Moves are planned for that list whenever there is one, unless the log is unreadable, rewritten or in doubt.
-- The scans that count always begin with those that were kept before.
+**The list:**
+- A list comes into force exactly when it's read with the same number at both ends and a different pallet on each line between, that number is above the one in force, it doesn't have both the size and the `END` number of the refused file in kept/, and its save is over. Its order is those lines.
+- A save is taken to be over when Linux doesn't report a writer, and a second reading after that gives the same bytes.
+- Any other file leaves the same list in force, and a refused one that ends with a newer number is kept once its save is over.
+
+**The scans:**
+- If the log begins with the scans that were kept, every whole line of it counts, in order, and a line without its newline doesn't. Otherwise the kept scans count, and the driver is stopped.
+- What's in the trailer, what's set aside and whether there's a doubt follow from those lines alone, by the rules in NOTES.md, which `after_scan` in src/scans.stet states. A `TRAILER` line sets aside the pallets that it leaves out.
+- Splitting either file into words drops only blank lines, comments and a byte-order mark.
+
+**The files:**
+- A refresh that succeeds leaves that text in instructions.txt, and only writes it after the list and the scans are in kept/. The only other text that's written there is the STOP that withdraws it.
+- Every save asks for a whole, durable replacement. A file that can't be read is never taken for a missing one.
+- A watcher that ends by a signal that it handles or by a failure, and a `--once` that fails, try to withdraw the instructions if they had the folder.
 
 ## What's only tested
 
-- Splitting the files into lines and words, replaying the log, wording the instructions, and passing each step's result to the next.
-- That a save which stops at any byte gives the whole new list or none of it, and that a list waits for its writer to close it.
-- That a scan under older instructions counts, with a planner and a driver working at once.
-- Everything that touches the system: events, the lock, signals, kills, power cuts and a full disk. src/main.tests simulates those, and test/ runs the built program, on up to 300,000 pallets.
+- **That half a save never looks like a whole list.** The tests cut a save at every byte, over the list in force and over a refused or half-saved one that the watcher has seen. Two kinds of half save can still pass, as nothing tells them from a whole one:
+  - one that dies while writing over a file that the watcher never saw finished, without emptying it, and whose number is the one that file ends with;
+  - one that writes its last line before its middle, and then dies or can't be seen to have the file open.
+- That the watcher refreshes after each change, and recovers from a failure. Nothing in src/watcher.stet is proved.
+- The heading, the notes and the reason after STOP, and that none of them can add a line that reads as a move.
+- That each file has the right name, and that what one refresh keeps is what the next one reads.
+- That a scan under older instructions counts, with a planner and a driver working at once. src/main.tests also compares the running watcher with a plain model, on generated saves, scans and power cuts.
+- Everything that the system does: events, the lock, signals, kills, power cuts and a full disk. src/main.tests simulates those, and test/ runs the built program, on up to 300,000 pallets.
