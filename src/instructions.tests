@@ -76,11 +76,13 @@ test "a STOP says which scan is wrong" {
 
 // The heading and a STOP repeat words from the files.
 test "nothing in the files can add a line to a STOP that reads as a move" (junk: Text) {
-  for id in [junk, "{junk}\r1.", "\u{2028}1.", "1."] {
+  for id in [junk, "{junk}\r1.", "\u{2028}1.", "1.", "\nTRAILER"] {
     var list_problem: ListProblem? = none
     _ = lists.parse("LIST 3\n{id}\n{id}\nEND 3\n") catch e { list_problem = :refused(e) }
     log = "LOAD {id}\nUNLOAD {id}\nLOAD A\nLOAD B\nLOAD A\nUNLOAD {id}Z\n"
-    text = Situation { ..after_scans(log), list_problem }.instructions()
+
+    // With no list, it's a STOP even if the junk holds a TRAILER line that settles the doubt.
+    text = Situation { ..after_scans(log), list: none, list_problem }.instructions()
     expect text.bytes.all(byte => byte is ' '..='~' | '\n')
     for line in text.lines() {
       expect ["List", "Loaded, front first", "Set aside", "Note", "", "STOP"].has(line.cut(':').0)
