@@ -135,6 +135,10 @@ fn Truck.follow_list(self) -> (LoadingList?, ListProblem?) {
   }
 
   claim never uses files except [files.read, Truck.keep_list, Truck.keep_refused]
+  claim never uses files except [files.read, io.save]
+  claim before io.save(to, saved, _) {
+    to == @refused_path() or (to == @kept_list_path() and would_take_over(saved))
+  }
 
   // The list in force is the kept one, or else its successor, which has then been saved.
   claim if succeeds {
