@@ -147,6 +147,22 @@ test "half a save over a refused or half-saved list sends nobody to unload" with
   })
 }
 
+test "a refused list doesn't block its END number after another list has replaced it"
+    with scenarios {
+  with_truck(() => {
+    for list in [
+      "LIST 2\nA\nB\nD\nEND 4\n",
+      "LIST 3\nA\nB\nD\nEND 3\n",
+      "LIST 4\nA\nB\nE\nEND 4\n",
+    ] {
+      write_file("bay/list.txt", list)
+      run_once()
+    }
+
+    expect orders() == "1. FETCH E and load it\n"
+  })
+}
+
 test "a log that loses or changes scans stops the driver until they're back" with scenarios {
   with_truck(() => {
     run_once()
