@@ -485,6 +485,7 @@ type Step =
   | save(Pallets)
   | save_half(Pallets)
   | save_unnumbered(Pallets)
+  | save_after_wrong_end(Pallets)
   | lose_list
   | load(Pallet)
   | unload(Pallet)
@@ -514,6 +515,12 @@ fn take_step(edit expected: Model, step: Step, revision: Int) {
       save_partly(text[..text.size - "END {revision}".size])
     }
     :save_unnumbered(pallets) => io.save("bay/list.txt", list_text(expected.revision, pallets))
+    :save_after_wrong_end(pallets) => {
+      text = list_text(revision, pallets)
+      io.save("bay/list.txt", text.replace("END {revision}", "END {revision + 1}"))
+      wait(500ms)
+      take_step(edit expected, :save(pallets), revision)
+    }
     :lose_list => io.remove("bay/list.txt")
     :load(pallet) => {
       scan("LOAD {pallet.id}")

@@ -122,6 +122,12 @@ fn Truck.follow_list(self) -> (LoadingList?, ListProblem?) {
       }
   }
 
+  // It's forgotten once the list in force has replaced it, as no save can then inherit its end.
+  claim if succeeds and result.1 is none {
+    any Truck.kept_refused(_) returned refused { refused.is_empty() }
+      or any Truck.keep_refused(_, saved) returned _ { saved.is_empty() }
+  }
+
   // If the planners' file isn't the list in force, there's a note.
   claim if succeeds and result.1 is none {
     any Truck.read_list(_) returned contents {
