@@ -72,7 +72,8 @@ pub spec fn takes_over(in_force: LoadingList?, refused: [u8], contents: [u8]) ->
 }
 
 // Returns the list that takes over from the one in force, or none if it's that same list.
-// `refused` is the last refused file for which `has_newer_end` held, and is empty if there's none.
+// `refused` is the last refused file for which `has_newer_end` held. It's empty if there's been
+// none since the planners' file was last the list in force.
 pub fn successor(in_force: LoadingList?, refused: [u8], contents: [u8]) -> LoadingList? {
   claim if succeeds and result is some(next) and in_force is some(last) {
     next.revision > last.revision

@@ -111,7 +111,10 @@ fn Truck.follow_list(self) -> (LoadingList?, ListProblem?) {
   }
 
   // A refused file whose end could pass for a newer list's is remembered once its save is over.
-  claim before Truck.keep_refused(_, saved) { is_finished(@list_path(), saved) returned true }
+  claim before Truck.keep_refused(_, saved) {
+    saved.is_empty() or is_finished(@list_path(), saved) returned true
+  }
+
   claim if succeeds {
     Truck.read_list failed _
       or any Truck.read_list(_) returned contents {
@@ -126,6 +129,11 @@ fn Truck.follow_list(self) -> (LoadingList?, ListProblem?) {
   claim if succeeds and result.1 is none {
     any Truck.kept_refused(_) returned refused { refused.is_empty() }
       or any Truck.keep_refused(_, saved) returned _ { saved.is_empty() }
+  }
+
+  // Until then, only another file with such an end takes its place.
+  claim if succeeds and result.1 is not none {
+    every Truck.keep_refused(_, saved) returned _ { lists.has_newer_end(result.0, saved) }
   }
 
   // If the planners' file isn't the list in force, there's a note.
@@ -169,12 +177,13 @@ fn Truck.follow_list(self) -> (LoadingList?, ListProblem?) {
     return (in_force, :refused(refusal))
   }
 
-  if successor is none { return (in_force, none) }
+  if successor is none and refused.is_empty() { return (in_force, none) }
   finished = is_finished(path, contents) catch e { return (in_force, :unreadable(e.reason)) }
   if not finished { return (in_force, :being_saved) }
 
-  @keep_list(contents)
-  (successor, none)
+  if successor is not none { @keep_list(contents) }
+  if not refused.is_empty() { @keep_refused([]) }
+  (successor else in_force, none)
 }
 
 spec fn would_take_over(contents: [u8]) -> Bool {
