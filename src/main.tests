@@ -147,6 +147,18 @@ test "half a save over a refused or half-saved list sends nobody to unload" with
   })
 }
 
+test "half a save that began by setting the file's size sends nobody to unload" with scenarios {
+  with_truck(() => {
+    run_once()
+    write_file("bay/list.txt", "LIST 2\nD\nD\nC\nEND 2\n\n")
+    run_once()
+    io.open_to_write("bay/list.txt").resize("LIST 2\nA\nB\nC\nEND 2\n".size)
+    save_partly("LIST 2\nA\n")
+    run_once()
+    expect orders() == first_moves
+  })
+}
+
 test "a refused list doesn't block its END number after another list has replaced it"
     with scenarios {
   with_truck(() => {
