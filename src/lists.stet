@@ -81,6 +81,16 @@ pub fn successor(in_force: LoadingList?, refused: [u8], contents: [u8]) -> Loadi
 
   claim (succeeds and result is not none) == takes_over(in_force, refused, contents)
 
+  // A save over the refused file that stops short of the file's end can't use that file's number,
+  // wherever it stops, and even if it first cut off something that came after that END.
+  claim every written in 0..contents.size {
+    if contents.size <= refused.size and contents[written..] == refused[written..contents.size] {
+      if succeeds and result is some(next) {
+        not ends_with_revision(syntax.lines(refused[..contents.size]), next.revision)
+      }
+    }
+  }
+
   // Unless the file is refused, the list that's then in force is the one that it gives.
   claim if succeeds {
     (result else in_force) is some(list) and spell_out(syntax.lines(contents), list)

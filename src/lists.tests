@@ -128,3 +128,19 @@ test "half a save over a refused or half-saved list never comes into force" {
     }
   }
 }
+
+test "half a save that first sets the size of a refused list never comes into force" {
+  start = Seen { in_force: parse("LIST 1\nA\nC\nEND 1\n") }
+  ending = each("", "\n", "\r\n", "\n\n", "0\n", "\n# x\n", "\nC\n", "\nEND 1\n")
+  file = "LIST 0\n{bodies[each(0..bodies.size)]}END 2{ending}".into_bytes()
+  seen = start.after(file)
+
+  for body in bodies {
+    second = "LIST 2\n{body}END 2\n".into_bytes()
+    resized = written_over(List.filled(second.size, u8(0)), file.first_items(second.size))
+    for size in 0..=second.size {
+      in_force = seen.after(written_over(resized, second[..size])).in_force
+      expect in_force == start.in_force or in_force == parse(second)
+    }
+  }
+}
