@@ -62,9 +62,9 @@ The proofs are about one refresh, and start from the bytes that it read. They co
 - While the list stays the same, scanning the first move raises no doubt and leaves one move fewer.
 
 **The list:**
-- A list comes into force exactly when it's read with the same number at both ends and a different pallet on each line between, that number is above the one in force, it doesn't have both the size and the `END` number of the refused file in kept/, and its save is over. Its order is those lines.
+- A list comes into force exactly when it's read with the same number at both ends and a different pallet on each line between, that number is above the one in force, the refused file in kept/, cut to its size, doesn't end with the same `END` number and the same byte, and its save is over. Its order is those lines.
 - A save is taken to be over when Linux doesn't report a writer, and a second reading after that gives the same bytes.
-- Any other file leaves the same list in force, and a refused one that ends with a newer number is kept once its save is over.
+- Any other file leaves the same list in force, and a refused one that has a newer `END` number is kept once its save is over. It's forgotten when list.txt is the list in force again.
 
 **The scans:**
 - If the log begins with the scans that were kept, every whole line of it counts, in order, and a line without its newline doesn't. Otherwise the kept scans count, and the driver is stopped.

@@ -2,7 +2,7 @@
 //
 // A list has its revision number at both ends. A save that's cut short lacks the second, and one
 // that stops partway through overwriting an older list leaves the older number there. A file that
-// was refused may end with a newer number, so a list that could have inherited that end is refused.
+// was refused may have a newer END number, so a list that could have inherited that end is refused.
 import ./syntax { Line, is_pallet_id, is_valid_id }
 import ./trailer { has_no_repeats }
 
@@ -68,7 +68,8 @@ pub spec fn ends_with_revision(lines: [Line], revision: u64) -> Bool {
 pub spec fn takes_over(in_force: LoadingList?, refused: [u8], contents: [u8]) -> Bool {
   valid_revision(syntax.lines(contents)) is some(revision)
     and (if in_force is some(current) { revision > current.revision })
-    and not (contents.size == refused.size and ends_with_revision(syntax.lines(refused), revision))
+    and not (refused.get(contents.size - 1) == contents.last()
+      and ends_with_revision(syntax.lines(refused.first_items(contents.size)), revision))
 }
 
 // Returns the list that takes over from the one in force, or none if it's that same list.
@@ -102,8 +103,10 @@ pub fn successor(in_force: LoadingList?, refused: [u8], contents: [u8]) -> Loadi
     if saved.revision <= current.revision { fail Refusal.not_newer(current.revision) }
   }
 
-  // A save that dies before it reaches the old end leaves the file's size as it was.
-  if contents.size == refused.size and end_revision(refused) == saved.revision {
+  // A save that dies before it reaches the end leaves the old last byte. It may have begun by
+  // cutting the file to its new size.
+  if refused.get(contents.size - 1) == contents.last()
+      and end_revision(refused.first_items(contents.size)) == saved.revision {
     fail Refusal.same_end_as_refused(saved.revision)
   }
 
@@ -112,14 +115,18 @@ pub fn successor(in_force: LoadingList?, refused: [u8], contents: [u8]) -> Loadi
 
 // Whether half a save over this file could pass for a list that's newer than the one in force.
 pub fn has_newer_end(in_force: LoadingList?, contents: [u8]) -> Bool {
-  claim result
-    == (syntax.lines(contents).last() is some(last)
-      and number_after("END", last) is some(number)
-      and (if in_force is some(list) { number > list.revision }))
+  claim result == any line in syntax.lines(contents) {
+    number_after("END", line) is some(number)
+      and (if in_force is some(list) { number > list.revision })
+  }
 
-  revision = end_revision(contents) else return false
-  current = in_force else return true
-  revision > current.revision
+  for line in syntax.lines(contents) {
+    revision = revision_after("END", line) else continue
+    current = in_force else return true
+    if revision > current.revision { return true }
+  }
+
+  false
 }
 
 fn end_revision(contents: [u8]) -> u64? { revision_after("END", try syntax.lines(contents).last()) }

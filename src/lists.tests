@@ -32,13 +32,15 @@ test "only a higher revision takes over" {
   expect successor(in_force, [], "LIST 8\nB\nEND 8") fails :not_newer(9)
 }
 
-test "a list is refused only if it has both the number and the size of a refused one" {
+test "a list is refused only if a refused one had the same END where it ends" {
   in_force = each(none, parse("LIST 1\nA\nEND 1"))
   refused = "LIST 2\nA\nA\nEND 2"
   expect has_newer_end(in_force, refused)
   expect successor(in_force, refused, "LIST 2\nA\nB\nEND 2") fails :same_end_as_refused(2)
   expect successor(in_force, refused, "LIST 3\nA\nB\nEND 3")?.revision == 3
   expect successor(in_force, refused, "LIST 2\nA\nEND 2")?.revision == 2
+  expect successor(in_force, refused, "LIST 2\nA\nBB\nEND 2")?.revision == 2
+  expect successor(in_force, "LIST 2\nA B\nEND 2\n", "LIST 2\nAB\nEND 2\n")?.revision == 2
 }
 
 // Pieces of these can pass for each other, or for the list's ends.
@@ -137,10 +139,11 @@ test "half a save that first sets the size of a refused list never comes into fo
 
   for body in bodies {
     second = "LIST 2\n{body}END 2\n".into_bytes()
+    whole_second: LoadingList? = parse(second) catch _ { none }
     resized = written_over(List.filled(second.size, u8(0)), file.first_items(second.size))
     for size in 0..=second.size {
       in_force = seen.after(written_over(resized, second[..size])).in_force
-      expect in_force == start.in_force or in_force == parse(second)
+      expect in_force == start.in_force or in_force == whole_second
     }
   }
 }
