@@ -204,6 +204,14 @@ test "half a scan isn't counted or kept until its line ends" with scenarios {
   })
 }
 
+test "a scan that runs on from an unended TRAILER line stops the driver" with scenarios {
+  with_truck(() => {
+    write_file("bay/scans.log", "LOAD A\nLOAD B\nTRAILER A B" + "LOAD C\n")
+    run_once()
+    expect orders()?.starts_with("STOP: line 3 of the scan log isn't a scan") == true
+  })
+}
+
 test "a damaged copy of the list is reported" with scenarios {
   with_truck(() => {
     write_file("bay/kept/list.txt", "LIST 7\n")
