@@ -15,6 +15,21 @@ test "a line that isn't a scan raises a doubt, and later scans still count" {
   expect progress.doubt == :garbled(2) and progress.trailer.line == ["A", "D"]
 }
 
+test "a scan of a pallet that runs on from any part of another scan raises a doubt" {
+  samples = ["LOAD C", "UNLOAD B", "TRAILER D", "TRAILER A B", "TRAILER E F G"]
+  for first in samples {
+    for second in samples {
+      for size in 1..=first.size + 1 {
+        line = "{first} "[..size] + second
+
+        // Nothing can tell "UN" and "LOAD C" from one scan.
+        doubt: Doubt = if line == "UNLOAD C" { :never_loaded(3, "C") } else { :garbled(3) }
+        expect replay("LOAD A\nLOAD B\n{line}\n").doubt == doubt
+      }
+    }
+  }
+}
+
 expect replay("LOAD A\nLOAD B\nLOAD A\n").doubt == :already_inside(3, "A")
 expect replay("LOAD A\nUNLOAD B\n").doubt == :never_loaded(2, "B")
 
