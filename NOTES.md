@@ -25,5 +25,6 @@
 - Unloading a pallet from further in also sets aside those behind it, since they had to come out first.
 - Loading a pallet that's already further in, or unloading one that was never loaded, can't be true, and stops the driver.
 - Pallets that were thought to be inside, and that a `TRAILER` line leaves out, count as set aside.
+- A `TRAILER` line is garbled if another scan may have run on from it: one of its IDs ends in `TRAILER`, or its last but one ends in `LOAD`. If those really are the IDs, end the line before that pallet and log the rest with `LOAD`.
 - A change that Linux doesn't report, as on a network share, is found in about two seconds.
 - A watcher that exits or can't save replaces the moves with STOP, or removes the file if even that can't be written. After a failed save it keeps trying. SIGKILL or a power cut leaves the last instructions until it starts again.

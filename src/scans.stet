@@ -40,7 +40,7 @@ pub spec fn after_scan(bay: Bay, words: [Text]) -> Bay {
   keyword = words.first() else return doubted
   pallets = words[1..]
   if any pallet in pallets { not is_valid_id(pallet) } { return doubted }
-  if keyword == "TRAILER" and has_no_repeats(pallets) {
+  if keyword == "TRAILER" and has_no_repeats(pallets) and not hides_a_scan(pallets) {
     return Bay { line: pallets, fetched: bay.fetched + pallets, is_in_doubt: false }
   }
 
@@ -116,10 +116,16 @@ fn parse(words: [Text]) -> Scan? {
   match keyword {
     "LOAD" if pallets.size == 1 => :load(pallets[0])
     "UNLOAD" if pallets.size == 1 => :unload(pallets[0])
-    "TRAILER" => {
+    "TRAILER" if not hides_a_scan(pallets) => {
       distinct = Set.of(pallets).keys()
       if distinct.size == pallets.size { :stocktake(distinct) } else { none }
     }
     else => none
   }
+}
+
+// If a TRAILER line isn't ended, the next scan runs on from it, as in "TRAILER A BLOAD C".
+pub fn hides_a_scan(words: [Text]) -> Bool {
+  words.any(word => word.ends_with("TRAILER"))
+    or (words.size >= 2 and words[words.size - 2].ends_with("LOAD"))
 }

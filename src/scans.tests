@@ -40,3 +40,9 @@ test "a stocktake settles a doubt" {
 }
 
 expect replay("LOAD A\n???\nTRAILER\n") == replay("LOAD A\nUNLOAD A\n")
+
+test "a pallet whose ID ends like a keyword can still be loaded and counted" {
+  log = each("TRAILER PAYLOAD\nLOAD XTRAILER\nLOAD B\n", "LOAD PAYLOAD\nLOAD XTRAILER\nLOAD B\n")
+  expect replay(log).doubt is none and replay(log).trailer.line == ["PAYLOAD", "XTRAILER", "B"]
+  expect replay("TRAILER PAYLOAD LOAD1 TRAILER2\n").doubt is none
+}
