@@ -412,7 +412,8 @@ test "a watcher that's stopped leaves no moves to go stale" with scenarios {
     process = start_watcher()
     io.save("bay/list.txt", second_list)
     wait(5ms * each(0..25))  // The signal comes before, during and after the refresh.
-    (signal, exit_code) = each((unix.SignalKind.term, 143), (:int, 130), (:hup, 129))
+    (signal, exit_code) =
+      each((unix.SignalKind.term, 143), (:int, 130), (:hup, 129), (:quit, 131), (:xcpu, 152))
     process.signal(signal)
     expect process.wait_for_exit(1s) == exit_code and process.stderr() == ""
     expect read_file("bay/instructions.txt") == notice
