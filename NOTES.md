@@ -27,4 +27,4 @@
 - Pallets that were thought to be inside, and that a `TRAILER` line leaves out, count as set aside.
 - A `TRAILER` line is garbled if another scan may have run on from it: one of its IDs ends in `TRAILER`, or its last but one ends in `LOAD`. If those really are the IDs, end the line before that pallet and log the rest with `LOAD`.
 - A change that Linux doesn't report, as on a network share, is found in about two seconds.
-- A watcher that exits or can't save replaces the moves with STOP, or removes the file if even that can't be written. After a failed save it keeps trying. SIGKILL or a power cut leaves the last instructions until it starts again.
+- A watcher that exits or can't save replaces the moves with STOP, or removes the file if even that can't be written. After a failed save it keeps trying. SIGINT, SIGTERM, SIGHUP, SIGQUIT and SIGXCPU count as exits. Any other signal that kills or suspends it, a power cut or running out of memory leaves the last instructions until it starts again.

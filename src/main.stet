@@ -6,6 +6,7 @@ import cli
 import io
 import sockets
 import tasks
+import unix
 import ./truck { Truck }
 import ./watcher
 
@@ -17,6 +18,7 @@ data Options {
 
 Options is cli.Cli { folder as "FOLDER" }
 
+const stop_signals: List<unix.SignalKind> = [:int, :term, :hup, :quit, :xcpu]
 const shutdown_grace = 5s
 
 // No other code can get round the claims in truck.stet. Every file is replaced whole, and durably.
@@ -48,7 +50,7 @@ fn sign_off(opened: Truck) {
 
 fn main() -> u8 {
   options = cli.read<Options>("loadwatch") catch e { return cli.report(e) }
-  (exit_code, received) = sockets.until_signal([:int, :term, :hup], shutdown_grace, () => {
+  (exit_code, received) = sockets.until_signal(stop_signals, shutdown_grace, () => {
     // A signal also makes file calls fail, which isn't worth reporting.
     run(options) catch e {
       if tasks.is_canceled() { 1 } else { io.report(1, "loadwatch: {e}") }
