@@ -367,17 +367,39 @@ test "a list that looks whole doesn't count until its writer closes it" with sce
   })
 }
 
-test "where Linux can't say who has the list open, its two ends decide" with scenarios {
+test "a list behind a symbolic link doesn't count until its writer closes it" with scenarios {
   with_truck(() => {
     run_once()
     io.remove("bay/list.txt")
     write_file("bay/linked.txt", second_list[..12])
     file_details.make_symlink("linked.txt", "bay/list.txt")
+    run_once()
+    expect orders() == first_moves
+
+    file = io.open_to_write("bay/list.txt")
+    file.write_at(0, "LIST 2\nX\nB\nC\nEND 2\n")
+    run_once()
+    expect orders() == first_moves
+
+    file.write_at(0, second_list)
+    file.close()
+    run_once()
+    expect orders() == second_moves
+  })
+}
+
+test "where Linux can't say who has the list open, its two ends decide" with scenarios {
+  with_truck(() => {
+    file_details.chown("bay/list.txt", 1001, none)
+    main_host().edit_disk(disk => { disk.user = 1000 })
+    run_once()
+    io.open_to_write("bay/list.txt").resize(0)
+    save_partly(second_list[..12])
     expect io.is_open_for_writing("bay/list.txt") is none
     run_once()
     expect orders() == first_moves
 
-    write_file("bay/linked.txt", second_list)
+    save_partly(second_list)
     run_once()
     expect orders() == second_moves
   })
