@@ -18,7 +18,7 @@
 ## Other rules
 - A pallet ID is one word of visible ASCII, and its case matters. Both files may have blank lines, comment lines that begin with `#`, CR LF and a byte-order mark.
 - A list with no pallets is valid, and empties the trailer. A log that has never existed means that nothing is loaded.
-- A list doesn't count while a program has it open for writing. Linux only tells that to the file's owner or root, on a local disk, and not if list.txt is a symbolic link. Elsewhere the list's two ends decide alone, which is enough for a save that has a new number and is written from start to end.
+- A list doesn't count while a program has it open for writing. Linux only tells that to the file's owner or root, on a local disk. Elsewhere the list's two ends decide alone, which is enough for a save that has a new number and is written from start to end.
 - The last refused file that has an `END` line with a number above the one in force is remembered. A list is refused if that file, cut to the list's size, ends with the same `END` number and the same byte. A file isn't remembered for this while a program has it open for writing, and it's forgotten once list.txt is the list in force again.
 - A revision that's saved over before the watcher has read it never comes into force.
 - Loading the pallet that's at the door, or unloading one that's set aside, is a double scan and changes nothing.

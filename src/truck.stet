@@ -2,6 +2,7 @@
 //
 // Its subfolder kept/ has copies of the list in force, a refused list and the scans that were
 // counted, which are saved before the driver is told anything that depends on them.
+import file_details
 import io
 import ./instructions { ListProblem, LogState, Situation }
 import ./lists { LoadingList }
@@ -94,7 +95,7 @@ fn Truck.follow_list(self) -> (LoadingList?, ListProblem?) {
 
   // Only a valid, newer list whose save is over is ever kept.
   claim before Truck.keep_list(_, saved) {
-    is_finished(@list_path(), saved) returned true and would_take_over(saved)
+    Truck.is_finished(_, saved) returned true and would_take_over(saved)
   }
 
   // Such a list always comes into force, and is kept.
@@ -103,7 +104,7 @@ fn Truck.follow_list(self) -> (LoadingList?, ListProblem?) {
     Truck.read_list failed _
       or any Truck.read_list(_) returned contents {
         not would_take_over(contents)
-          or is_unconfirmed(@list_path(), contents)
+          or is_unconfirmed(contents)
           or (Truck.keep_list(_, contents) returned _
             and result.0 is some(list)
             and lists.spell_out(syntax.lines(contents), list))
@@ -112,14 +113,14 @@ fn Truck.follow_list(self) -> (LoadingList?, ListProblem?) {
 
   // A refused file whose end could pass for a newer list's is remembered once its save is over.
   claim before Truck.keep_refused(_, saved) {
-    saved.is_empty() or is_finished(@list_path(), saved) returned true
+    saved.is_empty() or Truck.is_finished(_, saved) returned true
   }
 
   claim if succeeds {
     Truck.read_list failed _
       or any Truck.read_list(_) returned contents {
         not lists.has_newer_end(result.0, contents)
-          or is_unconfirmed(@list_path(), contents)
+          or is_unconfirmed(contents)
           or Truck.kept_refused returned contents
           or Truck.keep_refused(_, contents) returned _
       }
@@ -165,12 +166,11 @@ fn Truck.follow_list(self) -> (LoadingList?, ListProblem?) {
 
   in_force = @kept_list()
   refused = @kept_refused()
-  path = @list_path()
   contents = @read_list() catch e { return (in_force, :unreadable(e.reason)) }
   successor = lists.successor(in_force, refused, contents) catch refusal {
     if contents != refused and lists.has_newer_end(in_force, contents) {
       // A writer that's still at work may yet fill in the middle, and that list has to count.
-      finished = is_finished(path, contents) catch e { return (in_force, :unreadable(e.reason)) }
+      finished = @is_finished(contents) catch e { return (in_force, :unreadable(e.reason)) }
       if finished { @keep_refused(contents) }
     }
 
@@ -178,7 +178,7 @@ fn Truck.follow_list(self) -> (LoadingList?, ListProblem?) {
   }
 
   if successor is none and refused.is_empty() { return (in_force, none) }
-  finished = is_finished(path, contents) catch e { return (in_force, :unreadable(e.reason)) }
+  finished = @is_finished(contents) catch e { return (in_force, :unreadable(e.reason)) }
   if not finished { return (in_force, :being_saved) }
 
   if successor is not none { @keep_list(contents) }
@@ -192,8 +192,8 @@ spec fn would_take_over(contents: [u8]) -> Bool {
   }
 }
 
-spec fn is_unconfirmed(path: Path, contents: [u8]) -> Bool {
-  is_finished(path, contents) returned false or is_finished(path, contents) failed _
+spec fn is_unconfirmed(contents: [u8]) -> Bool {
+  Truck.is_finished(_, contents) returned false or Truck.is_finished(_, contents) failed _
 }
 
 fn Truck.read_list(self) -> List<u8> {
@@ -206,25 +206,34 @@ fn Truck.read_list(self) -> List<u8> {
 // A writer that fills in a list's ends before its middle can make it look whole too soon. If one
 // was at work when `contents` was read, it either has the file open still or has changed it since.
 // Where Linux can't say who has a file open, this relies on the list's ends.
-fn is_finished(path: Path, contents: [u8]) -> Bool {
+fn Truck.is_finished(self, contents: [u8]) -> Bool {
   claim if succeeds {
-    any io.is_open_for_writing(asked) returned is_open {
-      asked == path
-        and if is_open == true {
-          not result
-        } else {
-          any read_regular_file(from) returned now { from == path and result == (now == contents) }
+    any io.is_open_for_writing(_) returned is_open {
+      if is_open == true {
+        not result
+      } else {
+        any read_regular_file(from) returned now {
+          from == @list_path() and result == (now == contents)
         }
+      }
     }
   }
 
-  // In the other order, a writer could change the file and close it between the two.
-  claim before read_regular_file(_) { io.is_open_for_writing(path) returned _ }
-  claim if fails {
-    io.is_open_for_writing failed _ or read_regular_file failed _
+  // The question is about the list itself, since there's no answer for a link to it.
+  claim before io.is_open_for_writing(asked) {
+    file_details.resolve_inside(@folder, list_name, :follow) returned asked
   }
 
-  io.is_open_for_writing(path) != true and read_regular_file(path) == contents
+  // In the other order, a writer could change the file and close it between the two.
+  claim before read_regular_file(_) { io.is_open_for_writing returned _ }
+  claim if fails {
+    file_details.resolve_inside failed _
+      or io.is_open_for_writing failed _
+      or read_regular_file failed _
+  }
+
+  target = file_details.resolve_inside(@folder, list_name, :follow)
+  io.is_open_for_writing(target) != true and read_regular_file(@list_path()) == contents
 }
 
 fn Truck.kept_list(self) -> LoadingList? {
