@@ -477,6 +477,42 @@ test "a watcher whose folder is removed ends" with scenarios {
   })
 }
 
+test "a watcher whose folder is filed away leaves the next truck's instructions alone"
+    with scenarios {
+  with_truck(() => {
+    write_file("next/list.txt", "LIST 1\nX\nEND 1\n")
+    expect run_command("next --once") == CommandResult {}
+    process = start_watcher()
+    expect io.swap("bay", "next")
+    expect process.wait_for_exit(3s) == 1
+    expect orders() == "1. FETCH X and load it\n"
+  })
+}
+
+test "a second watcher is turned away even if kept/ has been removed" with scenarios {
+  with_truck(() => {
+    _ = start_watcher()
+    io.remove_tree("bay/kept")
+    expect run_command("bay --once")
+      == CommandResult { exit_code: 1, stderr: "loadwatch: another loadwatch is using bay\n" }
+  })
+}
+
+test "a link in place of what loadwatch writes doesn't make it write elsewhere" with scenarios {
+  with_truck(() => {
+    write_file("other/list.txt", second_list)
+    if each(false, true) {
+      file_details.make_symlink("../other/list.txt", "bay/instructions.txt")
+    } else {
+      file_details.make_symlink("../other", "bay/kept")
+    }
+
+    run = run_command("bay --once")
+    expect read_file("other/list.txt") == second_list and io.list_names("other") == ["list.txt"]
+    expect run.exit_code == 1 and is_withdrawn()
+  })
+}
+
 test "a kill or a power cut at any point leaves whole instructions, with all they rest on kept"
     with scenarios {
   set_time_limit(120s)
