@@ -489,6 +489,34 @@ test "a watcher whose folder is filed away leaves the next truck's instructions 
   })
 }
 
+test "two trucks that trade names at any point of a run get nothing of each other's"
+    with scenarios {
+  set_time_limit(120s)
+  with_truck(() => {
+    write_file("next/list.txt", "LIST 1\nX\nEND 1\n")
+    expect run_command("next --once") == CommandResult {}
+    run_once()
+    io.save("bay/list.txt", second_list)
+    scan("UNLOAD B")
+    operation = each(1..=250)
+    (_, trade) = sim.pause_at_file_operation(
+      operation,
+      1m,
+      () => run_command("bay --once"),
+      _ => io.swap("bay", "next"),
+    )
+
+    if operation == 250 { expect trade is none }  // So no operation was left out.
+    if trade is not none { expect io.swap("bay", "next") }
+    expect io.list_names("next/kept") == ["list.txt"]
+    expect read_file("next/kept/list.txt") == read_file("next/list.txt")
+    expect read_file("next/instructions.txt")?.ends_with("\n\n1. FETCH X and load it\n") == true
+    expect orders() == "1. FETCH C and load it\n2. RELOAD B\n" or orders() == first_moves
+    run_once()
+    expect orders() == "1. FETCH C and load it\n2. RELOAD B\n"
+  })
+}
+
 test "a second watcher is turned away even if kept/ has been removed" with scenarios {
   with_truck(() => {
     _ = start_watcher()
