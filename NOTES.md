@@ -27,4 +27,6 @@
 - Pallets that were thought to be inside, and that a `TRAILER` line leaves out, count as set aside.
 - A `TRAILER` line is garbled if another scan may have run on from it: one of its IDs ends in `TRAILER`, or its last but one ends in `LOAD`. If those really are the IDs, end the line before that pallet and log the rest with `LOAD`.
 - A change that Linux doesn't report, as on a network share, is found in about two seconds.
+- list.txt and scans.log may be symbolic links to other files in the folder. Nothing is written through a link: one at instructions.txt is removed, and one at kept/ is an error.
+- A run keeps to the folder that it opened. A watcher exits with 1 if that folder or its kept/ is moved or removed, or its path comes to lead elsewhere.
 - A watcher that exits or can't save replaces the moves with STOP, or removes the file if even that can't be written. After a failed save it keeps trying. SIGINT, SIGTERM, SIGHUP, SIGQUIT and SIGXCPU count as exits. Any other signal that kills or suspends it, a power cut or running out of memory leaves the last instructions until it starts again.

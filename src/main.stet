@@ -23,7 +23,7 @@ const shutdown_grace = 5s
 
 // No other code can get round the claims in truck.stet. Every file is replaced whole, and durably.
 claim never uses files except [files.read, Truck.open, Truck.refresh, Truck.withdraw]
-claim before io.save(_, _, durable) { durable }
+claim before io.Folder.save(durable: is_durable) { is_durable }
 
 fn run(options: Options) -> u8 {
   // A run that has the folder tries to withdraw its instructions, unless it's a good `--once`.

@@ -489,6 +489,19 @@ test "a watcher whose folder is filed away leaves the next truck's instructions 
   })
 }
 
+test "a watcher ends when a link to its folder is pointed at the next truck" with scenarios {
+  with_truck(() => {
+    write_file("next/list.txt", second_list)
+    file_details.make_symlink("bay", "current")
+    file_details.make_symlink("next", "upcoming")
+    process = start_command("current")
+    expect_orders(first_moves)
+    io.rename("upcoming", "current")
+    expect process.wait_for_exit(3s) == 1
+    expect read_file("bay/instructions.txt") == notice and io.list_names("next") == ["list.txt"]
+  })
+}
+
 test "two trucks that trade names at any point of a run get nothing of each other's"
     with scenarios {
   set_time_limit(120s)
@@ -517,12 +530,14 @@ test "two trucks that trade names at any point of a run get nothing of each othe
   })
 }
 
-test "a second watcher is turned away even if kept/ has been removed" with scenarios {
+test "if kept/ is removed and a second watcher starts, only the second goes on" with scenarios {
   with_truck(() => {
-    _ = start_watcher()
+    first = start_watcher()
     io.remove_tree("bay/kept")
-    expect run_command("bay --once")
-      == CommandResult { exit_code: 1, stderr: "loadwatch: another loadwatch is using bay\n" }
+    second = start_command("bay")
+    expect first.wait_for_exit(3s) == 1
+    wait(3s)
+    expect second.exit_code() is none and orders() == first_moves
   })
 }
 

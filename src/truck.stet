@@ -3,7 +3,7 @@
 // Its subfolder kept/ has copies of the list in force, a refused list and the scans that were
 // counted, which are saved before the driver is told anything that depends on them.
 import file_details
-import io
+import io { Folder }
 import ./instructions { ListProblem, LogState, Situation }
 import ./lists { LoadingList }
 import ./scans
@@ -11,6 +11,11 @@ import ./syntax
 
 pub const list_name = "list.txt"
 pub const log_name = "scans.log"
+const instructions_name = "instructions.txt"
+const kept_name = "kept"
+const kept_list_name = "kept/list.txt"
+const refused_name = "kept/refused.txt"
+const kept_log_name = "kept/scans.log"
 
 // What's in kept/ isn't a list that this program could have put there.
 pub data DamagedCopy { refusal: lists.Refusal }
@@ -21,17 +26,30 @@ pub DamagedCopy is Shown {
   }
 }
 
-pub type Truck { pub readonly folder: Path, _lock: io.Lock }
+// Every file is reached through `folder`, since `path` may come to lead to another truck. That also
+// keeps a save from following a link, which anyone who saves a list could have put there.
+pub type Truck { pub readonly path: Path, folder: Folder, locked: io.Stat, _lock: io.Lock }
 
 // Fails with :busy if another run has the folder.
-pub fn Truck.open(folder: Path) -> Truck {
-  claim if succeeds { io.lock returned _ }
-  claim never uses files except [files.read, io.make_folders, io.lock]
+pub fn Truck.open(path: Path) -> Truck {
+  claim if succeeds { Folder.lock(shared: false) returned _ }
+  claim never uses files except [files.read, Folder.open_to_edit, Folder.lock, Folder.make_folders]
 
-  found = io.stat(folder) else fail io.error(folder, :missing)
-  if found.kind is not :folder { fail io.error(folder, :not_folder) }
-  io.make_folders("{folder}/kept")
-  Truck { folder, _lock: io.lock("{folder}/kept/", 0s) }
+  folder = Folder.open_to_edit(path)
+  folder.make_folders(kept_name)
+  kept = folder.subfolder(kept_name)
+  Truck {
+    path,
+    folder,
+    locked: kept.stat() else fail folder.error(kept_name, :missing),
+    _lock: kept.lock(0s),
+  }
+}
+
+// Fails with :missing if `path` no longer leads to the kept/ that this run has locked.
+pub fn Truck.check_in_place(self) {
+  found = io.stat("{@path}/{kept_name}")
+  if found?.is_same_file(@locked) != true { fail @folder.error(kept_name, :missing) }
 }
 
 // Brings the instruction file up to date. It starts from the disk each time, so the first call
@@ -71,20 +89,12 @@ pub fn Truck.refresh(self) {
 // but still lets the file be removed.
 pub fn Truck.withdraw(self) {
   claim before Truck.publish(_, text) { text == instructions.withdrawn }
-  claim before io.remove(path, _) { path == @instructions_path() }
-  claim if succeeds { Truck.publish returned _ or io.remove returned _ }
-  claim never uses files except [Truck.publish, io.remove]
+  claim before Folder.remove(_, path) { path == instructions_name }
+  claim if succeeds { Truck.publish returned _ or Folder.remove returned _ }
+  claim never uses files except [Truck.publish, Folder.remove]
 
-  @publish(instructions.withdrawn) catch _ { io.remove(@instructions_path()) }
+  @publish(instructions.withdrawn) catch _ { @folder.remove(instructions_name) }
 }
-
-fn Truck.instructions_path(self) -> Path { "{@folder}/instructions.txt" }
-fn Truck.kept_path(self) -> Path { "{@folder}/kept" }
-fn Truck.list_path(self) -> Path { "{@folder}/{list_name}" }
-fn Truck.kept_list_path(self) -> Path { "{@folder}/kept/{list_name}" }
-fn Truck.refused_path(self) -> Path { "{@folder}/kept/refused.txt" }
-fn Truck.log_path(self) -> Path { "{@folder}/{log_name}" }
-fn Truck.kept_log_path(self) -> Path { "{@folder}/kept/{log_name}" }
 
 // Returns the list in force, and what's wrong with the planners' file if it isn't that list.
 fn Truck.follow_list(self) -> (LoadingList?, ListProblem?) {
@@ -146,13 +156,13 @@ fn Truck.follow_list(self) -> (LoadingList?, ListProblem?) {
 
   // Only trouble with kept/ makes this fail, and nothing that a planner saves.
   claim if fails {
-    Truck.kept_list failed _ or Truck.kept_refused failed _ or io.save failed _
+    Truck.kept_list failed _ or Truck.kept_refused failed _ or Folder.save failed _
   }
 
   claim never uses files except [files.read, Truck.keep_list, Truck.keep_refused]
-  claim never uses files except [files.read, io.save]
-  claim before io.save(to, saved, _) {
-    to == @refused_path() or (to == @kept_list_path() and would_take_over(saved))
+  claim never uses files except [files.read, Folder.save]
+  claim before Folder.save(_, to, saved) {
+    to == refused_name or (to == kept_list_name and would_take_over(saved))
   }
 
   // The list in force is the kept one, or else its successor, which has then been saved.
@@ -197,10 +207,10 @@ spec fn is_unconfirmed(contents: [u8]) -> Bool {
 }
 
 fn Truck.read_list(self) -> List<u8> {
-  claim if succeeds { read_regular_file(@list_path()) returned result }
-  claim if fails { read_regular_file failed _ }
+  claim if succeeds { Truck.read(_, list_name) returned result }
+  claim if fails { Truck.read failed _ }
 
-  read_regular_file(@list_path())
+  @read(list_name)
 }
 
 // A writer that fills in a list's ends before its middle can make it look whole too soon. If one
@@ -208,38 +218,33 @@ fn Truck.read_list(self) -> List<u8> {
 // Where Linux can't say who has a file open, this relies on the list's ends.
 fn Truck.is_finished(self, contents: [u8]) -> Bool {
   claim if succeeds {
-    any io.is_open_for_writing(_) returned is_open {
+    any Folder.is_open_for_writing(_) returned is_open {
       if is_open == true {
         not result
       } else {
-        any read_regular_file(from) returned now {
-          from == @list_path() and result == (now == contents)
-        }
+        any Truck.read(_, from) returned now { from == list_name and result == (now == contents) }
       }
     }
   }
 
   // The question is about the list itself, since there's no answer for a link to it.
-  claim before io.is_open_for_writing(asked) {
-    file_details.resolve_inside(@folder, list_name, :follow) returned asked
+  claim before Folder.is_open_for_writing(_, asked) {
+    any Truck.resolve(_, name) returned target { name == list_name and target == asked }
   }
 
   // In the other order, a writer could change the file and close it between the two.
-  claim before read_regular_file(_) { io.is_open_for_writing returned _ }
+  claim before Truck.read(_) { Folder.is_open_for_writing returned _ }
   claim if fails {
-    file_details.resolve_inside failed _
-      or io.is_open_for_writing failed _
-      or read_regular_file failed _
+    Truck.resolve failed _ or Folder.is_open_for_writing failed _ or Truck.read failed _
   }
 
-  target = file_details.resolve_inside(@folder, list_name, :follow)
-  io.is_open_for_writing(target) != true and read_regular_file(@list_path()) == contents
+  @folder.is_open_for_writing(@resolve(list_name)) != true and @read(list_name) == contents
 }
 
 fn Truck.kept_list(self) -> LoadingList? {
   claim if succeeds {
-    any read_if_present(path) returned contents {
-      path == @kept_list_path()
+    any Truck.read_if_present(_, path) returned contents {
+      path == kept_list_name
         and (contents is none) == (result is none)
         and (if contents is some(kept) and result is some(list) {
           lists.spell_out(syntax.lines(kept), list)
@@ -247,26 +252,26 @@ fn Truck.kept_list(self) -> LoadingList? {
     }
   }
 
-  contents = try read_if_present(@kept_list_path())
+  contents = try @read_if_present(kept_list_name)
   lists.parse(contents) catch refusal { fail DamagedCopy { refusal } }
 }
 
 fn Truck.keep_list(self, contents: [u8]) {
-  claim if succeeds { io.save(@kept_list_path(), contents) returned _ }
+  claim if succeeds { Folder.save(_, kept_list_name, contents) returned _ }
 
-  io.save(@kept_list_path(), contents)
+  @folder.save(kept_list_name, contents)
 }
 
 fn Truck.kept_refused(self) -> List<u8> {
-  claim if succeeds { was_read(@refused_path(), result) }
+  claim if succeeds { was_read(refused_name, result) }
 
-  read_if_present(@refused_path()) else []
+  @read_if_present(refused_name) else []
 }
 
 fn Truck.keep_refused(self, contents: [u8]) {
-  claim if succeeds { io.save(@refused_path(), contents) returned _ }
+  claim if succeeds { Folder.save(_, refused_name, contents) returned _ }
 
-  io.save(@refused_path(), contents)
+  @folder.save(refused_name, contents)
 }
 
 // Returns the lines that count. If the log has lost any, that doesn't mean that pallets came out.
@@ -276,7 +281,7 @@ fn Truck.follow_log(self) -> (List<u8>, LogState) {
     any Truck.kept_log(_) returned kept { result.0.starts_with(kept) }
   }
 
-  claim before io.save(_, saved, _) {
+  claim before Folder.save(_, _, saved) {
     any Truck.kept_log(_) returned kept { saved.starts_with(kept) }
   }
 
@@ -298,83 +303,94 @@ fn Truck.follow_log(self) -> (List<u8>, LogState) {
   // What counts has been kept.
   claim if succeeds {
     counting = result.0
-    Truck.kept_log returned counting or io.save(@kept_log_path(), counting) returned _
+    Truck.kept_log returned counting or Folder.save(_, kept_log_name, counting) returned _
   }
 
-  claim if fails { Truck.kept_log failed _ or io.save failed _ }
-  claim before io.save(path, _, _) { path == @kept_log_path() }
-  claim never uses files except [files.read, io.save]
+  claim if fails { Truck.kept_log failed _ or Folder.save failed _ }
+  claim before Folder.save(_, path) { path == kept_log_name }
+  claim never uses files except [files.read, Folder.save]
 
   counted = @kept_log()
   log = @read_log() catch e { return (counted, :unreadable(e.reason)) }
   whole = scans.whole_lines(log)
   if not whole.starts_with(counted) { return (counted, :rewritten) }
-  if whole.size > counted.size { io.save(@kept_log_path(), whole) }
+  if whole.size > counted.size { @folder.save(kept_log_name, whole) }
   (copy whole, if whole.size < log.size { :mid_line } else { :whole })
 }
 
 fn Truck.read_log(self) -> List<u8> {
-  claim if succeeds { was_read(@log_path(), result) }
-  claim if fails { read_regular_file failed _ }
+  claim if succeeds { was_read(log_name, result) }
+  claim if fails { Truck.read failed _ }
 
-  read_if_present(@log_path()) else []
+  @read_if_present(log_name) else []
 }
 
 fn Truck.kept_log(self) -> List<u8> {
-  claim if succeeds { was_read(@kept_log_path(), result) }
+  claim if succeeds { was_read(kept_log_name, result) }
 
-  read_if_present(@kept_log_path()) else []
+  @read_if_present(kept_log_name) else []
 }
 
 // The file is only replaced if it would change, so that the driver's screen can alert on that.
 fn Truck.publish(self, text: Str) {
   claim if succeeds {
-    io.save(@instructions_path(), text.bytes) returned _
-      or any read_if_present(from) returned shown {
-        from == @instructions_path() and shown == text.bytes
+    Folder.save(_, instructions_name, text.bytes) returned _
+      or any Truck.read_if_present(_, from) returned shown {
+        from == instructions_name and shown == text.bytes
       }
   }
 
-  claim before io.save(to, saved, _) {
-    to == @instructions_path() and saved == text.bytes and io.sync(@kept_path()) returned _
+  claim before Folder.save(_, to, saved) {
+    to == instructions_name and saved == text.bytes and Folder.sync(_, kept_name) returned _
   }
 
-  claim never uses files except [files.read, io.sync, io.save]
+  claim never uses files except [files.read, Folder.sync, Folder.save]
 
-  path = @instructions_path()
-  if read_if_present(path) == text.bytes { return }
+  if @read_if_present(instructions_name) == text.bytes { return }
 
   // A save that was interrupted may have left a copy that can be read, but isn't durable yet.
-  io.sync(@kept_path())
-  io.save(path, text)
+  @folder.sync(kept_name)
+  @folder.save(instructions_name, text)
 }
 
 // A missing file counts as empty.
-spec fn was_read(path: Path, contents: [u8]) -> Bool {
-  any read_if_present(from) returned found { from == path and contents == (found else []) }
+spec fn was_read(name: Str, contents: [u8]) -> Bool {
+  any Truck.read_if_present(_, from) returned found { from == name and contents == (found else []) }
 }
 
-fn read_if_present(path: Path) -> List<u8>? {
+fn Truck.read_if_present(self, name: Str) -> List<u8>? {
   // A file that's there but can't be read is never taken for a missing one.
   claim if succeeds {
     match result {
-      some(contents) => read_regular_file(path) returned contents
-      none => any read_regular_file(from) failed e { from == path and e.reason is :missing }
+      some(contents) => Truck.read(_, name) returned contents
+      none => any Truck.read(_, from) failed e { from == name and e.reason is :missing }
     }
   }
 
-  read_regular_file(path) catch io.Error { reason: :missing, .. } { none }
+  @read(name) catch io.Error { reason: :missing, .. } { none }
 }
 
-// Reading a named pipe could hold up the instructions forever.
-fn read_regular_file(path: Path) -> List<u8> {
+// This refuses a named pipe, which could hold up the instructions forever.
+fn Truck.read(self, name: Str) -> List<u8> {
+  claim before Folder.open(_, opened) { Truck.resolve(_, name) returned opened }
   claim if succeeds {
     any io.File.read_all(file, _) returned contents {
-      file.name == path.display() and result == contents
+      result == contents and any Folder.open(_, _) returned opened { opened.name == file.name }
     }
   }
 
-  file = io.open(path)
-  if file.stat().kind is not :file { fail file.error(:not_file) }
-  file.read_all()
+  @folder.open(@resolve(name)).read_all()
+}
+
+// The list or the log may be a link to another file in the folder.
+fn Truck.resolve(self, name: Str) -> Text {
+  claim if succeeds {
+    result == name or file_details.resolve_inside_text(@path, name, :follow) returned result
+  }
+
+  if (name == list_name or name == log_name) and @folder.stat(name)?.kind == :link {
+    file_details.resolve_inside_text(@path, name, :follow)
+  } else {
+    name
+  }
 }

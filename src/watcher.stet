@@ -15,11 +15,11 @@ const recheck_interval = 2s
 // Runs until the task is canceled.
 pub fn run(watched: Truck) {
   // The watch begins before the first look, so that no change falls between the two.
-  var watch = file_watch.watch_tree(watched.folder, ["/kept"])
+  var watch = file_watch.watch_tree(watched.path, ["/kept"])
   var reported: io.Error? = none
   while not tasks.is_canceled() {
     refresh_or_withdraw(watched, edit reported)
-    tasks.limit_waits(recheck_interval, () => wait_for_change(edit watch, watched.folder))
+    tasks.limit_waits(recheck_interval, () => wait_for_change(edit watch, watched.path))
     _ = tasks.sleep(settle_time)
   }
 }
@@ -27,7 +27,11 @@ pub fn run(watched: Truck) {
 // A disk that's full or failing may recover, so its failure is logged once and the watch goes on.
 // A folder that's gone took the lock with it, which ends the watch.
 fn refresh_or_withdraw(watched: Truck, edit reported: io.Error?) {
-  watched.refresh() catch io.Error(failure) {
+  {
+    // Linux doesn't report that a folder above was moved, or that a link now leads elsewhere.
+    watched.check_in_place()
+    watched.refresh()
+  } catch io.Error(failure) {
     if failure.reason is :missing or tasks.is_canceled() { fail failure }
     is_new = reported != failure
     if is_new { Log.line("loadwatch: {failure}; trying again") }

@@ -29,6 +29,7 @@ start_watcher
 wait_for "STOP: there's no valid list yet"
 printf 'LIST 1\nA\nB\nC\nEND 1\n' > bay/list.txt
 wait_for '1. FETCH A'
+"$PROGRAM" bay --once 2>&1 | grep -qF 'another loadwatch is using bay'
 
 # The scanner keeps its log open, and writes a line in two pieces.
 exec 3>> bay/scans.log
@@ -73,6 +74,7 @@ start_watcher
 wait_for 'Set aside: B'
 mv bay departed
 expect_exit 1
+grep -qF "STOP: loadwatch isn't following" departed/instructions.txt
 
 # A named pipe in place of a file doesn't hang it.
 mkdir bay
