@@ -191,6 +191,15 @@ test "a log that loses or changes scans stops the driver until they're back" wit
   })
 }
 
+test "the log may be a link to another file in the folder" with scenarios {
+  with_truck(() => {
+    io.rename("bay/scans.log", "bay/scanner.log")
+    file_details.make_symlink("scanner.log", "bay/scans.log")
+    run_once()
+    expect orders() == first_moves
+  })
+}
+
 test "half a scan isn't counted or kept until its line ends" with scenarios {
   with_truck(() => {
     write_file("bay/scans.log", "LOAD A\nLOAD B\nLOAD C")
@@ -455,6 +464,18 @@ test "a full disk leaves no stale moves, and the watcher recovers" with scenario
     expect becomes_true(3s, () => orders() == second_moves)
     wait(10s)
     expect process.stderr().count("up to date again") == 1
+  })
+}
+
+test "moves that couldn't be withdrawn at first are withdrawn once they can be" with scenarios {
+  with_truck(() => {
+    process = start_watcher()
+    main_host().edit_disk(disk => { disk.denied = ["bay/kept/scans.log", "bay/instructions.txt"] })
+    wait(5s)
+    expect process.stderr().count("may be out of date") == 1
+    main_host().edit_disk(disk => { disk.denied = ["bay/kept/scans.log"] })
+    wait(3s)
+    expect read_file("bay/instructions.txt") == notice
   })
 }
 
