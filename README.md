@@ -28,7 +28,7 @@ It runs until it gets a signal, or with `--once` writes the instructions and exi
 
 ## A truck's folder
 
-**list.txt** has `LIST` and a revision number, then one pallet ID on each line, starting at the front of the trailer, and then `END` and the same number. **Give every save a higher number,** even one that mends a refused list. That's how a whole list is told from one that was cut short, or that only partly overwrote the last. While the file is unfinished, wrong or missing, the last valid list stays in force, and a note in the instructions says why.
+**list.txt** has `LIST` and a revision number, then one pallet ID on each line, starting at the front of the trailer, and then `END` and the same number. **Give every save a higher number,** even one that mends a refused list. That's how a whole list is told from one that was cut short, or that only partly overwrote the last. While the file is unfinished, wrong or missing, the last valid list stays in force, and a note in the instructions says why. To go back to a lower number, as after a mistyped one, remove kept/list.txt.
 
 **scans.log** may only grow. A line counts once its newline is written.
 
@@ -44,7 +44,7 @@ It runs until it gets a signal, or with `--once` writes the instructions and exi
 |-|-|
 | there's no valid list yet | save one |
 | a scan is garbled, or can't be true | look in the trailer, and add a `TRAILER` line |
-| the log was emptied, rotated or edited | put the contents of kept/scans.log back at its start |
+| the log was emptied, rotated or edited | make it kept/scans.log, followed by just the scans that came after those |
 | the log can't be read | mend what it names, such as the permissions |
 | loadwatch isn't following the truck | see its standard error, and start it again if it has exited |
 
