@@ -3,8 +3,11 @@
 ## Open questions
 - **What do the planners' and scanners' real files look like?** SPEC.md gives no formats, so this program has plain-text ones of its own (README.md).
 - **Can planners number their revisions?** A save that dies while it writes over the old list can leave a believable mix of the two. So a list has its revision number on its first and last lines, and a change only counts under a higher number. A planner who forgets is refused, and that shows only as a note in the instructions.
-- **May a planner mend a refused list without changing its number?** If the mended file's `END` is in the same place, it's byte for byte what half a save over the refused one could leave, so rules 1 and 5 pull apart. Here rule 5 wins: it's refused, and a note asks for a higher number. If its `END` has moved it counts.
+- **May a planner mend a refused list without changing its number?** If the mended file's `END` is in the same place, it's byte for byte what half a save over the refused one could leave, so rules 1 and 5 pull apart. Here rule 5 wins: it's refused, and a note asks for a higher number. If its `END` has moved it counts. With IDs of one width, mending a wrong ID is always refused, even when it's saved by a rename. The alternative is to trust a new inode number, which a copied folder also has.
 - **Can planners save by renaming a finished file over list.txt?** That would rule out the two kinds of half save that still can't be told from a whole one, and so can break rule 5 (README.md, "What's only tested").
+- **Should the driver be told DONE while a newer list is being ignored?** Here they are, with a note above it. That includes a whole list that a planner's program keeps open for writing. The alternative is STOP, so that the truck waits for the planner.
+- **Will the watcher run as the owner of list.txt, or as root?** Otherwise Linux won't say that a save is still going on, and rule 5 rests on the list's two ends.
+- **Does the log need comments?** One that lacks its newline swallows the next scan, which breaks rule 4, and looks just like a scan that was commented out. The alternative is to stop the driver at any comment that ends like a scan.
 - **Should the driver stop when the scans can't all be true?** Here they do, until someone checks the trailer, because a guess could unload a correct pallet.
 
 ## Rules that must always hold
@@ -30,3 +33,4 @@
 - list.txt and scans.log may be symbolic links to other files in the folder. Nothing is written through a link: one at instructions.txt is removed, and one at kept/ is an error.
 - A run keeps to the folder that it opened. A watcher exits with 1 if that folder or its kept/ is moved or removed, or its path comes to lead elsewhere.
 - A watcher that exits or can't save replaces the moves with STOP, or removes the file if even that can't be written. After a failed save it keeps trying. SIGINT, SIGTERM, SIGHUP, SIGQUIT and SIGXCPU count as exits. Any other signal that kills or suspends it, a power cut or running out of memory leaves the last instructions until it starts again.
+- A watcher whose standard error isn't being read, such as a full pipe or a paused terminal, waits at its next message, and its instructions stay as they were.

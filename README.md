@@ -68,21 +68,22 @@ The proofs are about one refresh, and start from the bytes that it read. They co
 
 **The scans:**
 - If the log begins with the scans that were kept, every whole line of it counts, in order, and a line without its newline doesn't. Otherwise the kept scans count, and the driver is stopped.
-- What's in the trailer, what's set aside and whether there's a doubt follow from those lines alone, by the rules in NOTES.md, which `after_scan` in src/scans.stet states. A `TRAILER` line sets aside the pallets that it leaves out.
+- What's in the trailer, what's set aside and whether there's a doubt follow from those lines alone, by the rules in NOTES.md, which `after_scan` in src/scans.stet states. Spotting a `TRAILER` line that another scan has run on from is only tested. A `TRAILER` line sets aside the pallets that it leaves out.
 - Splitting either file into words drops only blank lines, comments and a byte-order mark.
 
 **The files:**
 - A refresh that succeeds leaves that text in instructions.txt, and only writes it after the list and the scans are in kept/. The only other text that's written there is the STOP that withdraws it.
 - Every save asks for a whole, durable replacement. A file that can't be read is never taken for a missing one.
-- A watcher that ends by a signal that it handles or by a failure, and a `--once` that fails, try to withdraw the instructions if they had the folder.
+- A watcher that ends by a signal that it handles (NOTES.md) or by a failure, and a `--once` that fails, try to withdraw the instructions if they had the folder.
 
 ## What's only tested
 
-- **That half a save never looks like a whole list.** The tests cut a save at every byte, over the list in force and over a refused or half-saved one that the watcher has seen. Two kinds of half save can still pass, as nothing tells them from a whole one:
-  - one that dies while writing over a file that the watcher never saw finished, without emptying it, and whose number is the one that file ends with;
+- **That half a save never looks like a whole list.** The tests cut a save at every byte, over the list in force and over a refused or half-saved one that the watcher has seen. Two kinds of half save can still pass:
+  - one that dies while writing over a file, without emptying it, and whose `END` and number are already in that file, if the watcher never saw that file finished or they weren't a line of their own;
   - one that writes its last line before its middle, and then dies or can't be seen to have the file open.
+- **That a line which was never ended can't turn the next scan into a false one.** The tests join scans to every part of another. The next scan is still lost after an unended comment, and misread where the two spell a single scan, as `UN` and `LOAD A` do, or `LOAD A` and a bare `TRAILER`.
 - That the watcher refreshes after each change, and recovers from a failure. Nothing in src/watcher.stet is proved.
 - The heading, the notes and the reason after STOP, and that none of them can add a line that reads as a move.
-- That each file has the right name, and that what one refresh keeps is what the next one reads.
+- That each file has the right name and is in the folder that was opened, that only the list and the log may be links, and that what one refresh keeps is what the next one reads.
 - That a scan under older instructions counts, with a planner and a driver working at once. src/main.tests also compares the running watcher with a plain model, on generated saves, scans and power cuts.
 - Everything that the system does: events, the lock, signals, kills, power cuts and a full disk. src/main.tests simulates those, and test/ runs the built program, on up to 300,000 pallets.
