@@ -292,6 +292,80 @@ test "a scan that was made under the old instructions counts" with scenarios {
   })
 }
 
+fn held_at(revision: Int) -> Text {
+  "STOP: the trailer matches revision {revision}, but list.txt is ignored. "
+    + "Ask the planner before the truck leaves.\n"
+}
+
+// A watcher is running, and revision 1 has just A and B.
+fn with_short_list(log: Str, scene: fn()) {
+  with_truck(() => {
+    write_file("bay/list.txt", "LIST 1\nA\nB\nEND 1\n")
+    write_file("bay/scans.log", log)
+    _ = start_command("bay")
+    expect becomes_true(500ms, () => is_shown("List: revision 1\n"))
+    scene()
+  })
+}
+
+test "a truck isn't sent off while a change that lacks a new number is ignored" with scenarios {
+  with_short_list("LOAD A\nLOAD B\n", () => {
+    io.save("bay/list.txt", "LIST 1\nA\nC\nEND 1\n")
+    wait(500ms)
+    expect read_file("bay/instructions.txt") == """
+      List: revision 1
+      Loaded, front first: A B
+      Set aside: no pallets
+      Note: list.txt is ignored, as a change needs a revision number above 1.
+
+      STOP: the trailer matches revision 1, but list.txt is ignored. Ask the planner before the truck leaves.
+
+      """
+
+    io.save("bay/list.txt", "LIST 2\nA\nC\nEND 2\n")
+    expect_orders("1. UNLOAD B and SET ASIDE to stay behind\n2. FETCH C and load it\n")
+  })
+}
+
+test "a truck is held until a half-saved or missing list is put back" with scenarios {
+  with_short_list("LOAD A\nLOAD B\n", () => {
+    io.save("bay/list.txt", "LIST 2\nA\n")
+    expect_orders(held_at(1))
+    io.remove("bay/list.txt")
+    wait(500ms)
+    expect is_shown("it can't be read") and orders() == held_at(1)
+    io.save("bay/list.txt", "LIST 1\nA\nB\nEND 1\n")
+    expect_orders(done)
+    expect not is_shown("Note")
+  })
+}
+
+test "a truck is held until a newer list's writer closes it" with scenarios {
+  with_short_list("LOAD A\nLOAD B\n", () => {
+    file = io.open_to_write("bay/list.txt")
+    file.write_at(0, "LIST 2\nA\nB\nEND 2\n")
+    expect_orders(held_at(1))
+    file.close()
+    expect_orders(done)
+    expect is_shown("List: revision 2\n")
+  })
+}
+
+test "moves and other reasons to stop come before an ignored list" with scenarios {
+  with_short_list("LOAD A\n", () => {
+    io.save("bay/list.txt", "LIST 2\nA\nC\nC\nEND 2\n")
+    wait(500ms)
+    expect is_shown("it has C twice") and orders() == "1. FETCH B and load it\n"
+    scan("LOAD B")
+    expect_orders(held_at(1))
+    scan("UNLOAD Z")
+    expect_orders(
+      "STOP: line 3 of the scan log unloads Z, which was never loaded. "
+        + "Look inside, and log TRAILER and its pallets, front first.\n"
+    )
+  })
+}
+
 test "a change that the system doesn't report is still found" with scenarios {
   with_truck(() => {
     _ = start_watcher()
