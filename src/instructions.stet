@@ -86,6 +86,14 @@ pub fn Situation.instructions(self) -> Text {
     result.starts_with(top + "STOP: ")
   }
 
+  // No truck is sent off unless it's known to hold what the planners' file asks for.
+  claim if result.starts_with(top + "DONE") {
+    @list?.order == @progress.trailer.line
+      and @list_problem is none
+      and @progress.doubt is none
+      and @log_state is :whole | :mid_line
+  }
+
   body: Text = match @advice() {
     :stop(reason) => "STOP: {reason}.\n"
     :go(moves) if moves.is_empty() => "DONE: the trailer matches the list.\n"

@@ -707,6 +707,7 @@ type Step =
   | load(Pallet)
   | unload(Pallet)
   | take_stock(Pallets)
+  | finish_loading
   | garble
   | cut_power
 
@@ -751,6 +752,10 @@ fn take_step(edit expected: Model, step: Step, revision: Int) {
       scan("TRAILER {ids(pallets).join(" ")}")
       expected.take_stock(ids(pallets))
     }
+    :finish_loading => {
+      scan("TRAILER {expected.order.join(" ")}")
+      expected.take_stock(expected.order)
+    }
     :garble => {
       scan("1. UNLOAD A")
       expected.is_stopped = true
@@ -778,7 +783,7 @@ test "the watcher agrees with a plain model after every step" (steps: Steps) wit
       if expected.is_stopped {
         expect body.starts_with("STOP: line ") and body.lines().size == 1
       } else {
-        expect body == expected.orders()
+        expect body == expected.orders(read_file("bay/list.txt") else "")
       }
     }
   })

@@ -47,7 +47,7 @@ fn named(pallets: [Text]) -> Text {
 }
 
 // Unloads until what's left begins the order, and then loads the rest.
-pub fn Model.orders(self) -> Text {
+pub fn Model.orders(self, list_file: Str) -> Text {
   var bay = copy self, moves = List<Text>()
   while @order.first_items(bay.line.size) != bay.line {
     pallet = copy bay.line[bay.line.size - 1]
@@ -59,6 +59,12 @@ pub fn Model.orders(self) -> Text {
   for pallet in @order[bay.line.size..] {
     is_here = bay.set_aside.has(pallet)
     moves.push(if is_here { "RELOAD {pallet}" } else { "FETCH {pallet} and load it" })
+  }
+
+  in_force = "LIST {@revision} {@order.join(" ")} END {@revision}"
+  if moves.is_empty() and list_file.words().list() != in_force.words().list() {
+    return "STOP: the trailer matches revision {@revision}, but list.txt is ignored. "
+      + "Ask the planner before the truck leaves.\n"
   }
 
   if moves.is_empty() { return "DONE: the trailer matches the list.\n" }
