@@ -46,6 +46,7 @@ It runs until it gets a signal, or with `--once` writes the instructions and exi
 | a scan is garbled, or can't be true | look in the trailer, and add a `TRAILER` line |
 | the log was emptied, rotated or edited | make it kept/scans.log, followed by just the scans that came after those |
 | the log can't be read | mend what it names, such as the permissions |
+| the trailer matches the list in force, but list.txt is ignored | ask the planner to mend or close it, as the note says. Any moves or other STOP come first |
 | loadwatch isn't following the truck | see its standard error, and start it again if it has exited |
 
 **kept/** has loadwatch's copies of the list in force, the counted scans and a refused list whose end a later save could inherit, so that they outlast a restart. Use a new folder for each load.
@@ -55,7 +56,7 @@ It runs until it gets a signal, or with `--once` writes the instructions and exi
 The proofs are about one refresh, and start from the bytes that it read. They cover the calls that return, so they don't rule out a crash.
 
 **The moves,** for any log and any list:
-- If there's a list in force, and the log isn't unreadable, rewritten or in doubt, the text below the heading is DONE when the trailer matches, and otherwise exactly the planned moves, numbered in order. In every other case it begins with STOP.
+- If there's a list in force, and the log isn't unreadable, rewritten or in doubt, the text below the heading is exactly the planned moves, numbered in order, until the trailer matches. Then it's DONE, unless list.txt is ignored. In every other case it begins with STOP.
 - Those moves only unload the pallet at the door, and take the trailer that the scans describe to exactly the list. No shorter series of loadings and unloadings does.
 - A pallet isn't unloaded if it and all those in front of it are right.
 - Nobody is sent to fetch a pallet that's in the trailer or set aside, or told that a listed one stays behind.
@@ -65,6 +66,7 @@ The proofs are about one refresh, and start from the bytes that it read. They co
 - A list comes into force exactly when it's read with the same number at both ends and a different pallet on each line between, that number is above the one in force, the refused file in kept/, cut to its size, doesn't end with the same `END` number and the same byte, and its save is over. Its order is those lines.
 - A save is taken to be over when Linux doesn't report a writer, and a second reading after that gives the same bytes.
 - Any other file leaves the same list in force, and a refused one that has a newer `END` number is kept once its save is over. It's forgotten when list.txt is the list in force again.
+- list.txt counts as ignored whenever it can't be read, or doesn't give exactly the list in force.
 
 **The scans:**
 - If the log begins with the scans that were kept, every whole line of it counts, in order, and a line without its newline doesn't. Otherwise the kept scans count, and the driver is stopped.

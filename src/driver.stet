@@ -30,7 +30,7 @@ spec fn scan_of(move: Move) -> [Text] {
   [if move.action.is_unloading { "UNLOAD" } else { "LOAD" }, move.pallet]
 }
 
-// Scanning the first move never stops the driver, and leaves one move fewer. So they get to DONE.
+// Scanning the first move raises no doubt, and leaves one move fewer. So the moves come to an end.
 pub proof fn first_move_makes_headway(
   scanned: [Line],
   before: Progress,

@@ -29,14 +29,18 @@ pub data Situation {
   log_state: LogState = :whole,
 }
 
-type Advice = stop(reason: LogLine) | go(moves: List<Move>)
+type Advice = stop(reason: LogLine) | ask_planner(revision: u64) | go(moves: List<Move>)
 
 fn Situation.advice(self) -> Advice {
-  // There are moves exactly when both the order and the trailer's contents are known.
+  // The driver goes on exactly when both the order and the trailer's contents are known, unless
+  // that would send the truck off while the planners' file is ignored.
   claim (result is :go(_))
-    == (@list is not none and @progress.doubt is none and @log_state is :whole | :mid_line)
+    == (@list is some(in_force)
+      and @progress.doubt is none
+      and @log_state is :whole | :mid_line
+      and (@list_problem is none or @progress.trailer.line != in_force.order))
 
-  // They lead to the list in force, whatever is wrong with the planners' file.
+  // The moves lead to the list in force, whatever is wrong with the planners' file.
   claim if result is :go(moves) and @list is some(in_force) {
     moves == plan.catch_up(@progress.trailer, in_force.order)
       and line_after(@progress.trailer.line, moves) == in_force.order
@@ -54,7 +58,12 @@ fn Situation.advice(self) -> Advice {
   }
 
   list = @list else return :stop("there's no valid list yet")
-  :go(plan.catch_up(@progress.trailer, list.order))
+  moves = plan.catch_up(@progress.trailer, list.order)
+  if moves.is_empty() and @list_problem is not none {
+    :ask_planner(list.revision)
+  } else {
+    :go(moves)
+  }
 }
 
 // What the driver reads for these moves: a line for each, in order, numbered from 1.
@@ -74,13 +83,15 @@ pub spec fn words_for(move: Move) -> [u8] {
 
 // Returns the whole instruction file.
 pub fn Situation.instructions(self) -> Text {
-  // Below the heading are exactly the planned moves, DONE if the trailer is right, or else STOP.
+  // Below the heading are exactly the planned moves, DONE if the truck may leave, or else STOP.
   spec top = @heading() + "\n"
   claim if @list is some(list) and @progress.doubt is none and @log_state is :whole | :mid_line {
-    if @progress.trailer.line == list.order {
+    if @progress.trailer.line != list.order {
+      result == top + lines_for(plan.catch_up(@progress.trailer, list.order))
+    } else if @list_problem is none {
       result == top + "DONE: the trailer matches the list.\n"
     } else {
-      result == top + lines_for(plan.catch_up(@progress.trailer, list.order))
+      result.starts_with(top + "STOP: ")
     }
   } else {
     result.starts_with(top + "STOP: ")
@@ -96,6 +107,9 @@ pub fn Situation.instructions(self) -> Text {
 
   body: Text = match @advice() {
     :stop(reason) => "STOP: {reason}.\n"
+    :ask_planner(revision) =>
+      "STOP: the trailer matches revision {revision}, but list.txt is ignored. "
+        + "Ask the planner before the truck leaves.\n"
     :go(moves) if moves.is_empty() => "DONE: the trailer matches the list.\n"
     :go(moves) => numbered(moves)
   }

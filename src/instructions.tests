@@ -16,7 +16,7 @@ test "the file says what to unload, set aside, fetch and reload" {
     """
 }
 
-test "files that are half written get a note, and change nothing else" {
+test "files that are half written get a note, and only the list holds the truck" {
   situation = Situation {
     ..after_scans("LOAD A\nLOAD D\nLOAD C\n"),
     list_problem: :refused(:unfinished(3)),
@@ -30,9 +30,12 @@ test "files that are half written get a note, and change nothing else" {
     Note: list.txt is ignored, as it doesn't end with END 3, so it may be half saved.
     Note: the last scan doesn't count until its line ends.
 
-    DONE: the trailer matches the list.
+    STOP: the trailer matches revision 2, but list.txt is ignored. Ask the planner before the truck leaves.
 
     """
+
+  expect Situation { ..situation, list_problem: none }.instructions()
+    .ends_with("until its line ends.\n\nDONE: the trailer matches the list.\n")
 }
 
 test "having no list isn't the same as having an empty one" {

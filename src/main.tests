@@ -108,12 +108,12 @@ test "the last valid list stays in force while the next is half saved or missing
     for size in 0..second_list.trim().size {
       write_file("bay/list.txt", second_list[..size])
       run_once()
-      expect orders() == done and is_shown("list.txt is ignored")
+      expect orders() == held_at(1) and is_shown("Note: list.txt is ignored")
     }
 
     remove_file("bay/list.txt")
     run_once()
-    expect orders() == done and is_shown("list.txt is ignored")
+    expect orders() == held_at(1) and is_shown("Note: list.txt is ignored")
   })
 }
 
@@ -388,7 +388,7 @@ fn make_next_move(time: Duration) {
   text = orders() else panic("there are always instructions")
   words = text.words().list()
   wait(time)
-  if words[0] != "DONE:" {
+  if text != done and not [1, 2, 3].any(revision => text == held_at(revision)) {
     expect words[0] == "1." and words[2] != "A"  // A is at the front in every revision.
     scan("{if words[1] == "UNLOAD" { "UNLOAD" } else { "LOAD" }} {words[2]}")
   }
