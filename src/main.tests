@@ -221,6 +221,46 @@ test "a scan that runs on from an unended TRAILER line stops the driver" with sc
   })
 }
 
+const second_line_is_garbled = "STOP: line 2 of the scan log isn't a scan. "
+  + "Look inside, and log TRAILER and its pallets, front first.\n"
+
+test "a scan that runs on from an unended comment stops the driver" with scenarios {
+  with_truck(() => {
+    var log = "LOAD A\n# shift change"
+    write_file("bay/scans.log", log)
+    run_once()
+    expect orders() == "1. FETCH B and load it\n2. FETCH C and load it\n"
+
+    log.add("LOAD B\nLOAD C\n")
+    write_file("bay/scans.log", log)
+    if each(false, true) { write_file("bay/kept/scans.log", log) }  // An older version counted it.
+    run_once()
+    expect is_shown("Loaded, front first: A C\n") and orders() == second_line_is_garbled
+
+    scan("TRAILER A B C")
+    run_once()
+    expect orders() == done
+  })
+}
+
+test "a comment only stops the driver if it's in the log and ends like a scan" with scenarios {
+  with_truck(() => {
+    (comment, expected) = if each(false, true) {
+      (
+        each("# breakUNLOAD A", "#LOAD B", "# LOAD B", "# checkedTRAILER A B", "#TRAILER"),
+        second_line_is_garbled[..],
+      )
+    } else {
+      (each("# load B", "# LOADING at bay 4", "# LOAD the rest later", "# second LOAD"), done)
+    }
+
+    write_file("bay/list.txt", "LIST 1\nA\n# LOAD B\nEND 1\n")
+    write_file("bay/scans.log", "LOAD A\n{comment}\n")
+    run_once()
+    expect orders() == expected and not is_shown("Note")
+  })
+}
+
 test "a damaged copy of the list is reported" with scenarios {
   with_truck(() => {
     write_file("bay/kept/list.txt", "LIST 7\n")
