@@ -749,6 +749,8 @@ type Step =
   | take_stock(Pallets)
   | finish_loading
   | garble
+  | comment
+  | unload_after_unended_comment(Pallet)
   | cut_power
 
 type Steps = List<Step> where it.size <= 12
@@ -798,6 +800,11 @@ fn take_step(edit expected: Model, step: Step, revision: Int) {
     }
     :garble => {
       scan("1. UNLOAD A")
+      expected.is_stopped = true
+    }
+    :comment => scan("# LOAD the rest later")
+    :unload_after_unended_comment(pallet) => {
+      scan("# tea break" + "UNLOAD {pallet.id}")
       expected.is_stopped = true
     }
     :cut_power => {

@@ -30,6 +30,24 @@ test "a scan of a pallet that runs on from any part of another scan raises a dou
   }
 }
 
+// Any bytes become an ID, which may end like a keyword.
+fn id_from(junk: Str) -> Text { "P{junk.percent_encode()}" }
+
+fn Scan.written(self) -> Text {
+  match self {
+    :load(junk) => "LOAD {id_from(junk)}"
+    :unload(junk) => "UNLOAD {id_from(junk)}"
+    :stocktake(found) => "TRAILER" + found.map(junk => " {id_from(junk)}").join("")
+  }
+}
+
+test "any scan that runs on from any comment raises a doubt" (remark: List<u8>, scan: Scan) {
+  comment = concat([each("#", " \t#"), remark.filter(byte => byte != '\n')])
+  line = each("{scan.written()}\n", " {scan.written()} \r\n".replace(" ", " \t"))
+  progress = replay(concat(["LOAD A\n", comment, line, "LOAD C\n"]))
+  expect progress.doubt == :garbled(2) and progress.trailer.line == ["A", "C"]
+}
+
 expect replay("LOAD A\nLOAD B\nLOAD A\n").doubt == :already_inside(3, "A")
 expect replay("LOAD A\nUNLOAD B\n").doubt == :never_loaded(2, "B")
 
