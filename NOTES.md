@@ -6,7 +6,6 @@
 - **May a planner mend a refused list without changing its number?** If the mended file's `END` is in the same place, it's byte for byte what half a save over the refused one could leave, so rules 1 and 5 pull apart. Here rule 5 wins: it's refused, and a note asks for a higher number. If its `END` has moved it counts. With IDs of one width, mending a wrong ID is always refused, even when it's saved by a rename. The alternative is to trust a new inode number, which a copied folder also has.
 - **Can planners save by renaming a finished file over list.txt?** That would rule out the two kinds of half save that still can't be told from a whole one, and so can break rule 5 (README.md, "What's only tested").
 - **Will the watcher run as the owner of list.txt, or as root?** Otherwise Linux won't say that a save is still going on, and rule 5 rests on the list's two ends.
-- **Does the log need comments?** One that lacks its newline swallows the next scan, which breaks rule 4, and looks just like a scan that was commented out. The alternative is to stop the driver at any comment that ends like a scan.
 - **Should the driver stop when the scans can't all be true?** Here they do, until someone checks the trailer, because a guess could unload a correct pallet.
 
 ## Rules that must always hold
@@ -17,6 +16,7 @@
 5. A half-saved list never sends me to unload. The last valid list stays in force.
 6. A restart or a power cut forgets neither that list nor a counted scan, and I never see half an instruction file.
 7. I'm told DONE only when the trailer matches the list in force and list.txt isn't being ignored.
+8. A scan that runs on from a comment is never lost in silence.
 
 ## Other rules
 - A pallet ID is one word of visible ASCII, and its case matters. Both files may have blank lines, comment lines that begin with `#`, CR LF and a byte-order mark.

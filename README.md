@@ -38,12 +38,14 @@ It runs until it gets a signal, or with `--once` writes the instructions and exi
 | `UNLOAD A` | A came out, and was set aside |
 | `TRAILER A B C` | Someone looked inside, and found these, front first |
 
+A line that begins with `#` is a comment. One that lacks its newline swallows the next scan, so **a comment in the log is garbled if one of its words ends in `TRAILER`, or its last word but one ends in `LOAD`.** It stops the driver until a later `TRAILER` line, even in a log that was already kept. Case matters, and the word with the `#` counts, so a scan can't be commented out: `#LOAD B` and `# UNLOAD B` are garbled, but `# load B` isn't. Other comments in the log, and all those in the list, are skipped.
+
 **instructions.txt** is replaced whole whenever it changes. It has numbered moves, `DONE`, or `STOP` and one of these reasons:
 
 | It says STOP because | To go on |
 |-|-|
 | there's no valid list yet | save one |
-| a scan is garbled, or can't be true | look in the trailer, and add a `TRAILER` line |
+| a line of the log is garbled, or a scan can't be true | look in the trailer, and add a `TRAILER` line |
 | the log was emptied, rotated or edited | make it kept/scans.log, followed by just the scans that came after those |
 | the log can't be read | mend what it names, such as the permissions |
 | the trailer matches the list in force, but list.txt is ignored | ask the planner to mend or close it, as the note says. Any moves or other STOP come first |
@@ -70,8 +72,8 @@ The proofs are about one refresh, and start from the bytes that it read. They co
 
 **The scans:**
 - If the log begins with the scans that were kept, every whole line of it counts, in order, and a line without its newline doesn't. Otherwise the kept scans count, and the driver is stopped.
-- What's in the trailer, what's set aside and whether there's a doubt follow from those lines alone, by the rules in NOTES.md, which `after_scan` in src/scans.stet states. Spotting a `TRAILER` line that another scan has run on from is only tested. A `TRAILER` line sets aside the pallets that it leaves out.
-- Splitting either file into words drops only blank lines, comments and a byte-order mark.
+- What's in the trailer, what's set aside and whether there's a doubt follow from those lines alone, by the rules in NOTES.md, which `after_scan` in src/scans.stet states. Spotting a `TRAILER` line or a comment that a scan has run on from is only tested. A `TRAILER` line sets aside the pallets that it leaves out.
+- Splitting either file into words drops only blank lines, a byte-order mark and comments that aren't garbled.
 
 **The files:**
 - A refresh that succeeds leaves that text in instructions.txt, and only writes it after the list and the scans are in kept/. The only other text that's written there is the STOP that withdraws it.
@@ -83,7 +85,7 @@ The proofs are about one refresh, and start from the bytes that it read. They co
 - **That half a save never looks like a whole list.** The tests cut a save at every byte, over the list in force and over a refused or half-saved one that the watcher has seen. Two kinds of half save can still pass:
   - one that dies while writing over a file, without emptying it, and whose `END` and number are already in that file, if the watcher never saw that file finished or they weren't a line of their own;
   - one that writes its last line before its middle, and then dies or can't be seen to have the file open.
-- **That a line which was never ended can't turn the next scan into a false one.** The tests join scans to every part of another. The next scan is still lost after an unended comment, and misread where the two spell a single scan, as `UN` and `LOAD A` do, or `LOAD A` and a bare `TRAILER`.
+- **That a line which was never ended can't turn the next scan into a false one.** The tests join scans to every part of another, and to generated comments. The next scan is still misread where the two spell a single scan, as `UN` and `LOAD A` do, or `LOAD A` and a bare `TRAILER`.
 - That the watcher refreshes after each change, and recovers from a failure. Nothing in src/watcher.stet is proved.
 - The heading, the notes and the reason after STOP, and that none of them can add a line that reads as a move.
 - That each file has the right name and is in the folder that was opened, that only the list and the log may be links, and that what one refresh keeps is what the next one reads.

@@ -9,7 +9,7 @@ import ./syntax { Line, is_valid_id }
 // The numbered lines take the trailer that the scans describe to exactly the list, and unload no
 // pallet that's right with only right ones in front of it.
 pub proof fn lines_lead_to_the_list(situation: Situation, log: [u8], list: LoadingList) {
-  spec bay = bay_after(syntax.lines(scans.whole_lines(log)))
+  spec bay = bay_after(syntax.lines(scans.whole_lines(log), is_log: true))
   spec moves = catch_up(situation.progress.trailer, list.order)
 
   require identical(situation.progress, scans.replay(log)), situation.list == list

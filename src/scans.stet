@@ -1,5 +1,5 @@
 // Replays the scan log, to find what's in the trailer.
-import ./syntax { Line, is_pallet_id, is_valid_id }
+import ./syntax { Line, hides_a_scan, is_pallet_id, is_valid_id }
 import ./trailer { Trailer, has_no_repeats }
 
 // In a stocktake, someone has looked in the trailer and listed its pallets, front first.
@@ -76,10 +76,10 @@ pub fn whole_lines(log: [u8]) -> [u8] {
 
 pub fn replay(log: [u8]) -> Progress {
   // Every whole line counts, in order, and nothing else does.
-  claim result.shows(bay_after(syntax.lines(whole_lines(log))))
+  claim result.shows(bay_after(syntax.lines(whole_lines(log), is_log: true)))
 
   var progress = Progress { trailer: Trailer.new() }
-  lines = syntax.lines(whole_lines(log))
+  lines = syntax.lines(whole_lines(log), is_log: true)
   for index, line in lines {
     invariant progress.shows(bay_after(lines[..index]))
 
@@ -122,10 +122,4 @@ fn parse(words: [Text]) -> Scan? {
     }
     else => none
   }
-}
-
-// If a TRAILER line isn't ended, the next scan runs on from it, as in "TRAILER A BLOAD C".
-pub fn hides_a_scan(words: [Text]) -> Bool {
-  words.any(word => word.ends_with("TRAILER"))
-    or (words.size >= 2 and words[words.size - 2].ends_with("LOAD"))
 }
