@@ -1,0 +1,71 @@
+#!/bin/sh
+# Runs $PROGRAM with a standard error that nobody reads, which the simulator can't do.
+set -eu
+
+fail() {
+  echo "$(basename "$PWD"): $1"
+  exit 1
+}
+
+wait_for() {
+  for _ in $(seq 100); do
+    grep -qsF -- "$1" "${2:-bay/instructions.txt}" && return
+    sleep 0.1
+  done
+  fail "expected '$1', but got: $(tail -n 1 "${2:-bay/instructions.txt}")"
+}
+
+# Starts a watcher in a new folder, with a named pipe for its standard error.
+start_watcher() {
+  mkdir -p "$1/bay"
+  cd "$1"
+  printf 'LIST 1\nA\nB\nEND 1\n' > bay/list.txt
+  mkfifo pipe
+  exec 3<> pipe
+  timeout --foreground -k 10 60 "$PROGRAM" bay 2> pipe 3>&- &
+  watcher=$!
+  reader=
+  trap 'kill $watcher $reader 2> /dev/null || true; wait' EXIT
+  wait_for '1. FETCH A'
+}
+
+# dd fails once there's no room for another byte.
+fill_pipe() { dd if=/dev/zero of=pipe bs=1 oflag=nonblock 2> /dev/null || true; }
+
+read_pipe() {
+  timeout 60 stdbuf -o0 tr -d '\0' <&3 > messages &
+  reader=$!
+}
+
+fail_a_refresh() {
+  mkdir bay/kept/scans.log
+  echo 'LOAD A' >> bay/scans.log
+  wait_for "STOP: loadwatch isn't following this truck."
+}
+
+(
+  start_watcher full_before_a_failure
+  fill_pipe
+  fail_a_refresh
+  rmdir bay/kept/scans.log
+  echo 'LOAD B' >> bay/scans.log
+  wait_for DONE
+  read_pipe
+  wait_for 'up to date again' messages
+  wait_for DONE
+  diff - messages << 'END'
+loadwatch: "bay/kept/scans.log": it's a folder; trying again
+loadwatch: the instructions are up to date again
+END
+)
+
+(
+  start_watcher full_before_the_recovery
+  fail_a_refresh
+  timeout 10 head -n 1 <&3 | grep -qF 'trying again'
+  fill_pipe
+  rmdir bay/kept/scans.log
+  wait_for '1. FETCH B'
+  echo 'LOAD B' >> bay/scans.log
+  wait_for DONE
+)
