@@ -25,6 +25,10 @@ const shutdown_grace = 5s
 claim never uses files except [files.read, Truck.open, Truck.refresh, Truck.withdraw]
 claim before io.Folder.save(durable: is_durable) { is_durable }
 
+// A write to standard error can wait forever, so none is made while the driver relies on this run.
+claim never uses Log except [cli.report, Truck.open, io.report]
+claim before io.report(_) { Truck.open failed _ or last Truck.withdraw returned _ }
+
 fn run(options: Options) -> u8 {
   // A run that has the folder tries to withdraw its instructions, unless it's a good `--once`.
   claim Truck.open failed _ or Truck.withdraw called or (options.once and Truck.refresh returned _)

@@ -37,6 +37,19 @@ read_pipe() {
   reader=$!
 }
 
+expect_exit() {
+  code=0
+  wait "$watcher" || code=$?
+  watcher=
+  [ "$code" = "$1" ] || fail "expected exit code $1, but got $code"
+}
+
+# Not even root can save over a folder that has something in it, or remove it.
+block_instructions() {
+  mkdir -p folder/inside
+  until mv -T folder bay/instructions.txt 2> /dev/null; do rm bay/instructions.txt; done
+}
+
 fail_a_refresh() {
   mkdir bay/kept/scans.log
   echo 'LOAD A' >> bay/scans.log
@@ -68,4 +81,60 @@ END
   wait_for '1. FETCH B'
   echo 'LOAD B' >> bay/scans.log
   wait_for DONE
+)
+
+# Withdrawing first isn't enough, since that can fail too.
+(
+  start_watcher cannot_withdraw
+  fill_pipe
+  block_instructions
+  sleep 3
+  rm -r bay/instructions.txt
+  printf 'LOAD A\nLOAD B\n' >> bay/scans.log
+  wait_for DONE
+  read_pipe
+  wait_for 'may be out of date' messages
+)
+
+(
+  start_watcher cannot_withdraw_at_exit
+  fill_pipe
+  block_instructions
+  echo damaged > bay/kept/list.txt
+  expect_exit 1
+)
+
+(
+  start_watcher last_message
+  fill_pipe
+  echo damaged > bay/kept/list.txt
+  wait_for "STOP: loadwatch isn't following this truck."
+  sleep 1
+  rm bay/kept/list.txt
+  "$PROGRAM" bay --once  # The folder is free while the message waits.
+  read_pipe
+  wait_for 'kept/list.txt is damaged' messages
+  expect_exit 1
+)
+
+(
+  start_watcher signal_while_full
+  fill_pipe
+  fail_a_refresh
+  rmdir bay/kept/scans.log
+  wait_for '1. FETCH B'
+  kill "$watcher"
+  expect_exit 143
+  wait_for "STOP: loadwatch isn't following this truck."
+)
+
+(
+  start_watcher reader_has_gone
+  exec 3>&-
+  fail_a_refresh
+  rmdir bay/kept/scans.log
+  echo 'LOAD B' >> bay/scans.log
+  wait_for DONE
+  echo damaged > bay/kept/list.txt
+  expect_exit 1
 )
