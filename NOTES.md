@@ -17,6 +17,7 @@
 6. A restart or a power cut forgets neither that list nor a counted scan, and I never see half an instruction file.
 7. I'm told DONE only when the trailer matches the list in force and list.txt isn't being ignored.
 8. A scan that runs on from a comment is never lost in silence.
+9. A watcher that's waiting to write a message never leaves me with out-of-date moves or DONE.
 
 ## Other rules
 - A pallet ID is one word of visible ASCII, and its case matters. Both files may have blank lines, comment lines that begin with `#`, CR LF and a byte-order mark.
@@ -33,4 +34,4 @@
 - list.txt and scans.log may be symbolic links to other files in the folder. Nothing is written through a link: one at instructions.txt is removed, and one at kept/ is an error.
 - A run keeps to the folder that it opened. A watcher exits with 1 if that folder or its kept/ is moved or removed, or its path comes to lead elsewhere.
 - A watcher that exits or can't save replaces the moves with STOP, or removes the file if even that can't be written. After a failed save it keeps trying. SIGINT, SIGTERM, SIGHUP, SIGQUIT and SIGXCPU count as exits. Any other signal that kills or suspends it, a power cut or running out of memory leaves the last instructions until it starts again.
-- A watcher whose standard error isn't being read, such as a full pipe or a paused terminal, waits at its next message, and its instructions stay as they were.
+- A watcher whose standard error isn't being read, such as a full pipe or a paused terminal, carries on, and writes its messages in order once there's room. A run that's exiting lets go of the folder and waits for them to be read. It drops those that don't fit if a signal ended it, or it couldn't withdraw the instructions.

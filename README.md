@@ -79,6 +79,7 @@ The proofs are about one refresh, and start from the bytes that it read. They co
 - A refresh that succeeds leaves that text in instructions.txt, and only writes it after the list and the scans are in kept/. The only other text that's written there is the STOP that withdraws it.
 - Every save asks for a whole, durable replacement. A file that can't be read is never taken for a missing one.
 - A watcher that ends by a signal that it handles (NOTES.md) or by a failure, and a `--once` that fails, try to withdraw the instructions if they had the folder.
+- A run that has had the folder only chooses to wait for standard error while its instructions stand withdrawn. Its other messages go through `send_what_fits` in src/outbox.stet, and it's only tested that this doesn't wait.
 
 ## What's only tested
 
@@ -86,7 +87,8 @@ The proofs are about one refresh, and start from the bytes that it read. They co
   - one that dies while writing over a file, without emptying it, and whose `END` and number are already in that file, if the watcher never saw that file finished or they weren't a line of their own;
   - one that writes its last line before its middle, and then dies or can't be seen to have the file open.
 - **That a line which was never ended can't turn the next scan into a false one.** The tests join scans to every part of another, and to generated comments. The next scan is still misread where the two spell a single scan, as `UN` and `LOAD A` do, or `LOAD A` and a bare `TRAILER`.
-- That the watcher refreshes after each change, and recovers from a failure. Nothing in src/watcher.stet is proved.
+- That the watcher refreshes after each change, and recovers from a failure.
+- That it carries on while standard error is a full pipe (test/blocked.sh). A write can still wait if standard error is a file on a disk that has stopped answering, or the system refused a second descriptor for it at the start.
 - The heading, the notes and the reason after STOP, and that none of them can add a line that reads as a move.
 - That each file has the right name and is in the folder that was opened, that only the list and the log may be links, and that what one refresh keeps is what the next one reads.
 - That a scan under older instructions counts, with a planner and a driver working at once. src/main.tests also compares the running watcher with a plain model, on generated saves, scans and power cuts.

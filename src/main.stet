@@ -7,6 +7,7 @@ import io
 import sockets
 import tasks
 import unix
+import ./outbox { Outbox }
 import ./truck { Truck }
 import ./watcher
 
@@ -26,41 +27,67 @@ claim never uses files except [files.read, Truck.open, Truck.refresh, Truck.with
 claim before io.Folder.save(durable: is_durable) { is_durable }
 
 // A write to standard error can wait forever, so none is made while the driver relies on this run.
-claim never uses Log except [cli.report, Truck.open, io.report]
-claim before io.report(_) { Truck.open failed _ or last Truck.withdraw returned _ }
+claim never uses Log except [cli.report, Truck.open, Outbox.send_what_fits, Outbox.send_all]
 
-fn run(options: Options) -> u8 {
+claim before Outbox.send_all(_) {
+  Truck.open failed _
+    or (last Truck.withdraw returned _
+      and after Truck.refresh returned _ { Truck.withdraw returned _ })
+}
+
+type Ending { exit_code: u8, leaves_instructions: Bool = false }
+
+fn run(options: Options, edit messages: Outbox) -> Ending {
   // A run that has the folder tries to withdraw its instructions, unless it's a good `--once`.
   claim Truck.open failed _ or Truck.withdraw called or (options.once and Truck.refresh returned _)
 
-  opened = Truck.open(options.folder.path()) catch io.Error { reason: :busy, .. } {
-    return io.report(1, "loadwatch: another loadwatch is using {options.folder}")
+  opened = Truck.open(options.folder.path()) catch e {
+    if e.reason is :busy {
+      messages.add("another loadwatch is using {options.folder}")
+    } else {
+      report_failure("{e}", edit messages)
+    }
+
+    return Ending { exit_code: 1 }
   }
 
-  (if options.once { opened.refresh() } else { watcher.run(opened) }) catch e {
-    sign_off(opened)
-    fail e
+  (if options.once { opened.refresh() } else { watcher.run(opened, edit messages) }) catch e {
+    ending = sign_off(opened, 1, edit messages)
+    report_failure("{e}", edit messages)
+    return ending
   }
 
-  if not options.once { sign_off(opened) }
-  0
+  if options.once { return Ending { exit_code: 0, leaves_instructions: true } }
+  sign_off(opened, 0, edit messages)
 }
 
-fn sign_off(opened: Truck) {
+// A signal also makes file calls fail, which isn't worth reporting.
+fn report_failure(failure: LogLine, edit messages: Outbox) {
+  if not tasks.is_canceled() { messages.add(failure) }
+}
+
+fn sign_off(opened: Truck, exit_code: u8, edit messages: Outbox) -> Ending {
   as_cleanup(() => opened.withdraw()) catch e {
-    Log.line("loadwatch: the instructions may be out of date: {e}")
+    messages.add("the instructions may be out of date: {e}")
+    return Ending { exit_code, leaves_instructions: true }
   }
+
+  Ending { exit_code }
 }
 
 fn main() -> u8 {
   options = cli.read<Options>("loadwatch") catch e { return cli.report(e) }
-  (exit_code, received) = sockets.until_signal(stop_signals, shutdown_grace, () => {
-    // A signal also makes file calls fail, which isn't worth reporting.
-    run(options) catch e {
-      if tasks.is_canceled() { 1 } else { io.report(1, "loadwatch: {e}") }
-    }
-  })
+  var messages = Outbox.open()
+  (ending, received) =
+    sockets.until_signal(stop_signals, shutdown_grace, () => run(options, edit messages))
+
+  // Only another run can replace instructions that this one leaves, so no message may delay it.
+  if ending.leaves_instructions or received is not none {
+    messages.send_what_fits()
+  } else {
+    messages.send_all()
+  }
 
   if received is some(signal) { Signals.exit_with_signal(signal) }
-  exit_code
+  ending.exit_code
 }

@@ -3,6 +3,7 @@ import file_watch { TreeWatch }
 import io
 import tasks
 import unix
+import ./outbox { Outbox }
 import ./truck { Truck }
 
 // One save makes a burst of events, and a pause keeps its middle from flashing up as a note.
@@ -13,12 +14,13 @@ const settle_time = 50ms
 const recheck_interval = 2s
 
 // Runs until the task is canceled.
-pub fn run(watched: Truck) {
+pub fn run(watched: Truck, edit messages: Outbox) {
   // The watch begins before the first look, so that no change falls between the two.
   var watch = file_watch.watch_tree(watched.path, ["/kept"])
   var reported: io.Error? = none
   while not tasks.is_canceled() {
-    refresh_or_withdraw(watched, edit reported)
+    refresh_or_withdraw(watched, edit reported, edit messages)
+    messages.send_what_fits()
     tasks.limit_waits(recheck_interval, () => wait_for_change(edit watch, watched.path))
     _ = tasks.sleep(settle_time)
   }
@@ -26,7 +28,7 @@ pub fn run(watched: Truck) {
 
 // A disk that's full or failing may recover, so its failure is logged once and the watch goes on.
 // A folder that's gone took the lock with it, which ends the watch.
-fn refresh_or_withdraw(watched: Truck, edit reported: io.Error?) {
+fn refresh_or_withdraw(watched: Truck, edit reported: io.Error?, edit messages: Outbox) {
   {
     // Linux doesn't report that a folder above was moved, or that a link now leads elsewhere.
     watched.check_in_place()
@@ -34,18 +36,16 @@ fn refresh_or_withdraw(watched: Truck, edit reported: io.Error?) {
   } catch io.Error(failure) {
     if failure.reason is :missing or tasks.is_canceled() { fail failure }
     is_new = reported != failure
-    if is_new { Log.line("loadwatch: {failure}; trying again") }
+    if is_new { messages.add("{failure}; trying again") }
     watched.withdraw() catch e {
-      if is_new {
-        Log.line("loadwatch: the instructions may be out of date: {e}")
-      }
+      if is_new { messages.add("the instructions may be out of date: {e}") }
     }
 
     reported = failure
     return
   }
 
-  if reported.take() is not none { Log.line("loadwatch: the instructions are up to date again") }
+  if reported.take() is not none { messages.add("the instructions are up to date again") }
 }
 
 fn wait_for_change(edit watch: TreeWatch, folder: Path) {
