@@ -1,12 +1,7 @@
 # Notes
 
 ## Open questions
-- **What do the planners' and scanners' real files look like?** SPEC.md gives no formats, so this program has plain-text ones of its own (README.md).
-- **Can planners number their revisions?** A save that dies while it writes over the old list can leave a believable mix of the two. So a list has its revision number on its first and last lines, and a change only counts under a higher number. A planner who forgets is refused, and that shows only as a note in the instructions.
-- **May a planner mend a refused list without changing its number?** If the mended file's `END` is in the same place, it's byte for byte what half a save over the refused one could leave, so rules 1 and 5 pull apart. Here rule 5 wins: it's refused, and a note asks for a higher number. If its `END` has moved it counts. With IDs of one width, mending a wrong ID is always refused, even when it's saved by a rename. The alternative is to trust a new inode number, which a copied folder also has.
-- **Can planners save by renaming a finished file over list.txt?** That would rule out the two kinds of half save that still can't be told from a whole one, and so can break rule 5 (README.md, "What's only tested").
-- **Will the watcher run as the owner of list.txt, or as root?** Otherwise Linux won't say that a save is still going on, and rule 5 rests on the list's two ends.
-- **Should the driver stop when the scans can't all be true?** Here they do, until someone checks the trailer, because a guess could unload a correct pallet.
+- **May a `#` inside a word of the log stop the driver?** Here it doesn't, since an ID may have one. So a comment that runs on from an unended scan can go unnoticed: `TRAILER A B# ok` reads as three pallets, and `# teaLOAD B# back` as one comment.
 
 ## Rules that must always hold
 1. If I follow the instructions, the trailer ends up in exactly the order of the latest valid list, and I never have to reach past a pallet.
@@ -23,7 +18,7 @@
 - A pallet ID is one word of visible ASCII, and its case matters. Both files may have blank lines, comment lines that begin with `#`, CR LF and a byte-order mark.
 - A list with no pallets is valid, and empties the trailer. A log that has never existed means that nothing is loaded.
 - A list doesn't count while a program has it open for writing. Linux only tells that to the file's owner or root, on a local disk. Elsewhere the list's two ends decide alone, which is enough for a save that has a new number and is written from start to end.
-- The last refused file that has an `END` line with a number above the one in force is remembered. A list is refused if that file, cut to the list's size, ends with the same `END` number and the same byte. A file isn't remembered for this while a program has it open for writing, and it's forgotten once list.txt is the list in force again.
+- The last refused file that has an `END` line with a number above the one in force is remembered. A list is refused if that file, cut to the list's size, ends with the same `END` number and the same byte, even if the list was saved by a rename. A file isn't remembered for this while a program has it open for writing, and it's forgotten once list.txt is the list in force again.
 - A revision that's saved over before the watcher has read it never comes into force.
 - Loading the pallet that's at the door, or unloading one that's set aside, is a double scan and changes nothing.
 - Unloading a pallet from further in also sets aside those behind it, since they had to come out first.

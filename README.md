@@ -30,6 +30,14 @@ It runs until it gets a signal, or with `--once` writes the instructions and exi
 
 **list.txt** has `LIST` and a revision number, then one pallet ID on each line, starting at the front of the trailer, and then `END` and the same number. **Give every save a higher number,** even one that mends a refused list. That's how a whole list is told from one that was cut short, or that only partly overwrote the last. While the file is unfinished, wrong or missing, the last valid list stays in force, and a note in the instructions says why. To go back to a lower number, as after a mistyped one, remove kept/list.txt.
 
+Two kinds of half save can't be told from a whole one by their bytes, and could send a driver to unload:
+1. one that dies while writing over a file, without emptying it, and whose `END` and number are already in that file, if the watcher never saw that file finished or they weren't a line of their own;
+2. one that writes its last line before its middle, and then dies or can't be seen to have the file open.
+
+So, where you can:
+- **Save by renaming a finished file over list.txt.** That rules out both kinds, since list.txt is then never half written.
+- **Run loadwatch as the owner of list.txt.** On a local disk, Linux then tells it, as it does root, whether a program has the file open for writing. That rules out taking a save that's still going on for a whole one, but not a save that has died.
+
 **scans.log** may only grow. A line counts once its newline is written.
 
 | Line | Meaning |
@@ -83,9 +91,7 @@ The proofs are about one refresh, and start from the bytes that it read. They co
 
 ## What's only tested
 
-- **That half a save never looks like a whole list.** The tests cut a save at every byte, over the list in force and over a refused or half-saved one that the watcher has seen. Two kinds of half save can still pass:
-  - one that dies while writing over a file, without emptying it, and whose `END` and number are already in that file, if the watcher never saw that file finished or they weren't a line of their own;
-  - one that writes its last line before its middle, and then dies or can't be seen to have the file open.
+- **That half a save never looks like a whole list.** The tests cut a save at every byte, over the list in force and over a refused or half-saved one that the watcher has seen. The two kinds that are described under list.txt, above, can still pass.
 - **That a line which was never ended can't turn the next scan into a false one.** The tests join scans to every part of another, and to generated comments. The next scan is still misread where the two spell a single scan, as `UN` and `LOAD A` do, or `LOAD A` and a bare `TRAILER`.
 - That the watcher refreshes after each change, and recovers from a failure.
 - That it carries on while standard error is a full pipe (test/blocked.sh). A write can still wait if standard error is a file on a disk that has stopped answering, or the system refused a second descriptor for it at the start.
