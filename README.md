@@ -46,7 +46,9 @@ So, where you can:
 | `UNLOAD A` | A came out, and was set aside |
 | `TRAILER A B C` | Someone looked inside, and found these, front first |
 
-A line that begins with `#` is a comment. One that lacks its newline swallows the next scan, so **a comment in the log is garbled if one of its words ends in `TRAILER`, or its last word but one ends in `LOAD`.** It stops the driver until a later `TRAILER` line, even in a log that was already kept. Case matters, and the word with the `#` counts, so a scan can't be commented out: `#LOAD B` and `# UNLOAD B` are garbled, but `# load B` isn't. Other comments in the log, and all those in the list, are skipped.
+A line that begins with `#` is a comment. One that lacks its newline swallows the next scan, so **a comment in the log is garbled if one of its words ends in `TRAILER`, or its last word but one ends in `LOAD`, `SEAL` or `DEPART`.** It stops the driver until a later `TRAILER` line, even in a log that was already kept. Case matters, and the word with the `#` counts, so a scan can't be commented out: `#LOAD B` and `# UNLOAD B` are garbled, but `# load B` isn't. Other comments in the log, and all those in the list, are skipped.
+
+A `#` inside a word is part of that word, so **a comment that runs on from an unended scan can be misread.** `TRAILER A B# ok` reads as three pallets, and `# teaLOAD B# back` as one comment.
 
 **instructions.txt** is replaced whole whenever it changes. It has numbered moves, `DONE`, or `STOP` and one of these reasons:
 

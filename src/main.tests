@@ -243,6 +243,15 @@ test "a scan that runs on from an unended comment stops the driver" with scenari
   })
 }
 
+test "a log that was already kept is garbled where a seal's scan may have run on" with scenarios {
+  with_truck(() => {
+    log = "LOAD A\n{each("# teaSEAL S7", "# DEPART soon", "TRAILER A BSEAL S7")}\n"
+    for name in ["bay/scans.log", "bay/kept/scans.log"] { write_file(name, log) }
+    run_once()
+    expect orders() == second_line_is_garbled
+  })
+}
+
 test "a comment only stops the driver if it's in the log and ends like a scan" with scenarios {
   with_truck(() => {
     (comment, expected) = if each(false, true) {

@@ -30,6 +30,15 @@ test "a scan of a pallet that runs on from any part of another scan raises a dou
   }
 }
 
+test "a scan of a seal that runs on from a comment or a TRAILER line raises a doubt" {
+  line = each("#", "# tea", "# tea ", "TRAILER ", "TRAILER A B") + each("SEAL", "UNSEAL", "DEPART")
+  expect replay("LOAD A\n{line} S7\n").doubt == :garbled(2)
+}
+
+test "a # inside a word is part of it" {
+  expect replay("TRAILER A B# ok\n# teaLOAD C# back\n") == replay("LOAD A\nLOAD B#\nLOAD ok\n")
+}
+
 // Any bytes become an ID, which may end like a keyword.
 fn id_from(junk: Str) -> Text { "P{junk.percent_encode()}" }
 
@@ -63,4 +72,5 @@ test "a pallet whose ID ends like a keyword can still be loaded and counted" {
   log = each("TRAILER PAYLOAD\nLOAD XTRAILER\nLOAD B\n", "LOAD PAYLOAD\nLOAD XTRAILER\nLOAD B\n")
   expect replay(log).doubt is none and replay(log).trailer.line == ["PAYLOAD", "XTRAILER", "B"]
   expect replay("TRAILER PAYLOAD LOAD1 TRAILER2\n").doubt is none
+  expect replay("TRAILER XSEAL XDEPART SEAL1 DEPART\n").doubt is none
 }

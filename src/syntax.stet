@@ -38,7 +38,12 @@ pub spec fn is_significant(line: Str, is_log: Bool) -> Bool {
 // "TRAILER A BLOAD C" or "# shift changeLOAD B".
 pub fn hides_a_scan(words: [Text]) -> Bool {
   words.any(word => word.ends_with("TRAILER"))
-    or (words.size >= 2 and words[words.size - 2].ends_with("LOAD"))
+    or (words.size >= 2 and ends_like_a_keyword(words[words.size - 2]))
+}
+
+// These take one ID. UNLOAD and UNSEAL end in two of them.
+fn ends_like_a_keyword(word: Str) -> Bool {
+  word.ends_with("LOAD") or word.ends_with("SEAL") or word.ends_with("DEPART")
 }
 
 // An ID is visible ASCII, so that two which look the same are the same.
