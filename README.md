@@ -45,6 +45,10 @@ So, where you can:
 | `LOAD A` | A went in at the door |
 | `UNLOAD A` | A came out, and was set aside |
 | `TRAILER A B C` | Someone looked inside, and found these, front first |
+| `SEAL S7` | Seal S7 was put on, whether or not the load is right |
+| `UNSEAL S7` | Seal S7 was taken off |
+
+A seal is spelled like a pallet ID. It also comes off at a good `TRAILER` line, and at a `LOAD` or `UNLOAD` that changes what's inside. While one is on, the instructions name it in their heading, and give no moves.
 
 A line that begins with `#` is a comment. One that lacks its newline swallows the next scan, so **a comment in the log is garbled if one of its words ends in `TRAILER`, or its last word but one ends in `LOAD`, `SEAL` or `DEPART`.** It stops the driver until a later `TRAILER` line, even in a log that was already kept. Case matters, and the word with the `#` counts, so a scan can't be commented out: `#LOAD B` and `# UNLOAD B` are garbled, but `# load B` isn't. Other comments in the log, and all those in the list, are skipped.
 
@@ -55,10 +59,11 @@ A `#` inside a word is part of that word, so **a comment that runs on from an un
 | It says STOP because | To go on |
 |-|-|
 | there's no valid list yet | save one |
-| a line of the log is garbled, or a scan can't be true | look in the trailer, and add a `TRAILER` line |
+| a line of the log is garbled, or a scan can't be true, such as one that names the wrong seal | look in the trailer, and add a `TRAILER` line |
 | the log was emptied, rotated or edited | make it kept/scans.log, followed by just the scans that came after those |
 | the log can't be read | mend what it names, such as the permissions |
 | the trailer matches the list in force, but list.txt is ignored | ask the planner to mend or close it, as the note says. Any moves or other STOP come first |
+| a seal is on, but the trailer doesn't match the list | ask the planner, or break the seal and log `UNSEAL` |
 | loadwatch isn't following the truck | see its standard error, and start it again if it has exited |
 
 **kept/** has loadwatch's copies of the list in force, the counted scans and a refused list whose end a later save could inherit, so that they outlast a restart. Use a new folder for each load.

@@ -7,7 +7,7 @@ import ./scans { Bay, Progress, after_scan, bay_after }
 import ./syntax { Line, is_valid_id }
 
 // The numbered lines take the trailer that the scans describe to exactly the list, and unload no
-// pallet that's right with only right ones in front of it.
+// pallet that's right with only right ones in front of it. Only a seal holds them back.
 pub proof fn lines_lead_to_the_list(situation: Situation, log: [u8], list: LoadingList) {
   spec bay = bay_after(syntax.lines(scans.whole_lines(log), is_log: true))
   spec moves = catch_up(situation.progress.trailer, list.order)
@@ -16,7 +16,9 @@ pub proof fn lines_lead_to_the_list(situation: Situation, log: [u8], list: Loadi
   require not bay.is_in_doubt, situation.log_state is :whole | :mid_line
 
   claim line_after(bay.line, moves) == list.order
-  claim bay.line == list.order or situation.instructions().ends_with("\n" + lines_for(moves))
+  claim bay.line == list.order
+    or bay.seal is not none
+    or situation.instructions().ends_with("\n" + lines_for(moves))
   claim every place in 0..min(bay.line.size, list.order.size) {
     if bay.line[..place + 1] == list.order[..place + 1] {
       every move in moves {

@@ -29,16 +29,25 @@ pub data Situation {
   log_state: LogState = :whole,
 }
 
-type Advice = stop(reason: LogLine) | ask_planner(revision: u64) | go(moves: List<Move>)
+type Advice =
+  | stop(reason: LogLine)
+  | ask_planner(revision: u64)
+  | sealed_wrong(seal: Text, revision: u64)
+  | go(moves: List<Move>)
 
 fn Situation.advice(self) -> Advice {
   // The driver goes on exactly when both the order and the trailer's contents are known, unless
-  // that would send the truck off while the planners' file is ignored.
+  // that would send the truck off while the planners' file is ignored, or move a pallet past a
+  // seal.
   claim (result is :go(_))
     == (@list is some(in_force)
       and @progress.doubt is none
       and @log_state is :whole | :mid_line
-      and (@list_problem is none or @progress.trailer.line != in_force.order))
+      and if @progress.trailer.line == in_force.order {
+        @list_problem is none
+      } else {
+        @progress.seal is none
+      })
 
   // The moves lead to the list in force, whatever is wrong with the planners' file.
   claim if result is :go(moves) and @list is some(in_force) {
@@ -61,6 +70,8 @@ fn Situation.advice(self) -> Advice {
   moves = plan.catch_up(@progress.trailer, list.order)
   if moves.is_empty() and @list_problem is not none {
     :ask_planner(list.revision)
+  } else if not moves.is_empty() and @progress.seal is some(seal) {
+    :sealed_wrong(seal, list.revision)
   } else {
     :go(moves)
   }
@@ -86,15 +97,20 @@ pub fn Situation.instructions(self) -> Text {
   // Below the heading are exactly the planned moves, DONE if the truck may leave, or else STOP.
   spec top = @heading() + "\n"
   claim if @list is some(list) and @progress.doubt is none and @log_state is :whole | :mid_line {
-    if @progress.trailer.line != list.order {
+    if @progress.trailer.line != list.order and @progress.seal is none {
       result == top + lines_for(plan.catch_up(@progress.trailer, list.order))
-    } else if @list_problem is none {
+    } else if @progress.trailer.line == list.order and @list_problem is none {
       result == top + "DONE: the trailer matches the list.\n"
     } else {
       result.starts_with(top + "STOP: ")
     }
   } else {
     result.starts_with(top + "STOP: ")
+  }
+
+  // Nobody is given a move while a seal is on.
+  claim if @progress.seal is not none {
+    result.starts_with(top + "STOP: ") or result == top + "DONE: the trailer matches the list.\n"
   }
 
   // No truck is sent off unless it's known to hold what the planners' file asks for.
@@ -110,6 +126,9 @@ pub fn Situation.instructions(self) -> Text {
     :ask_planner(revision) =>
       "STOP: the trailer matches revision {revision}, but list.txt is ignored. "
         + "Ask the planner before the truck leaves.\n"
+    :sealed_wrong(seal, revision) =>
+      "STOP: seal {seal} is on, but the trailer doesn't match revision {revision}. "
+        + "Ask the planner, or break it and log UNSEAL {seal}.\n"
     :go(moves) if moves.is_empty() => "DONE: the trailer matches the list.\n"
     :go(moves) => numbered(moves)
   }
@@ -121,6 +140,7 @@ fn Situation.heading(self) -> Text {
   var text = if @list is some(list) { "List: revision {list.revision}\n" } else { "List: none\n" }
   text.add("Loaded, front first: {named(@progress.trailer.line)}\n")
   text.add("Set aside: {named(@progress.trailer.set_aside.keys().sorted())}\n")
+  if @progress.seal is some(seal) { text.add("Seal: {seal}\n") }
   if @list_problem is some(problem) { text.add("Note: list.txt is ignored, as {problem}.\n") }
   if @log_state is :mid_line {
     text.add("Note: the last scan doesn't count until its line ends.\n")

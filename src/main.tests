@@ -738,6 +738,105 @@ test "a kill or a power cut at any point leaves whole instructions, with all the
   })
 }
 
+// Ends each line of a file that's written as "LOAD A/LOAD B".
+fn lines_of(slashed: Str) -> Text { "{slashed.replace("/", "\n")}\n" }
+
+// These two give a watcher time to look.
+fn add_scans(slashed: Str) {
+  io.append_lines("bay/scans.log", lines_of(slashed))
+  wait(500ms)
+}
+
+fn save_list(slashed: Str) {
+  io.save("bay/list.txt", lines_of(slashed))
+  wait(500ms)
+}
+
+// A watcher is running, and revision 1 has A, B and C.
+fn with_log(slashed: Str, scene: fn(HostProcess)) {
+  with_truck(() => {
+    write_file("bay/scans.log", lines_of(slashed))
+    process = start_command("bay")
+    wait(500ms)
+    scene(process)
+  })
+}
+
+const sealed_log = "LOAD A/LOAD B/LOAD C/SEAL S7"
+
+fn sealed_against(revision: Int) -> Text {
+  "STOP: seal S7 is on, but the trailer doesn't match revision {revision}. "
+    + "Ask the planner, or break it and log UNSEAL S7.\n"
+}
+
+fn doubted(line_number: Int, reason: Str) -> Text {
+  "STOP: line {line_number} of the scan log {reason}. "
+    + "Look inside, and log TRAILER and its pallets, front first.\n"
+}
+
+test "a new list gets no moves until the seal comes off" with scenarios {
+  with_log("{sealed_log}/SEAL S7", _ => {
+    expect is_shown("\nSeal: S7\n\n") and orders() == done
+    save_list("LIST 2/A/D/C/END 2")
+    expect read_file("bay/instructions.txt") == """
+      List: revision 2
+      Loaded, front first: A B C
+      Set aside: no pallets
+      Seal: S7
+
+      STOP: seal S7 is on, but the trailer doesn't match revision 2. Ask the planner, or break it and log UNSEAL S7.
+
+      """
+
+    add_scans("UNSEAL S7/UNSEAL S7")
+    expect not is_shown("Seal:")
+    expect orders() == """
+      1. UNLOAD C and SET ASIDE to reload
+      2. UNLOAD B and SET ASIDE to stay behind
+      3. FETCH D and load it
+      4. RELOAD C
+
+      """
+  })
+}
+
+test "a seal outlasts a double scan, but not a pallet that goes in" with scenarios {
+  with_log("LOAD A/LOAD B/SEAL S7/LOAD B", _ => {
+    expect is_shown("\nSeal: S7\n") and orders() == sealed_against(1)
+    add_scans("LOAD C")
+    expect not is_shown("Seal:") and orders() == done
+  })
+}
+
+test "a wrong seal or a garbled line stops the driver, and leaves the seal on" with scenarios {
+  (line, reason) = if each(false, true) {
+    (each("SEAL S8", "UNSEAL S8"), "names the wrong seal")
+  } else {
+    (
+      each("SEAL", "DEPART S7 now", "# teaDEPART S7", "# teaUNSEAL S7", "TRAILER A B CSEAL S7"),
+      "isn't a scan",
+    )
+  }
+
+  with_log("{sealed_log}/{line}", _ => {
+    expect is_shown("\nSeal: S7\n") and orders() == doubted(5, reason)
+  })
+}
+
+test "a comment leaves the seal on, and a TRAILER line takes it off" with scenarios {
+  (line, is_sealed) = each(("# seal checked", true), ("TRAILER A B C", false))
+  with_log("{sealed_log}/{line}", _ => {
+    expect is_shown("\nSeal: S7\n") == is_sealed and orders() == done
+  })
+}
+
+test "an ignored list still holds a sealed truck, and its note follows the seal" with scenarios {
+  with_log(sealed_log, _ => {
+    save_list("LIST 2/A")
+    expect is_shown("\nSeal: S7\nNote: list.txt is ignored") and orders() == held_at(1)
+  })
+}
+
 table Pallet | id: Str {
   a          | "A"
   b          | "B"
@@ -745,6 +844,7 @@ table Pallet | id: Str {
   d          | "D"
 }
 
+type Seal = s7 | s8
 type Pallets = List<Pallet> where it.size <= 4
 
 type Step =
@@ -757,6 +857,8 @@ type Step =
   | unload(Pallet)
   | take_stock(Pallets)
   | finish_loading
+  | seal(Seal)
+  | unseal(Seal)
   | garble
   | comment
   | unload_after_unended_comment(Pallet)
@@ -806,6 +908,14 @@ fn take_step(edit expected: Model, step: Step, revision: Int) {
     :finish_loading => {
       scan("TRAILER {expected.order.join(" ")}")
       expected.take_stock(expected.order)
+    }
+    :seal(seal) => {
+      scan("SEAL {seal.name}")
+      expected.put_seal_on(seal.name)
+    }
+    :unseal(seal) => {
+      scan("UNSEAL {seal.name}")
+      expected.take_seal_off(seal.name)
     }
     :garble => {
       scan("1. UNLOAD A")

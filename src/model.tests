@@ -6,6 +6,7 @@ pub data Model {
   line: List<Text>,
   set_aside: List<Text> = [],
   is_stopped: Bool = false,
+  seal: Text? = none,
 }
 
 pub fn Model.load(edit self, pallet: Text) {
@@ -17,9 +18,11 @@ pub fn Model.load(edit self, pallet: Text) {
 
   @set_aside.retain(other => other != pallet)
   @line.push(pallet)
+  @seal = none
 }
 
 pub fn Model.unload(edit self, pallet: Text) {
+  if @line.has(pallet) { @seal = none }
   while @line.has(pallet) { @set_aside.push(@line.remove(@line.size - 1)) }
   if not @set_aside.has(pallet) { @is_stopped = true }
 }
@@ -33,13 +36,25 @@ pub fn Model.take_stock(edit self, found: [Text]) {
   @set_aside = (@set_aside + @line).filter(pallet => not found.has(pallet))
   @line = found
   @is_stopped = false
+  @seal = none
+}
+
+pub fn Model.put_seal_on(edit self, seal: Text) {
+  if @seal is none { @seal = seal }
+  if @seal != seal { @is_stopped = true }
+}
+
+pub fn Model.take_seal_off(edit self, seal: Text) {
+  if @seal == seal { @seal = none }
+  if @seal is not none { @is_stopped = true }
 }
 
 pub fn has_repeat(pallets: [Text]) -> Bool { Set.of(pallets).size < pallets.size }
 
 pub fn Model.heading(self) -> Text {
   loaded = "Loaded, front first: {named(@line)}"
-  "List: revision {@revision}\n{loaded}\nSet aside: {named(@set_aside.sorted())}\n"
+  sealed = @seal.map(seal => "Seal: {seal}\n") else ""
+  "List: revision {@revision}\n{loaded}\nSet aside: {named(@set_aside.sorted())}\n{sealed}"
 }
 
 fn named(pallets: [Text]) -> Text {
@@ -68,5 +83,10 @@ pub fn Model.orders(self, list_file: Str) -> Text {
   }
 
   if moves.is_empty() { return "DONE: the trailer matches the list.\n" }
+  if @seal is some(seal) {
+    return "STOP: seal {seal} is on, but the trailer doesn't match revision {@revision}. "
+      + "Ask the planner, or break it and log UNSEAL {seal}.\n"
+  }
+
   List.filled_by(moves.size, index => "{index + 1}. {moves[index]}\n").join("")
 }

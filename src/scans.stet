@@ -1,15 +1,16 @@
-// Replays the scan log, to find what's in the trailer.
+// Replays the scan log, to find what's in the trailer and whether it's sealed.
 import ./syntax { Line, hides_a_scan, is_pallet_id, is_valid_id }
 import ./trailer { Trailer, has_no_repeats }
 
 // In a stocktake, someone has looked in the trailer and listed its pallets, front first.
-type Scan = load(Text) | unload(Text) | stocktake(List<Text>)
+type Scan = load(Text) | unload(Text) | stocktake(List<Text>) | seal(Text) | unseal(Text)
 
 // A line of the log that leaves it uncertain what's in the trailer.
 pub type Doubt =
   | garbled(line_number: Int)
   | already_inside(line_number: Int, pallet: Text)
   | never_loaded(line_number: Int, pallet: Text)
+  | wrong_seal(line_number: Int)
 
 pub Doubt is Shown {
   fn text(self) -> LogLine {
@@ -19,14 +20,15 @@ pub Doubt is Shown {
         "line {number} of the scan log loads {pallet}, which was already further in"
       :never_loaded(number, pallet) =>
         "line {number} of the scan log unloads {pallet}, which was never loaded"
+      :wrong_seal(number) => "line {number} of the scan log names the wrong seal"
     }
   }
 }
 
-pub data Progress { trailer: Trailer, doubt: Doubt? = none }
+pub data Progress { trailer: Trailer, doubt: Doubt? = none, seal: Text? = none }
 
 // What the scans mean, for claims. `fetched` has every pallet that has ever been in the trailer.
-pub spec data Bay { line: List<Text>, fetched: List<Text>, is_in_doubt: Bool }
+pub spec data Bay { line: List<Text>, fetched: List<Text>, is_in_doubt: Bool, seal: Text? = none }
 
 pub spec fn bay_after(scans: [Line]) -> Bay {
   claim every pallet in result.line { is_valid_id(pallet) }
@@ -45,14 +47,20 @@ pub spec fn after_scan(bay: Bay, words: [Text]) -> Bay {
   }
 
   if pallets.size != 1 { return doubted }
+  if keyword == "SEAL" or keyword == "UNSEAL" {
+    if bay.seal is some(seal) and seal != words[1] { return doubted }
+    return Bay { ..bay, seal: if keyword == "SEAL" { words[1] } else { none } }
+  }
+
   pallet = pallets[0]
   if keyword == "LOAD" and bay.line.last() == pallet { return bay }
   if keyword == "LOAD" and not bay.line.has(pallet) {
-    return Bay { ..bay, line: bay.line + [pallet], fetched: bay.fetched + [pallet] }
+    return Bay { ..bay, line: bay.line + [pallet], fetched: bay.fetched + [pallet], seal: none }
   }
 
   if keyword == "UNLOAD" and bay.fetched.has(pallet) {
-    return Bay { ..bay, line: bay.line[..bay.line.find(pallet) else bay.line.size] }
+    place = bay.line.find(pallet) else return bay
+    return Bay { ..bay, line: bay.line[..place], seal: none }
   }
 
   doubted
@@ -61,6 +69,7 @@ pub spec fn after_scan(bay: Bay, words: [Text]) -> Bay {
 pub spec fn Progress.shows(self, bay: Bay) -> Bool {
   @trailer.line == bay.line
     and (@doubt is not none) == bay.is_in_doubt
+    and @seal == bay.seal
     and every pallet: Text { @trailer.was_fetched(pallet) == bay.fetched.has(pallet) }
 }
 
@@ -94,6 +103,7 @@ fn Progress.count(edit self, line: Line) {
     if (old self).shows(bay) { @shows(after_scan(bay, line.words)) }
   }
 
+  pallets_inside = @trailer.line.size
   match parse(line.words) {
     none => @doubt = :garbled(line.number)
     some(:load(pallet)) => if not @trailer.load(pallet) {
@@ -105,20 +115,30 @@ fn Progress.count(edit self, line: Line) {
     some(:stocktake(pallets)) => {
       @trailer.correct_to(pallets)
       @doubt = none
+      @seal = none
     }
+    some(:seal(seal)) | some(:unseal(seal)) if @seal is some(current) and current != seal =>
+      @doubt = :wrong_seal(line.number)
+    some(:seal(seal)) => @seal = seal
+    some(:unseal(_)) => @seal = none
   }
+
+  // No pallet goes in or out past a seal, so it must have been broken.
+  if @trailer.line.size != pallets_inside { @seal = none }
 }
 
 fn parse(words: [Text]) -> Scan? {
   keyword = try words.first()
-  pallets = words[1..]
-  if not pallets.all(pallet => is_pallet_id(pallet)) { return none }
+  ids = words[1..]
+  if not ids.all(id => is_pallet_id(id)) { return none }
   match keyword {
-    "LOAD" if pallets.size == 1 => :load(pallets[0])
-    "UNLOAD" if pallets.size == 1 => :unload(pallets[0])
-    "TRAILER" if not hides_a_scan(pallets) => {
-      distinct = Set.of(pallets).keys()
-      if distinct.size == pallets.size { :stocktake(distinct) } else { none }
+    "LOAD" if ids.size == 1 => :load(ids[0])
+    "UNLOAD" if ids.size == 1 => :unload(ids[0])
+    "SEAL" if ids.size == 1 => :seal(ids[0])
+    "UNSEAL" if ids.size == 1 => :unseal(ids[0])
+    "TRAILER" if not hides_a_scan(ids) => {
+      distinct = Set.of(ids).keys()
+      if distinct.size == ids.size { :stocktake(distinct) } else { none }
     }
     else => none
   }

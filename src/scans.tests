@@ -46,6 +46,8 @@ fn Scan.written(self) -> Text {
   match self {
     :load(junk) => "LOAD {id_from(junk)}"
     :unload(junk) => "UNLOAD {id_from(junk)}"
+    :seal(junk) => "SEAL {id_from(junk)}"
+    :unseal(junk) => "UNSEAL {id_from(junk)}"
     :stocktake(found) => "TRAILER" + found.map(junk => " {id_from(junk)}").join("")
   }
 }
@@ -73,4 +75,37 @@ test "a pallet whose ID ends like a keyword can still be loaded and counted" {
   expect replay(log).doubt is none and replay(log).trailer.line == ["PAYLOAD", "XTRAILER", "B"]
   expect replay("TRAILER PAYLOAD LOAD1 TRAILER2\n").doubt is none
   expect replay("TRAILER XSEAL XDEPART SEAL1 DEPART\n").doubt is none
+}
+
+// B is at the door, and C is set aside. The next line is the sixth.
+const sealed = "LOAD A\nLOAD B\nLOAD C\nUNLOAD C\nSEAL S7\n"
+
+test "a seal stays on through a scan that changes nothing inside" {
+  (line, doubt): (Str, Doubt?) = each(
+    ("SEAL S7", none),
+    ("LOAD B", none),
+    ("UNLOAD C", none),
+    ("LOAD A", :already_inside(6, "A")),
+    ("UNLOAD Z", :never_loaded(6, "Z")),
+    ("TRAILER A A", :garbled(6)),
+    ("UNSEAL S7 now", :garbled(6)),
+    ("SEAL #7", :garbled(6)),
+    ("SEAL s7", :wrong_seal(6)),
+    ("UNSEAL S8", :wrong_seal(6)),
+  )
+
+  expect replay("{sealed}{line}\n") == Progress { ..replay(sealed), doubt, seal: "S7" }
+}
+
+test "a pallet that goes in or out, or a stocktake, takes the seal off" {
+  line = each("LOAD C", "LOAD D", "UNLOAD A", "UNLOAD B", "TRAILER A B", "TRAILER B A", "TRAILER")
+  expect replay("{sealed}{line}\n") == replay("{sealed}UNSEAL S7\n{line}\n")
+  expect replay("{sealed}{line}\n").seal is none
+}
+
+expect replay("LOAD A\nUNSEAL S7\n") == replay("LOAD A\n")
+
+test "a seal goes on and comes off during a doubt, and doesn't end it" {
+  progress = replay("???\nSEAL S7\nUNSEAL S7\nSEAL S8\n")
+  expect progress.seal == "S8" and progress.doubt == :garbled(1)
 }
