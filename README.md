@@ -47,6 +47,7 @@ So, where you can:
 | `TRAILER A B C` | Someone looked inside, and found these, front first |
 | `SEAL S7` | Seal S7 was put on, whether or not the load is right |
 | `UNSEAL S7` | Seal S7 was taken off |
+| `DEPART S7` | The truck left under seal S7, right or not |
 
 A seal is spelled like a pallet ID. It also comes off at a good `TRAILER` line, and at a `LOAD` or `UNLOAD` that changes what's inside. While one is on, the instructions name it in their heading, and give no moves.
 
@@ -54,7 +55,7 @@ A line that begins with `#` is a comment. One that lacks its newline swallows th
 
 A `#` inside a word is part of that word, so **a comment that runs on from an unended scan can be misread.** `TRAILER A B# ok` reads as three pallets, and `# teaLOAD B# back` as one comment.
 
-**instructions.txt** is replaced whole whenever it changes. It has numbered moves, `DONE`, or `STOP` and one of these reasons:
+**instructions.txt** is replaced whole whenever it changes. It has numbered moves, `DONE`, `GONE` (below), or `STOP` and one of these reasons:
 
 | It says STOP because | To go on |
 |-|-|
@@ -67,6 +68,20 @@ A `#` inside a word is part of that word, so **a comment that runs on from an un
 | loadwatch isn't following the truck | see its standard error, and start it again if it has exited |
 
 **kept/** has loadwatch's copies of the list in force, the counted scans and a refused list whose end a later save could inherit, so that they outlast a restart. Use a new folder for each load.
+
+## Once the truck has left
+
+No list comes into force, and no later scan counts. The instructions keep their heading, and end with the first of these that applies, even if the log is then lost:
+
+| The last line | When |
+|-|-|
+| `GONE: the truck left, and its load wasn't confirmed.` | There was a doubt, or no list |
+| `GONE: the truck left matching revision 3.` | The trailer held just that list's pallets, in its order |
+| `GONE: the truck left without matching revision 3.` | Otherwise |
+
+**If loadwatch finds a new list and the departure together, the list comes first.** It can't tell which happened first. So a list that's saved after the truck has left, but before loadwatch has recorded that, as when it wasn't running, is the one that the load is judged by.
+
+The departure is recorded in kept/shipment.json, and removing kept/list.txt no longer changes anything. Leave that record alone, unless loadwatch reports that it's damaged. If it's removed, the departure is found afresh, with whatever list is there by then.
 
 ## What's proved
 

@@ -42,6 +42,7 @@ pub proof fn first_move_makes_headway(
   spec moves = catch_up(before.trailer, list.order)
 
   require before.shows(bay_after(scanned)), before.doubt is none, not moves.is_empty()
+  require before.departure is none
   require after.shows(after_scan(bay_after(scanned), scan_of(moves[0])))
 
   claim after.doubt is none

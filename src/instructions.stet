@@ -137,15 +137,37 @@ pub fn Situation.instructions(self) -> Text {
 }
 
 fn Situation.heading(self) -> Text {
-  var text = if @list is some(list) { "List: revision {list.revision}\n" } else { "List: none\n" }
-  text.add("Loaded, front first: {named(@progress.trailer.line)}\n")
-  text.add("Set aside: {named(@progress.trailer.set_aside.keys().sorted())}\n")
-  if @progress.seal is some(seal) { text.add("Seal: {seal}\n") }
+  var text = Heading.new(@list, @progress).text()
   if @list_problem is some(problem) { text.add("Note: list.txt is ignored, as {problem}.\n") }
   if @log_state is :mid_line {
     text.add("Note: the last scan doesn't count until its line ends.\n")
   }
 
+  text
+}
+
+// The lines that begin the instructions, before any notes.
+pub data Heading { revision: u64?, loaded: List<Text>, set_aside: List<Text>, seal: Text? }
+
+pub fn Heading.new(list: LoadingList?, progress: Progress) -> Heading {
+  Heading {
+    revision: list?.revision,
+    loaded: progress.trailer.line,
+    set_aside: progress.trailer.set_aside.keys().sorted(),
+    seal: progress.seal,
+  }
+}
+
+pub fn Heading.text(self) -> Text {
+  var text = if @revision is some(revision) {
+    "List: revision {revision}\n"
+  } else {
+    "List: none\n"
+  }
+
+  text.add("Loaded, front first: {named(@loaded)}\n")
+  text.add("Set aside: {named(@set_aside)}\n")
+  if @seal is some(seal) { text.add("Seal: {seal}\n") }
   text
 }
 

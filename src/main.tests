@@ -810,7 +810,7 @@ test "a seal outlasts a double scan, but not a pallet that goes in" with scenari
 
 test "a wrong seal or a garbled line stops the driver, and leaves the seal on" with scenarios {
   (line, reason) = if each(false, true) {
-    (each("SEAL S8", "UNSEAL S8"), "names the wrong seal")
+    (each("SEAL S8", "UNSEAL S8", "DEPART S8"), "names the wrong seal")
   } else {
     (
       each("SEAL", "DEPART S7 now", "# teaDEPART S7", "# teaUNSEAL S7", "TRAILER A B CSEAL S7"),
@@ -834,6 +834,92 @@ test "an ignored list still holds a sealed truck, and its note follows the seal"
   with_log(sealed_log, _ => {
     save_list("LIST 2/A")
     expect is_shown("\nSeal: S7\nNote: list.txt is ignored") and orders() == held_at(1)
+  })
+}
+
+const left_matching = "GONE: the truck left matching revision 1.\n"
+const left_unconfirmed = "GONE: the truck left, and its load wasn't confirmed.\n"
+
+test "a truck can't leave under a seal that has come off" with scenarios {
+  with_log("LOAD A/LOAD B/SEAL S7/LOAD B/LOAD C/DEPART S7", _ => {
+    expect orders() == doubted(6, "names the wrong seal")
+    add_scans("TRAILER A B C/SEAL S9/DEPART S9")
+    expect orders() == left_matching
+  })
+}
+
+test "a doubt that a truck leaves with can't be settled afterward" with scenarios {
+  with_log("LOAD A/LOAD B/LOAD C/UNLOAD Z/SEAL S7/DEPART S7", _ => {
+    expect orders() == left_unconfirmed
+    add_scans("TRAILER A B C")
+    expect orders() == left_unconfirmed
+  })
+}
+
+test "a truck that leaves with no list doesn't get one afterward" with scenarios {
+  with_truck(() => {
+    remove_file("bay/list.txt")
+    write_file("bay/scans.log", lines_of("LOAD A/SEAL S7/DEPART S7"))
+    for _ in 0..2 {
+      run_once()
+      expect is_shown("List: none\n") and orders() == left_unconfirmed
+      save_list("LIST 1/A/END 1")
+    }
+  })
+}
+
+test "a list that's saved before the departure comes first, at any point of a run" with scenarios {
+  set_time_limit(120s)
+  with_truck(() => {
+    write_file("bay/scans.log", lines_of(sealed_log))
+    run_once()
+    operation = each(1..=80)
+    (_, pause) = sim.pause_at_file_operation(
+      operation,
+      1m,
+      () => run_once(),
+      _ => {
+        save_list("LIST 2/A/B/END 2")
+        add_scans("DEPART S7")
+      },
+    )
+
+    if operation == 80 { expect pause is none }  // So no operation was left out.
+    if pause is none { return }
+    run_once()
+    expect orders() == "GONE: the truck left without matching revision 2.\n"
+  })
+}
+
+test "what left outlasts the log and the kept copies" with scenarios {
+  with_log("{sealed_log}/DEPART S7", _ => {
+    if each(false, true) {
+      main_host().edit_disk(disk => disk.denied.push("bay/scans.log"))
+    } else {
+      io.remove("bay/scans.log")
+      io.remove("bay/kept/scans.log")
+      io.remove("bay/kept/list.txt")
+    }
+
+    save_list("LIST 2/A/END 2")
+    expect is_shown("List: revision 1\nLoaded, front first: A B C\n") and orders() == left_matching
+  })
+}
+
+test "a record of what left that's damaged or unreadable isn't taken for a missing one"
+    with scenarios {
+  with_truck(() => {
+    write_file("bay/scans.log", lines_of("{sealed_log}/DEPART S7"))
+    run_once()
+    if each(false, true) {
+      write_file("bay/kept/shipment.json", "")
+    } else {
+      main_host().edit_disk(disk => disk.denied.push("bay/kept/shipment.json"))
+    }
+
+    run = run_command("bay --once")
+    expect run.exit_code == 1 and run.stderr.contains("kept/shipment.json")
+    expect read_file("bay/instructions.txt") == notice
   })
 }
 

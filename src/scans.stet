@@ -1,9 +1,15 @@
-// Replays the scan log, to find what's in the trailer and whether it's sealed.
+// Replays the scan log, to find what's in the trailer, and whether it's sealed or has left.
 import ./syntax { Line, hides_a_scan, is_pallet_id, is_valid_id }
 import ./trailer { Trailer, has_no_repeats }
 
 // In a stocktake, someone has looked in the trailer and listed its pallets, front first.
-type Scan = load(Text) | unload(Text) | stocktake(List<Text>) | seal(Text) | unseal(Text)
+type Scan =
+  | load(Text)
+  | unload(Text)
+  | stocktake(List<Text>)
+  | seal(Text)
+  | unseal(Text)
+  | depart(Text)
 
 // A line of the log that leaves it uncertain what's in the trailer.
 pub type Doubt =
@@ -25,10 +31,23 @@ pub Doubt is Shown {
   }
 }
 
-pub data Progress { trailer: Trailer, doubt: Doubt? = none, seal: Text? = none }
+pub data Departure { line_number: Int }
+
+pub data Progress {
+  trailer: Trailer,
+  doubt: Doubt? = none,
+  seal: Text? = none,
+  departure: Departure? = none,
+}
 
 // What the scans mean, for claims. `fetched` has every pallet that has ever been in the trailer.
-pub spec data Bay { line: List<Text>, fetched: List<Text>, is_in_doubt: Bool, seal: Text? = none }
+pub spec data Bay {
+  line: List<Text>,
+  fetched: List<Text>,
+  is_in_doubt: Bool,
+  seal: Text? = none,
+  has_left: Bool = false,
+}
 
 pub spec fn bay_after(scans: [Line]) -> Bay {
   claim every pallet in result.line { is_valid_id(pallet) }
@@ -38,6 +57,7 @@ pub spec fn bay_after(scans: [Line]) -> Bay {
 }
 
 pub spec fn after_scan(bay: Bay, words: [Text]) -> Bay {
+  if bay.has_left { return bay }
   doubted = Bay { ..bay, is_in_doubt: true }
   keyword = words.first() else return doubted
   pallets = words[1..]
@@ -51,6 +71,8 @@ pub spec fn after_scan(bay: Bay, words: [Text]) -> Bay {
     if bay.seal is some(seal) and seal != words[1] { return doubted }
     return Bay { ..bay, seal: if keyword == "SEAL" { words[1] } else { none } }
   }
+
+  if keyword == "DEPART" and bay.seal == words[1] { return Bay { ..bay, has_left: true } }
 
   pallet = pallets[0]
   if keyword == "LOAD" and bay.line.last() == pallet { return bay }
@@ -70,6 +92,7 @@ pub spec fn Progress.shows(self, bay: Bay) -> Bool {
   @trailer.line == bay.line
     and (@doubt is not none) == bay.is_in_doubt
     and @seal == bay.seal
+    and (@departure is not none) == bay.has_left
     and every pallet: Text { @trailer.was_fetched(pallet) == bay.fetched.has(pallet) }
 }
 
@@ -103,6 +126,8 @@ fn Progress.count(edit self, line: Line) {
     if (old self).shows(bay) { @shows(after_scan(bay, line.words)) }
   }
 
+  if @departure is not none { return }
+
   pallets_inside = @trailer.line.size
   match parse(line.words) {
     none => @doubt = :garbled(line.number)
@@ -121,6 +146,8 @@ fn Progress.count(edit self, line: Line) {
       @doubt = :wrong_seal(line.number)
     some(:seal(seal)) => @seal = seal
     some(:unseal(_)) => @seal = none
+    some(:depart(seal)) if @seal == seal => @departure = Departure { line_number: line.number }
+    some(:depart(_)) => @doubt = :wrong_seal(line.number)
   }
 
   // No pallet goes in or out past a seal, so it must have been broken.
@@ -136,6 +163,7 @@ fn parse(words: [Text]) -> Scan? {
     "UNLOAD" if ids.size == 1 => :unload(ids[0])
     "SEAL" if ids.size == 1 => :seal(ids[0])
     "UNSEAL" if ids.size == 1 => :unseal(ids[0])
+    "DEPART" if ids.size == 1 => :depart(ids[0])
     "TRAILER" if not hides_a_scan(ids) => {
       distinct = Set.of(ids).keys()
       if distinct.size == ids.size { :stocktake(distinct) } else { none }

@@ -48,6 +48,7 @@ fn Scan.written(self) -> Text {
     :unload(junk) => "UNLOAD {id_from(junk)}"
     :seal(junk) => "SEAL {id_from(junk)}"
     :unseal(junk) => "UNSEAL {id_from(junk)}"
+    :depart(junk) => "DEPART {id_from(junk)}"
     :stocktake(found) => "TRAILER" + found.map(junk => " {id_from(junk)}").join("")
   }
 }
@@ -92,6 +93,7 @@ test "a seal stays on through a scan that changes nothing inside" {
     ("SEAL #7", :garbled(6)),
     ("SEAL s7", :wrong_seal(6)),
     ("UNSEAL S8", :wrong_seal(6)),
+    ("DEPART S8", :wrong_seal(6)),
   )
 
   expect replay("{sealed}{line}\n") == Progress { ..replay(sealed), doubt, seal: "S7" }
@@ -108,4 +110,12 @@ expect replay("LOAD A\nUNSEAL S7\n") == replay("LOAD A\n")
 test "a seal goes on and comes off during a doubt, and doesn't end it" {
   progress = replay("???\nSEAL S7\nUNSEAL S7\nSEAL S8\n")
   expect progress.seal == "S8" and progress.doubt == :garbled(1)
+}
+
+expect replay("LOAD A\nDEPART S7\n") == Progress { ..replay("LOAD A\n"), doubt: :wrong_seal(2) }
+
+test "no scan counts after a departure" (later: List<Scan>) {
+  log = "{sealed}DEPART S7\n" + later.map(scan => "{scan.written()}\n").join("")
+  expect replay(log).departure?.line_number == 6
+  expect Progress { ..replay(log), departure: none } == replay(sealed)
 }

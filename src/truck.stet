@@ -1,12 +1,15 @@
 // A truck's folder, where the planners, the scanner and the driver each have a file.
 //
 // Its subfolder kept/ has copies of the list in force, a refused list and the scans that were
-// counted, which are saved before the driver is told anything that depends on them.
+// counted, and a record of what left. They're saved before the driver is told anything that depends
+// on them.
 import file_details
 import io { Folder }
+import json
 import ./instructions { ListProblem, LogState, Situation }
 import ./lists { LoadingList }
 import ./scans
+import ./shipment { Shipment }
 import ./syntax
 
 pub const list_name = "list.txt"
@@ -16,6 +19,7 @@ const kept_name = "kept"
 const kept_list_name = "kept/list.txt"
 const refused_name = "kept/refused.txt"
 const kept_log_name = "kept/scans.log"
+const shipment_name = "kept/shipment.json"
 
 // What's in kept/ isn't a list that this program could have put there.
 pub data DamagedCopy { refusal: lists.Refusal }
@@ -24,6 +28,12 @@ pub DamagedCopy is Shown {
   fn text(self) -> LogLine {
     "kept/list.txt is damaged, as {@refusal}. Remove it to start again from list.txt"
   }
+}
+
+pub data DamagedShipment { error: json.Error }
+
+pub DamagedShipment is Shown {
+  fn text(self) -> LogLine { "kept/shipment.json is damaged: {@error}" }
 }
 
 // Every file is reached through `folder`, since `path` may come to lead to another truck. That also
@@ -72,18 +82,59 @@ pub fn Truck.refresh(self) {
     }
   }
 
-  claim if succeeds { Truck.publish returned _ }
-  claim if fails {
-    Truck.follow_list failed _ or Truck.follow_log failed _ or Truck.publish failed _
+  // What left is recorded once, from that list and those scans, and no list counts after it.
+  claim before Truck.follow_list(_) { Truck.kept_shipment returned none }
+  claim before Truck.keep_shipment(_, shipped) {
+    Truck.kept_shipment returned none
+      and any Truck.follow_list(_) returned (in_force, _) {
+        any Truck.follow_log(_) returned (log, _) {
+          scans.replay(log).departure is not none
+            and shipped == Shipment.new(in_force, scans.replay(log))
+        }
+      }
   }
 
-  claim never uses files except [Truck.follow_list, Truck.follow_log, Truck.publish]
+  // GONE is only said of that record.
+  claim before Truck.announce(_, shipped) {
+    Truck.keep_shipment(_, shipped) returned _
+      or any Truck.kept_shipment(_) returned kept { kept == shipped }
+  }
+
+  claim if succeeds { Truck.publish returned _ }
+  claim if fails {
+    Truck.follow_list failed _
+      or Truck.follow_log failed _
+      or Truck.kept_shipment failed _
+      or Truck.keep_shipment failed _
+      or Truck.publish failed _
+  }
+
+  claim never uses files except [
+    Truck.follow_list,
+    Truck.follow_log,
+    Truck.kept_shipment,
+    Truck.keep_shipment,
+    Truck.announce,
+    Truck.publish,
+  ]
+
+  // The log is read first, so that a list which was saved before a departure is found with it.
+  (counted, log_state) = @follow_log()
+  progress = scans.replay(counted)
+  if @kept_shipment() is some(shipment) { return @announce(shipment) }
 
   (list, list_problem) = @follow_list()
-  (counted, log_state) = @follow_log()
-  situation = Situation { list, list_problem, progress: scans.replay(counted), log_state }
-  @publish(situation.instructions())
+  if progress.departure is none {
+    return @publish(Situation { list, list_problem, progress, log_state }.instructions())
+  }
+
+  shipment = Shipment.new(list, progress)
+  @keep_shipment(shipment)
+  @announce(shipment)
 }
+
+// Says that the truck has left.
+fn Truck.announce(self, shipment: Shipment) { @publish(shipment.instructions()) }
 
 // Takes back instructions that can't be kept up to date. A full disk has no room for the notice,
 // but still lets the file be removed.
@@ -329,6 +380,25 @@ fn Truck.kept_log(self) -> List<u8> {
   claim if succeeds { was_read(kept_log_name, result) }
 
   @read_if_present(kept_log_name) else []
+}
+
+fn Truck.kept_shipment(self) -> Shipment? {
+  claim if succeeds {
+    any Truck.read_if_present(_, path) returned contents {
+      path == shipment_name and (contents is none) == (result is none)
+    }
+  }
+
+  contents = try @read_if_present(shipment_name)
+  json.decode_saved<Shipment>(contents) catch error { fail DamagedShipment { error } }
+}
+
+fn Truck.keep_shipment(self, shipment: Shipment) {
+  claim if succeeds {
+    Folder.save(_, shipment_name, json.encode(shipment).bytes) returned _
+  }
+
+  @folder.save(shipment_name, json.encode(shipment))
 }
 
 // The file is only replaced if it would change, so that the driver's screen can alert on that.

@@ -1,0 +1,36 @@
+// What left in a truck. It's settled when the departure is found, and never worked out again.
+import json { Json }
+import ./instructions { Heading }
+import ./lists { LoadingList }
+import ./scans { Progress }
+
+// `order` is that of the revision in the heading, and is empty if there was no list.
+pub data Shipment { heading: Heading, order: List<Text>, is_in_doubt: Bool }
+
+pub Shipment is Json { is_saved = true }
+
+pub fn Shipment.new(list: LoadingList?, progress: Progress) -> Shipment {
+  claim result.heading.revision == list?.revision and result.order == (list?.order else [])
+  claim result.heading.loaded == progress.trailer.line and result.heading.seal == progress.seal
+  claim result.is_in_doubt == (progress.doubt is not none)
+
+  Shipment {
+    heading: Heading.new(list, progress),
+    order: list?.order else [],
+    is_in_doubt: progress.doubt is not none,
+  }
+}
+
+// Returns the whole instruction file.
+pub fn Shipment.instructions(self) -> Text { "{@heading.text()}\n{@verdict()}" }
+
+fn Shipment.verdict(self) -> Text {
+  match @heading.revision {
+    some(revision) if not @is_in_doubt => if @heading.loaded == @order {
+      "GONE: the truck left matching revision {revision}.\n"
+    } else {
+      "GONE: the truck left without matching revision {revision}.\n"
+    }
+    else => "GONE: the truck left, and its load wasn't confirmed.\n"
+  }
+}
