@@ -79,6 +79,19 @@ No list comes into force, and no later scan counts. The instructions keep their 
 | `GONE: the truck left matching revision 3.` | The trailer held just that list's pallets, in its order |
 | `GONE: the truck left without matching revision 3.` | Otherwise |
 
+**manifest.txt** is the shipping record. It's written whole, before the instructions say GONE, and stays when they're withdrawn. If it's removed or altered, it's put back within three seconds, or by the next run. While it can't be saved, the instructions are withdrawn.
+
+```text
+List: revision 2
+Loaded, front first: A B C
+Set aside: no pallets
+Seal: S7
+Listed but not loaded: D
+Loaded but not listed: B
+
+GONE: the truck left without matching revision 2.
+```
+
 **If loadwatch finds a new list and the departure together, the list comes first.** It can't tell which happened first. So a list that's saved after the truck has left, but before loadwatch has recorded that, as when it wasn't running, is the one that the load is judged by.
 
 The departure is recorded in kept/shipment.json, and removing kept/list.txt no longer changes anything. Leave that record alone, unless loadwatch reports that it's damaged. If it's removed, the departure is found afresh, with whatever list is there by then.

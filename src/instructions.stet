@@ -171,7 +171,7 @@ pub fn Heading.text(self) -> Text {
   text
 }
 
-fn named(pallets: [Text]) -> Text {
+pub fn named(pallets: [Text]) -> Text {
   if pallets.is_empty() { "no pallets" } else { pallets.join(" ") }
 }
 

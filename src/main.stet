@@ -1,7 +1,7 @@
 // loadwatch FOLDER [--once]
 //
 // Follows FOLDER/list.txt and FOLDER/scans.log, and keeps the moves that are left in
-// FOLDER/instructions.txt.
+// FOLDER/instructions.txt. What left in the truck goes in FOLDER/manifest.txt.
 import cli
 import io
 import sockets
@@ -13,7 +13,7 @@ import ./watcher
 
 // Tells a forklift driver how to catch up with a truck's latest loading list.
 data Options {
-  folder: cli.File,  // has list.txt and scans.log, and gets instructions.txt
+  folder: cli.File,  // has list.txt and scans.log, and gets instructions.txt and manifest.txt
   once: Bool,        // write the instructions and exit, without watching
 }
 

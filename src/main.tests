@@ -762,6 +762,12 @@ fn with_log(slashed: Str, scene: fn(HostProcess)) {
   })
 }
 
+fn manifest() -> Text? { read_file("bay/manifest.txt") }
+
+fn do_both_end(last_line: Str) -> Bool {
+  orders() == last_line and manifest()?.ends_with("\n\n{last_line}") == true
+}
+
 const sealed_log = "LOAD A/LOAD B/LOAD C/SEAL S7"
 
 fn sealed_against(revision: Int) -> Text {
@@ -776,7 +782,7 @@ fn doubted(line_number: Int, reason: Str) -> Text {
 
 test "a new list gets no moves until the seal comes off" with scenarios {
   with_log("{sealed_log}/SEAL S7", _ => {
-    expect is_shown("\nSeal: S7\n\n") and orders() == done
+    expect is_shown("\nSeal: S7\n\n") and orders() == done and manifest() is none
     save_list("LIST 2/A/D/C/END 2")
     expect read_file("bay/instructions.txt") == """
       List: revision 2
@@ -840,19 +846,23 @@ test "an ignored list still holds a sealed truck, and its note follows the seal"
 const left_matching = "GONE: the truck left matching revision 1.\n"
 const left_unconfirmed = "GONE: the truck left, and its load wasn't confirmed.\n"
 
+fn left_without_matching(revision: Int) -> Text {
+  "GONE: the truck left without matching revision {revision}.\n"
+}
+
 test "a truck can't leave under a seal that has come off" with scenarios {
   with_log("LOAD A/LOAD B/SEAL S7/LOAD B/LOAD C/DEPART S7", _ => {
-    expect orders() == doubted(6, "names the wrong seal")
+    expect orders() == doubted(6, "names the wrong seal") and manifest() is none
     add_scans("TRAILER A B C/SEAL S9/DEPART S9")
-    expect orders() == left_matching
+    expect do_both_end(left_matching)
   })
 }
 
 test "a doubt that a truck leaves with can't be settled afterward" with scenarios {
   with_log("LOAD A/LOAD B/LOAD C/UNLOAD Z/SEAL S7/DEPART S7", _ => {
-    expect orders() == left_unconfirmed
+    expect do_both_end(left_unconfirmed)
     add_scans("TRAILER A B C")
-    expect orders() == left_unconfirmed
+    expect do_both_end(left_unconfirmed)
   })
 }
 
@@ -863,6 +873,9 @@ test "a truck that leaves with no list doesn't get one afterward" with scenarios
     for _ in 0..2 {
       run_once()
       expect is_shown("List: none\n") and orders() == left_unconfirmed
+      expect manifest()
+        == "List: none\nLoaded, front first: A\nSet aside: no pallets\nSeal: S7\n"
+          + "Listed but not loaded: no pallets\nLoaded but not listed: A\n\n{left_unconfirmed}"
       save_list("LIST 1/A/END 1")
     }
   })
@@ -887,7 +900,7 @@ test "a list that's saved before the departure comes first, at any point of a ru
     if operation == 80 { expect pause is none }  // So no operation was left out.
     if pause is none { return }
     run_once()
-    expect orders() == "GONE: the truck left without matching revision 2.\n"
+    expect do_both_end(left_without_matching(2))
   })
 }
 
@@ -902,7 +915,7 @@ test "what left outlasts the log and the kept copies" with scenarios {
     }
 
     save_list("LIST 2/A/END 2")
-    expect is_shown("List: revision 1\nLoaded, front first: A B C\n") and orders() == left_matching
+    expect is_shown("List: revision 1\nLoaded, front first: A B C\n") and do_both_end(left_matching)
   })
 }
 
@@ -920,6 +933,95 @@ test "a record of what left that's damaged or unreadable isn't taken for a missi
     run = run_command("bay --once")
     expect run.exit_code == 1 and run.stderr.contains("kept/shipment.json")
     expect read_file("bay/instructions.txt") == notice
+  })
+}
+
+const shipped_heading = "List: revision 2\nLoaded, front first: A D C\nSet aside: B\nSeal: S8\n"
+const shipped_verdict = "GONE: the truck left matching revision 2.\n"
+
+const shipped_manifest = shipped_heading
+  + "Listed but not loaded: no pallets\nLoaded but not listed: no pallets\n\n"
+  + shipped_verdict
+
+// The truck was unsealed for revision 2, and left with it at line 13 of the log.
+fn with_shipment(scene: fn(HostProcess)) {
+  with_log("{sealed_log}/SEAL S7", process => {
+    save_list("LIST 2/A/D/C/END 2")
+    add_scans("UNSEAL S7/UNSEAL S7")
+    add_scans("UNLOAD C/UNLOAD B/LOAD D/LOAD C/SEAL S8/DEPART S8/DEPART S8")
+    scene(process)
+  })
+}
+
+test "the manifest says what left" with scenarios {
+  with_shipment(_ => {
+    expect read_file("bay/instructions.txt") == "{shipped_heading}\n{shipped_verdict}"
+    expect manifest() == shipped_manifest
+  })
+}
+
+test "the manifest says how the load differs from the list" with scenarios {
+  (loads, missing, extra) = each(
+    ("LOAD Z/LOAD B/LOAD Y", "C A", "Z Y"),
+    ("LOAD A/LOAD B/LOAD C", "no pallets", "no pallets"),
+  )
+  with_truck(() => {
+    save_list("LIST 1/C/B/A/END 1")
+    write_file("bay/scans.log", lines_of("{loads}/SEAL S7/DEPART S7"))
+    run_once()
+    differences = "\nListed but not loaded: {missing}\nLoaded but not listed: {extra}\n\n"
+    expect manifest()?.contains(differences) == true and do_both_end(left_without_matching(1))
+  })
+}
+
+test "a manifest that's removed, altered or linked is put back" with scenarios {
+  with_shipment(_ => {
+    match each("removed", "altered", "altered unreported", "linked") {
+      "removed" => io.remove("bay/manifest.txt")
+      "altered" => io.save("bay/manifest.txt", shipped_manifest.replace("A D C", "A B C"))
+      "altered unreported" =>
+        main_host().edit_disk(disk => { disk.files["bay/manifest.txt"] = [0xff] })
+      else => {
+        io.remove("bay/manifest.txt")
+        file_details.make_symlink("list.txt", "bay/manifest.txt")
+      }
+    }
+
+    expect consistently(3s, () => orders() == shipped_verdict)
+    expect manifest() == shipped_manifest
+    expect read_file("bay/list.txt") == lines_of("LIST 2/A/D/C/END 2")
+  })
+}
+
+test "a watcher whose truck has left writes nothing more" with scenarios {
+  with_shipment(process => {
+    before = (io.list("bay"), io.list("bay/kept"))
+    wait(1m)
+    expect (io.list("bay"), io.list("bay/kept")) == before and process.exit_code() is none
+  })
+}
+
+test "nobody reads GONE until the manifest can be saved" with scenarios {
+  with_truck(() => {
+    write_file("bay/scans.log", lines_of(sealed_log))
+    run_once()
+    add_scans("DEPART S7")
+    save_list("LIST 2/A/B/END 2")
+    io.make_folders("bay/manifest.txt")
+    if each(false, true) {
+      expect run_command("bay --once").exit_code == 1 and is_withdrawn()
+    }
+
+    _ = start_command("bay")
+    expect consistently(3s, () => not is_shown("GONE"))
+    expect read_file("bay/instructions.txt") == notice
+
+    if each(false, true) { save_list("LIST 3/A/B/C/END 3") }  // The departure was already found.
+    io.remove("bay/manifest.txt")
+    wait(3s)
+    expect manifest()?.starts_with("List: revision 2\n") == true
+    expect manifest()?.contains("\nLoaded but not listed: C\n") == true
+    expect do_both_end(left_without_matching(2))
   })
 }
 

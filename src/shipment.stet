@@ -1,6 +1,6 @@
 // What left in a truck. It's settled when the departure is found, and never worked out again.
 import json { Json }
-import ./instructions { Heading }
+import ./instructions { Heading, named }
 import ./lists { LoadingList }
 import ./scans { Progress }
 
@@ -19,6 +19,21 @@ pub fn Shipment.new(list: LoadingList?, progress: Progress) -> Shipment {
     order: list?.order else [],
     is_in_doubt: progress.doubt is not none,
   }
+}
+
+// Returns the whole of manifest.txt.
+pub fn Shipment.manifest(self) -> Text {
+  @heading.text()
+    + "Listed but not loaded: {named(without(@order, @heading.loaded))}\n"
+    + "Loaded but not listed: {named(without(@heading.loaded, @order))}\n"
+    + "\n{@verdict()}"
+}
+
+fn without(pallets: [Text], others: [Text]) -> List<Text> {
+  claim result == pallets.filter(pallet => not others.has(pallet))
+
+  left_out = Set.of(others)
+  pallets.filter(pallet => not left_out.has(pallet))
 }
 
 // Returns the whole instruction file.

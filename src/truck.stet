@@ -14,6 +14,7 @@ import ./syntax
 
 pub const list_name = "list.txt"
 pub const log_name = "scans.log"
+pub const manifest_name = "manifest.txt"
 const instructions_name = "instructions.txt"
 const kept_name = "kept"
 const kept_list_name = "kept/list.txt"
@@ -62,12 +63,12 @@ pub fn Truck.check_in_place(self) {
   if found?.is_same_file(@locked) != true { fail @folder.error(kept_name, :missing) }
 }
 
-// Brings the instruction file up to date. It starts from the disk each time, so the first call
-// after a crash is like any other.
+// Brings the instruction file and any manifest up to date. It starts from the disk each time, so
+// the first call after a crash is like any other.
 pub fn Truck.refresh(self) {
   // The driver is told just what follows from the list in force and the scans that count, and only
   // after both have been kept.
-  claim before Truck.publish(_, text) {
+  claim before Truck.publish(_, _, text) {
     any Truck.follow_list(_) returned (in_force, problem) {
       any Truck.follow_log(_) returned (log, state) {
         progress = scans.replay(log)
@@ -106,6 +107,7 @@ pub fn Truck.refresh(self) {
       or Truck.follow_log failed _
       or Truck.kept_shipment failed _
       or Truck.keep_shipment failed _
+      or Truck.announce failed _
       or Truck.publish failed _
   }
 
@@ -125,7 +127,8 @@ pub fn Truck.refresh(self) {
 
   (list, list_problem) = @follow_list()
   if progress.departure is none {
-    return @publish(Situation { list, list_problem, progress, log_state }.instructions())
+    situation = Situation { list, list_problem, progress, log_state }
+    return @publish(instructions_name, situation.instructions())
   }
 
   shipment = Shipment.new(list, progress)
@@ -133,18 +136,26 @@ pub fn Truck.refresh(self) {
   @announce(shipment)
 }
 
-// Says that the truck has left.
-fn Truck.announce(self, shipment: Shipment) { @publish(shipment.instructions()) }
+// Says that the truck has left, once the manifest is there to say with what.
+fn Truck.announce(self, shipment: Shipment) {
+  // A link can't be the record, and nothing is written through one.
+  if @folder.stat(manifest_name)?.kind == :link { @folder.remove(manifest_name) }
+  @publish(manifest_name, shipment.manifest())
+  @publish(instructions_name, shipment.instructions())
+}
 
 // Takes back instructions that can't be kept up to date. A full disk has no room for the notice,
 // but still lets the file be removed.
 pub fn Truck.withdraw(self) {
-  claim before Truck.publish(_, text) { text == instructions.withdrawn }
+  claim before Truck.publish(_, name, text) {
+    name == instructions_name and text == instructions.withdrawn
+  }
+
   claim before Folder.remove(_, path) { path == instructions_name }
   claim if succeeds { Truck.publish returned _ or Folder.remove returned _ }
   claim never uses files except [Truck.publish, Folder.remove]
 
-  @publish(instructions.withdrawn) catch _ { @folder.remove(instructions_name) }
+  @publish(instructions_name, instructions.withdrawn) catch _ { @folder.remove(instructions_name) }
 }
 
 // Returns the list in force, and what's wrong with the planners' file if it isn't that list.
@@ -402,25 +413,28 @@ fn Truck.keep_shipment(self, shipment: Shipment) {
 }
 
 // The file is only replaced if it would change, so that the driver's screen can alert on that.
-fn Truck.publish(self, text: Str) {
+fn Truck.publish(self, name: Str, text: Str) {
   claim if succeeds {
-    Folder.save(_, instructions_name, text.bytes) returned _
-      or any Truck.read_if_present(_, from) returned shown {
-        from == instructions_name and shown == text.bytes
-      }
+    Folder.save(_, name, text.bytes) returned _
+      or any Truck.read_if_present(_, from) returned shown { from == name and shown == text.bytes }
   }
 
   claim before Folder.save(_, to, saved) {
-    to == instructions_name and saved == text.bytes and Folder.sync(_, kept_name) returned _
+    to == name
+      and saved == text.bytes
+      and Folder.sync(_, kept_name) returned _
+      and Folder.sync(_, "") returned _
   }
 
   claim never uses files except [files.read, Folder.sync, Folder.save]
 
-  if @read_if_present(instructions_name) == text.bytes { return }
+  if @read_if_present(name) == text.bytes { return }
 
-  // A save that was interrupted may have left a copy that can be read, but isn't durable yet.
+  // A save that was interrupted may have left a copy or a manifest that can be read, but isn't
+  // durable yet.
   @folder.sync(kept_name)
-  @folder.save(instructions_name, text)
+  @folder.sync()
+  @folder.save(name, text)
 }
 
 // A missing file counts as empty.

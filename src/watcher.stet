@@ -51,12 +51,13 @@ fn refresh_or_withdraw(watched: Truck, edit reported: io.Error?, edit messages: 
 fn wait_for_change(edit watch: TreeWatch, folder: Path) {
   while watch.next() is some(changes) {
     if changes.any(change => change.kind is :watch_ended) { fail io.error(folder, :missing) }
-    if changes.any(may_change_input) { return }
+    if changes.any(needs_refresh) { return }
   }
 }
 
-fn may_change_input(change: unix.Change) -> Bool {
+fn needs_refresh(change: unix.Change) -> Bool {
   change.kind is :events_lost
     or change.name == truck.list_name.bytes
     or change.name == truck.log_name.bytes
+    or change.name == truck.manifest_name.bytes
 }
