@@ -79,6 +79,8 @@ No list comes into force, and no later scan counts. The instructions keep their 
 | `GONE: the truck left matching revision 3.` | The trailer held just that list's pallets, in its order |
 | `GONE: the truck left without matching revision 3.` | Otherwise |
 
+Two notes can follow the heading. One says that list.txt is ignored, while it doesn't give exactly the list in force, and the other that the log has later scans, which don't count.
+
 **manifest.txt** is the shipping record. It's written whole, before the instructions say GONE, and stays when they're withdrawn. If it's removed or altered, it's put back within three seconds, or by the next run. While it can't be saved, the instructions are withdrawn.
 
 ```text

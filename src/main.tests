@@ -960,6 +960,60 @@ test "the manifest says what left" with scenarios {
   })
 }
 
+const list_note = "Note: list.txt is ignored, as the truck has left.\n"
+
+test "a later list and scan only get notes, which outlast the watcher and the log" with scenarios {
+  with_shipment(process => {
+    save_list("LIST 3/A/END 3")
+    add_scans("UNLOAD C")
+    noted = """
+      List: revision 2
+      Loaded, front first: A D C
+      Set aside: B
+      Seal: S8
+      Note: list.txt is ignored, as the truck has left.
+      Note: scans after line 13 don't count, as the truck has left.
+
+      GONE: the truck left matching revision 2.
+
+      """
+
+    expect read_file("bay/instructions.txt") == noted and manifest() == shipped_manifest
+
+    process.signal(:term)
+    expect process.wait_for_exit(1s) == 143
+    expect read_file("bay/instructions.txt") == notice and manifest() == shipped_manifest
+
+    remove_file("bay/manifest.txt")
+    write_file("bay/scans.log", "")
+    run_once()
+    expect read_file("bay/instructions.txt") == noted and manifest() == shipped_manifest
+  })
+}
+
+test "after a departure, there's a note just while list.txt isn't the list in force"
+    with scenarios {
+  with_shipment(_ => {
+    list: Str? = each(none, "LIST 2/A/D", "LIST 2/A/C/D/END 2", "LIST 3/A/D/C/END 3")
+    if list is some(text) { save_list(text) } else { io.remove("bay/list.txt") }
+    wait(500ms)
+    expect read_file("bay/instructions.txt") == "{shipped_heading}{list_note}\n{shipped_verdict}"
+
+    // Nor does an unended scan get one.
+    io.open_to_write("bay/scans.log").add("UNLOAD C")
+    save_list("# put back/LIST 2/A/D/C/END 2")
+    expect read_file("bay/instructions.txt") == "{shipped_heading}\n{shipped_verdict}"
+  })
+}
+
+test "a truck that leaves while list.txt is refused is judged by the list in force" with scenarios {
+  with_log(sealed_log, _ => {
+    save_list("LIST 2/A/A/END 2")
+    add_scans("DEPART S7")
+    expect is_shown("\nSeal: S7\n{list_note}\n") and do_both_end(left_matching)
+  })
+}
+
 test "the manifest says how the load differs from the list" with scenarios {
   (loads, missing, extra) = each(
     ("LOAD Z/LOAD B/LOAD Y", "C A", "Z Y"),

@@ -31,7 +31,8 @@ pub Doubt is Shown {
   }
 }
 
-pub data Departure { line_number: Int }
+// `has_later_scans` is true if any later line does more than repeat the departure.
+pub data Departure { line_number: Int, has_later_scans: Bool = false }
 
 pub data Progress {
   trailer: Trailer,
@@ -126,7 +127,11 @@ fn Progress.count(edit self, line: Line) {
     if (old self).shows(bay) { @shows(after_scan(bay, line.words)) }
   }
 
-  if @departure is not none { return }
+  if edit @departure is some(departure) {
+    is_repeat = parse(line.words) is some(:depart(seal)) and @seal == seal
+    if not is_repeat { departure.has_later_scans = true }
+    return
+  }
 
   pallets_inside = @trailer.line.size
   match parse(line.words) {

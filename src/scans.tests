@@ -119,3 +119,14 @@ test "no scan counts after a departure" (later: List<Scan>) {
   expect replay(log).departure?.line_number == 6
   expect Progress { ..replay(log), departure: none } == replay(sealed)
 }
+
+test "a later line is noticed unless it's blank, a skipped comment or the same DEPART" {
+  (line, is_noticed) = if each(false, true) {
+    (each("LOAD B\n", "DEPART S8\n", "SEAL S7\n", "???\nDEPART S7\n", "# teaDEPART S7\n"), true)
+  } else {
+    (each(" \n", "# left on time\n", " DEPART\tS7\r\n", "UNLOAD B"), false)
+  }
+
+  expect replay("{sealed}\nDEPART S7\n{line}").departure
+    == Departure { line_number: 7, has_later_scans: is_noticed }
+}

@@ -2,7 +2,7 @@
 import json { Json }
 import ./instructions { Heading, named }
 import ./lists { LoadingList }
-import ./scans { Progress }
+import ./scans { Departure, Progress }
 
 // `order` is that of the revision in the heading, and is empty if there was no list.
 pub data Shipment { heading: Heading, order: List<Text>, is_in_doubt: Bool }
@@ -36,8 +36,25 @@ fn without(pallets: [Text], others: [Text]) -> List<Text> {
   pallets.filter(pallet => not left_out.has(pallet))
 }
 
-// Returns the whole instruction file.
-pub fn Shipment.instructions(self) -> Text { "{@heading.text()}\n{@verdict()}" }
+// Whether a planner's file gives exactly the list that the truck left under.
+pub fn Shipment.is_list(self, contents: [u8]) -> Bool {
+  list = lists.parse(contents) catch _ { return false }
+  @heading.revision == list.revision and @order == list.order
+}
+
+// Returns the whole instruction file. `logged` is the departure as the log has it now.
+pub fn Shipment.instructions(self, is_list_ignored: Bool, logged: Departure?) -> Text {
+  var text = @heading.text()
+  if is_list_ignored {
+    text.add("Note: list.txt is ignored, as the truck has left.\n")
+  }
+
+  if logged is some(departure) and departure.has_later_scans {
+    text.add("Note: scans after line {departure.line_number} don't count, as the truck has left.\n")
+  }
+
+  "{text}\n{@verdict()}"
+}
 
 fn Shipment.verdict(self) -> Text {
   match @heading.revision {

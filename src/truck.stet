@@ -8,7 +8,7 @@ import io { Folder }
 import json
 import ./instructions { ListProblem, LogState, Situation }
 import ./lists { LoadingList }
-import ./scans
+import ./scans { Departure }
 import ./shipment { Shipment }
 import ./syntax
 
@@ -123,7 +123,7 @@ pub fn Truck.refresh(self) {
   // The log is read first, so that a list which was saved before a departure is found with it.
   (counted, log_state) = @follow_log()
   progress = scans.replay(counted)
-  if @kept_shipment() is some(shipment) { return @announce(shipment) }
+  if @kept_shipment() is some(shipment) { return @announce(shipment, progress.departure) }
 
   (list, list_problem) = @follow_list()
   if progress.departure is none {
@@ -133,15 +133,17 @@ pub fn Truck.refresh(self) {
 
   shipment = Shipment.new(list, progress)
   @keep_shipment(shipment)
-  @announce(shipment)
+  @announce(shipment, progress.departure)
 }
 
 // Says that the truck has left, once the manifest is there to say with what.
-fn Truck.announce(self, shipment: Shipment) {
+fn Truck.announce(self, shipment: Shipment, logged: Departure?) {
   // A link can't be the record, and nothing is written through one.
   if @folder.stat(manifest_name)?.kind == :link { @folder.remove(manifest_name) }
   @publish(manifest_name, shipment.manifest())
-  @publish(instructions_name, shipment.instructions())
+
+  is_list_ignored = (not shipment.is_list(@read_list())) catch _ { true }
+  @publish(instructions_name, shipment.instructions(is_list_ignored, logged))
 }
 
 // Takes back instructions that can't be kept up to date. A full disk has no room for the notice,
