@@ -33,6 +33,7 @@ None.
 - A `LOAD` or `UNLOAD` that changes what's inside takes the seal off, as does any good `TRAILER` line. A double scan, or one that can't be true, leaves it on.
 - Once the truck has left, there's a note about list.txt unless it gives exactly the list in force. So there's always one if the truck left with no list.
 - Once the truck has left, there's a note about later scans if a later whole line isn't blank, a skipped comment or the same `DEPART`. It stays if the log is then lost. A log that no longer begins with kept/scans.log adds no note.
+- A departure doesn't wait for list.txt. If that's refused, still open for writing or unreadable just then, the truck is judged by the list in force, and may be said to have left matching it.
 - A `DEPART` in a log that doesn't begin with kept/scans.log doesn't count until the log is mended.
 - A manifest.txt that's there before the truck leaves is left alone until then. One that's a folder, or can't be read or replaced, is a failed save.
 - A change that Linux doesn't report, as on a network share, is found in about two seconds.

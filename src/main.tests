@@ -1014,6 +1014,23 @@ test "a truck that leaves while list.txt is refused is judged by the list in for
   })
 }
 
+test "a list that's still open or unreadable when the truck leaves never counts" with scenarios {
+  with_log(sealed_log, _ => {
+    file = io.open_to_write("bay/list.txt")
+    file.resize(0)
+    file.add(lines_of("LIST 2/A/END 2"))
+    if each(false, true) {
+      main_host().edit_disk(disk => disk.denied.push("bay/list.txt"))
+    }
+
+    add_scans("DEPART S7")
+    file.close()
+    main_host().edit_disk(disk => disk.denied.clear())
+    wait(3s)
+    expect is_shown("\nSeal: S7\n{list_note}\n") and do_both_end(left_matching)
+  })
+}
+
 test "the manifest says how the load differs from the list" with scenarios {
   (loads, missing, extra) = each(
     ("LOAD Z/LOAD B/LOAD Y", "C A", "Z Y"),
@@ -1079,6 +1096,75 @@ test "nobody reads GONE until the manifest can be saved" with scenarios {
   })
 }
 
+// Revision 2 has been saved and the truck has left, and no run has seen either.
+fn with_unseen_departure(scene: fn()) {
+  with_truck(() => {
+    io.save("bay/scans.log", lines_of(sealed_log))
+    run_once()
+    save_list("LIST 2/A/B/END 2")
+    add_scans("DEPART S7")
+    scene()
+  })
+}
+
+const unseen_manifest = "List: revision 2\nLoaded, front first: A B C\nSet aside: no pallets\n"
+  + "Seal: S7\nListed but not loaded: no pallets\nLoaded but not listed: C\n\n"
+  + left_without_matching(2)
+
+// Returns the manifest that went with the first GONE, which nothing that comes later may change.
+fn lasting_manifest() -> Text {
+  if manifest() is none and not is_shown("GONE") { run_once() }
+  first = manifest() else panic("the manifest comes before GONE")
+
+  power_loss()
+  main_host().start()
+  save_list("LIST 3/A/B/C/END 3")
+  write_file("bay/scans.log", "")
+  run_once()
+  expect manifest() == first and orders() == first.cut_text("\n\n").1
+  first
+}
+
+test "a kill or a power cut at any point of a departure can't change what was read" with scenarios {
+  set_time_limit(120s)
+  with_unseen_departure(() => {
+    operation = each(1..=250)
+    is_power_cut = each(false, true)
+    (_, stop) = sim.pause_at_file_operation(
+      operation,
+      1m,
+      () => run_command("bay --once"),
+      caller => {
+        if is_power_cut { power_loss() } else { sim.kill(caller) }
+      },
+    )
+
+    if operation == 250 { expect stop is none }  // So no operation was left out.
+    if is_power_cut and stop is not none { main_host().start() }
+    expect lasting_manifest() == unseen_manifest
+  })
+}
+
+test "whatever fails during a departure, the truck is judged just once" with scenarios {
+  with_unseen_departure(() => {
+    run = simulate(() => run_command("bay --once"))
+    if run.exit_code == 0 and not is_shown("STOP: the scan log can't be read") {
+      expect is_shown("GONE")
+    }
+
+    // A run that can't read list.txt doesn't find the new list, so revision 1 is still in force.
+    is_list_unread = read_file("bay/kept/shipment.json") is not none
+      and read_file("bay/kept/list.txt") != read_file("bay/list.txt")
+    expect lasting_manifest()
+      == if is_list_unread {
+        "List: revision 1\nLoaded, front first: A B C\nSet aside: no pallets\nSeal: S7\n"
+          + "Listed but not loaded: no pallets\nLoaded but not listed: no pallets\n\n{left_matching}"
+      } else {
+        unseen_manifest
+      }
+  })
+}
+
 table Pallet | id: Str {
   a          | "A"
   b          | "B"
@@ -1101,6 +1187,7 @@ type Step =
   | finish_loading
   | seal(Seal)
   | unseal(Seal)
+  | depart(Seal)
   | garble
   | comment
   | unload_after_unended_comment(Pallet)
@@ -1159,6 +1246,10 @@ fn take_step(edit expected: Model, step: Step, revision: Int) {
       scan("UNSEAL {seal.name}")
       expected.take_seal_off(seal.name)
     }
+    :depart(seal) => {
+      scan("DEPART {seal.name}")
+      expected.depart(seal.name)
+    }
     :garble => {
       scan("1. UNLOAD A")
       expected.is_stopped = true
@@ -1176,23 +1267,39 @@ fn take_step(edit expected: Model, step: Step, revision: Int) {
   }
 }
 
-test "the watcher agrees with a plain model after every step" (steps: Steps) with scenarios {
-  set_time_limit(120s)
+fn compare_with_model(steps: [Step]) {
   with_truck(() => {
     _ = start_watcher()
     var expected = Model { revision: 1, order: ["A", "B", "C"], line: ["A", "B"] }
     for index, step in steps {
-      take_step(edit expected, step, index + 2)
+      var next = copy expected
+      take_step(edit next, step, index + 2)
+      if not expected.has_left { expected = next }
       wait(500ms)
       text = read_file("bay/instructions.txt") else panic("there are always instructions")
       (top, some(body)) = text.cut_text("\n\n") else panic("a blank line ends the heading")
       heading = top.lines().filter(line => not line.starts_with("Note: ")).join("\n")
       expect "{heading}\n" == expected.heading()
-      if expected.is_stopped {
+      expect manifest() == expected.manifest()
+      if expected.has_left {
+        expect body == expected.gone()
+      } else if expected.is_stopped {
         expect body.starts_with("STOP: line ") and body.lines().size == 1
       } else {
         expect body == expected.orders(read_file("bay/list.txt") else "")
       }
     }
   })
+}
+
+test "the watcher agrees with a plain model after every step" (steps: Steps) with scenarios {
+  set_time_limit(120s)
+  compare_with_model(steps)
+}
+
+test "the watcher agrees with the model through a departure" (before: Steps, after: Steps)
+    with scenarios {
+  set_time_limit(120s)
+  leaving: List<Step> = [:seal(:s7), :depart(:s7)]
+  compare_with_model(before + leaving + after)
 }

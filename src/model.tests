@@ -7,6 +7,7 @@ pub data Model {
   set_aside: List<Text> = [],
   is_stopped: Bool = false,
   seal: Text? = none,
+  has_left: Bool = false,
 }
 
 pub fn Model.load(edit self, pallet: Text) {
@@ -49,6 +50,10 @@ pub fn Model.take_seal_off(edit self, seal: Text) {
   if @seal is not none { @is_stopped = true }
 }
 
+pub fn Model.depart(edit self, seal: Text) {
+  if @seal == seal { @has_left = true } else { @is_stopped = true }
+}
+
 pub fn has_repeat(pallets: [Text]) -> Bool { Set.of(pallets).size < pallets.size }
 
 pub fn Model.heading(self) -> Text {
@@ -89,4 +94,19 @@ pub fn Model.orders(self, list_file: Str) -> Text {
   }
 
   List.filled_by(moves.size, index => "{index + 1}. {moves[index]}\n").join("")
+}
+
+pub fn Model.gone(self) -> Text {
+  if @is_stopped {
+    return "GONE: the truck left, and its load wasn't confirmed.\n"
+  }
+
+  "GONE: the truck left {if @line == @order { "" } else { "without " }}matching revision {@revision}.\n"
+}
+
+pub fn Model.manifest(self) -> Text? {
+  if not @has_left { return none }
+  missing = named(@order.filter(pallet => not @line.has(pallet)))
+  extra = named(@line.filter(pallet => not @order.has(pallet)))
+  "{@heading()}Listed but not loaded: {missing}\nLoaded but not listed: {extra}\n\n{@gone()}"
 }
