@@ -76,6 +76,28 @@ mv bay departed
 expect_exit 1
 grep -qF "STOP: loadwatch isn't following" departed/instructions.txt
 
+# A truck leaves, and a folder is in the manifest's way until it's removed.
+mkdir bay bay/manifest.txt
+printf 'LIST 1\nA\nEND 1\n' > bay/list.txt
+printf 'LOAD A\nSEAL S7\n' > bay/scans.log
+start_watcher
+wait_for 'Seal: S7'
+echo 'DEPART S7' >> bay/scans.log
+wait_for "STOP: loadwatch isn't following"
+rmdir bay/manifest.txt
+wait_for 'GONE: the truck left matching revision 1.'
+cp bay/manifest.txt shipped
+
+# A link in its place is replaced, and isn't written through.
+ln -sf ../departed/list.txt bay/manifest.txt
+printf 'LIST 2\nEND 2\n' > bay/list.txt
+wait_for 'list.txt is ignored, as the truck has left'
+kill "$watcher"
+expect_exit 143
+cmp shipped bay/manifest.txt
+grep -qF 'LIST 4' departed/list.txt
+rm -r bay
+
 # A named pipe in place of a file doesn't hang it.
 mkdir bay
 mkfifo bay/list.txt bay/scans.log
