@@ -48,3 +48,26 @@ pub proof fn first_move_makes_headway(
   claim after.doubt is none
   claim catch_up(after.trailer, list.order).size == moves.size - 1
 }
+
+// A seal that's on was put on by a scan, and what's inside is what was inside then.
+pub proof fn seal_holds_the_load(scanned: [Line]) {
+  claim if bay_after(scanned).seal is some(seal) {
+    any at in 0..scanned.size {
+      scanned[at].words == ["SEAL", seal]
+        and bay_after(scanned[..at]).seal is none
+        and bay_after(scanned[..at]).line == bay_after(scanned).line
+        and every later in at + 1..=scanned.size { bay_after(scanned[..later]).seal == seal }
+    }
+  }
+
+  if not scanned.is_empty() { seal_holds_the_load(scanned[..scanned.size - 1]) }
+}
+
+pub proof fn no_scan_counts_after_departure(scanned: [Line], count: Int) {
+  require 0 <= count <= scanned.size, bay_after(scanned[..count]).has_left
+  claim bay_after(scanned) == bay_after(scanned[..count])
+
+  if count < scanned.size {
+    no_scan_counts_after_departure(scanned[..scanned.size - 1], count)
+  }
+}

@@ -52,6 +52,7 @@ pub spec data Bay {
 
 pub spec fn bay_after(scans: [Line]) -> Bay {
   claim every pallet in result.line { is_valid_id(pallet) }
+  claim if result.has_left { result.seal is not none }
 
   latest = scans.last() else return Bay { line: [], fetched: [], is_in_doubt: false }
   after_scan(bay_after(scans[..scans.size - 1]), latest.words)

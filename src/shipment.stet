@@ -9,6 +9,10 @@ pub data Shipment { heading: Heading, order: List<Text>, is_in_doubt: Bool }
 
 pub Shipment is Json { is_saved = true }
 
+claim every shipped: Shipment {
+  json.decode_saved<Shipment>(json.encode(shipped)) returns shipped
+}
+
 pub fn Shipment.new(list: LoadingList?, progress: Progress) -> Shipment {
   claim result.heading.revision == list?.revision and result.order == (list?.order else [])
   claim result.heading.loaded == progress.trailer.line and result.heading.seal == progress.seal
@@ -23,6 +27,8 @@ pub fn Shipment.new(list: LoadingList?, progress: Progress) -> Shipment {
 
 // Returns the whole of manifest.txt.
 pub fn Shipment.manifest(self) -> Text {
+  claim result.starts_with(@heading.text()) and result.ends_with("\n\n" + @verdict())
+
   @heading.text()
     + "Listed but not loaded: {named(without(@order, @heading.loaded))}\n"
     + "Loaded but not listed: {named(without(@heading.loaded, @order))}\n"
@@ -44,24 +50,41 @@ pub fn Shipment.is_list(self, contents: [u8]) -> Bool {
 
 // Returns the whole instruction file. `logged` is the departure as the log has it now.
 pub fn Shipment.instructions(self, is_list_ignored: Bool, logged: Departure?) -> Text {
-  var text = @heading.text()
+  // Below the heading and its notes there's only the verdict, and so no move.
+  claim result == @heading.text() + notes(is_list_ignored, logged) + "\n" + @verdict()
+
+  "{@heading.text()}{notes(is_list_ignored, logged)}\n{@verdict()}"
+}
+
+fn notes(is_list_ignored: Bool, logged: Departure?) -> Text {
+  var text = ""
   if is_list_ignored {
     text.add("Note: list.txt is ignored, as the truck has left.\n")
   }
 
-  if logged is some(departure) and departure.has_later_scans {
-    text.add("Note: scans after line {departure.line_number} don't count, as the truck has left.\n")
+  if logged is some(Departure { line_number, has_later_scans: true }) {
+    text.add("Note: scans after line {line_number} don't count, as the truck has left.\n")
   }
 
-  "{text}\n{@verdict()}"
+  text
 }
 
 fn Shipment.verdict(self) -> Text {
+  claim result.starts_with("GONE: ")
+  claim (result == "GONE: the truck left, and its load wasn't confirmed.\n")
+    == (@is_in_doubt or @heading.revision is none)
+
+  // Nobody is told that the right load left unless it's known to be the list's, in order.
+  claim result.starts_with("GONE: the truck left matching")
+    == (@heading.revision is not none and @heading.loaded == @order and not @is_in_doubt)
+
   match @heading.revision {
     some(revision) if not @is_in_doubt => if @heading.loaded == @order {
       "GONE: the truck left matching revision {revision}.\n"
     } else {
-      "GONE: the truck left without matching revision {revision}.\n"
+      text = "GONE: the truck left without matching revision {revision}.\n"
+      prove text["GONE: the truck left ".size] == 'w'
+      text
     }
     else => "GONE: the truck left, and its load wasn't confirmed.\n"
   }

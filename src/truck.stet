@@ -66,25 +66,30 @@ pub fn Truck.check_in_place(self) {
 // Brings the instruction file and any manifest up to date. It starts from the disk each time, so
 // the first call after a crash is like any other.
 pub fn Truck.refresh(self) {
-  // The driver is told just what follows from the list in force and the scans that count, and only
-  // after both have been kept.
-  claim before Truck.publish(_, _, text) {
-    any Truck.follow_list(_) returned (in_force, problem) {
-      any Truck.follow_log(_) returned (log, state) {
-        progress = scans.replay(log)
-        text
-          == Situation {
-            list: in_force,
-            list_problem: problem,
-            progress,
-            log_state: state,
-          }.instructions()
-      }
-    }
+  // Until the truck leaves, the driver is told just what follows from the list in force and the
+  // scans that count, and only after both have been kept. There's no manifest.
+  claim before Truck.publish(_, name, text) {
+    is_about_shipment(name, text)
+      or (name == instructions_name
+        and Truck.kept_shipment returned none
+        and any Truck.follow_list(_) returned (in_force, problem) {
+          any Truck.follow_log(_) returned (log, state) {
+            progress = scans.replay(log)
+            progress.departure is none
+              and text
+                == Situation {
+                  list: in_force,
+                  list_problem: problem,
+                  progress,
+                  log_state: state,
+                }.instructions()
+          }
+        })
   }
 
   // What left is recorded once, from that list and those scans, and no list counts after it.
   claim before Truck.follow_list(_) { Truck.kept_shipment returned none }
+  claim before Folder.save(_, to) { to != shipment_name or Truck.kept_shipment returned none }
   claim before Truck.keep_shipment(_, shipped) {
     Truck.kept_shipment returned none
       and any Truck.follow_list(_) returned (in_force, _) {
@@ -95,13 +100,10 @@ pub fn Truck.refresh(self) {
       }
   }
 
-  // GONE is only said of that record.
-  claim before Truck.announce(_, shipped) {
-    Truck.keep_shipment(_, shipped) returned _
-      or any Truck.kept_shipment(_) returned kept { kept == shipped }
-  }
+  // A list that was saved before the departure was logged is there to be found.
+  claim before Truck.follow_list(_) { Truck.follow_log returned _ }
 
-  claim if succeeds { Truck.publish returned _ }
+  claim if succeeds { Truck.publish(_, instructions_name, _) returned _ }
   claim if fails {
     Truck.follow_list failed _
       or Truck.follow_log failed _
@@ -136,8 +138,27 @@ pub fn Truck.refresh(self) {
   @announce(shipment, progress.departure)
 }
 
+// The text is the recorded shipment's manifest, or its instructions once the manifest is there.
+spec fn is_about_shipment(name: Str, text: Str) -> Bool {
+  any Truck.keep_shipment(_, shipped) returned _ { tells_of(shipped, name, text) }
+    or any Truck.kept_shipment(_) returned some(shipped) { tells_of(shipped, name, text) }
+}
+
+spec fn tells_of(shipment: Shipment, name: Str, text: Str) -> Bool {
+  if name == manifest_name {
+    any Shipment.manifest(of) returned manifest { of == shipment and text == manifest }
+  } else {
+    name == instructions_name
+      and Truck.publish(_, manifest_name, _) returned _
+      and any Shipment.instructions(of, _, _) returned told { of == shipment and text == told }
+  }
+}
+
 // Says that the truck has left, once the manifest is there to say with what.
 fn Truck.announce(self, shipment: Shipment, logged: Departure?) {
+  claim before Folder.remove(_, path) { path == manifest_name }
+  claim never uses files except [files.read, Folder.remove, Truck.publish]
+
   // A link can't be the record, and nothing is written through one.
   if @folder.stat(manifest_name)?.kind == :link { @folder.remove(manifest_name) }
   @publish(manifest_name, shipment.manifest())
@@ -398,7 +419,11 @@ fn Truck.kept_log(self) -> List<u8> {
 fn Truck.kept_shipment(self) -> Shipment? {
   claim if succeeds {
     any Truck.read_if_present(_, path) returned contents {
-      path == shipment_name and (contents is none) == (result is none)
+      path == shipment_name
+        and (contents is none) == (result is none)
+        and (if contents is some(kept) and result is some(shipment) {
+          json.decode_saved<Shipment>(kept) returned shipment
+        })
     }
   }
 
