@@ -15,15 +15,24 @@ test "a line that isn't a scan raises a doubt, and later scans still count" {
   expect progress.doubt == :garbled(2) and progress.trailer.line == ["A", "D"]
 }
 
-test "a scan of a pallet that runs on from any part of another scan raises a doubt" {
-  samples = ["LOAD C", "UNLOAD B", "TRAILER D", "TRAILER A B", "TRAILER E F G"]
+test "a scan that runs on from any part of another scan raises a doubt" {
+  samples = [
+    "LOAD C", "UNLOAD B", "TRAILER D", "TRAILER A B", "TRAILER E F G", "SEAL S7", "UNSEAL S7",
+    "DEPART S7",
+  ]
+
   for first in samples {
     for second in samples {
       for size in 1..=first.size + 1 {
         line = "{first} "[..size] + second
 
-        // Nothing can tell "UN" and "LOAD C" from one scan.
-        doubt: Doubt = if line == "UNLOAD C" { :never_loaded(3, "C") } else { :garbled(3) }
+        // Nothing can tell "UN" and "LOAD C", or "UN" and "SEAL S7", from one scan.
+        doubt: Doubt? = match line {
+          "UNLOAD C" => :never_loaded(3, "C")
+          "UNSEAL S7" => none
+          else => :garbled(3)
+        }
+
         expect replay("LOAD A\nLOAD B\n{line}\n").doubt == doubt
       }
     }
