@@ -1,6 +1,6 @@
 # loadwatch
 
-Planners keep revising a truck's loading list while a forklift driver works through it. loadwatch follows that list and the log of pallet scans, and keeps a file of just the moves that the driver needs to catch up. It runs on Linux, with one watcher for each truck's folder.
+Planners keep revising a truck's loading list while a forklift driver works through it. loadwatch follows that list and the log of pallet scans, and keeps a file of just the moves that the driver needs to catch up. When the truck leaves, it records what left. It runs on Linux, with one watcher for each truck's folder.
 
 Build it with `stet release -o out/loadwatch`, and try it:
 
@@ -28,7 +28,7 @@ It runs until it gets a signal, or with `--once` writes the instructions and exi
 
 ## A truck's folder
 
-**list.txt** has `LIST` and a revision number, then one pallet ID on each line, starting at the front of the trailer, and then `END` and the same number. **Give every save a higher number,** even one that mends a refused list. That's how a whole list is told from one that was cut short, or that only partly overwrote the last. While the file is unfinished, wrong or missing, the last valid list stays in force, and a note in the instructions says why. To go back to a lower number, as after a mistyped one, remove kept/list.txt.
+**list.txt** has `LIST` and a revision number, then one pallet ID on each line, starting at the front of the trailer, and then `END` and the same number. **Give every save a higher number,** even one that mends a refused list. That's how a whole list is told from one that was cut short, or that only partly overwrote the last. While the file is unfinished, wrong or missing, the last valid list stays in force, and a note in the instructions says why. To go back to a lower number, as after a mistyped one, remove kept/list.txt before the truck leaves.
 
 Two kinds of half save can't be told from a whole one by their bytes, and could send a driver to unload:
 1. one that dies while writing over a file, without emptying it, and whose `END` and number are already in that file, if the watcher never saw that file finished or they weren't a line of their own;
@@ -67,7 +67,7 @@ A `#` inside a word is part of that word, so **a comment that runs on from an un
 | a seal is on, but the trailer doesn't match the list | ask the planner, or break the seal and log `UNSEAL` |
 | loadwatch isn't following the truck | see its standard error, and start it again if it has exited |
 
-**kept/** has loadwatch's copies of the list in force, the counted scans and a refused list whose end a later save could inherit, so that they outlast a restart. Use a new folder for each load.
+**kept/** has loadwatch's copies of the list in force, the counted scans and a refused list whose end a later save could inherit, and its record of what left, so that they outlast a restart. Use a new folder for each load.
 
 ## Once the truck has left
 
@@ -102,26 +102,33 @@ The departure is recorded in kept/shipment.json, and removing kept/list.txt no l
 
 The proofs are about one refresh, and start from the bytes that it read. They cover the calls that return, so they don't rule out a crash.
 
-**The moves,** for any log and any list:
-- If there's a list in force, and the log isn't unreadable, rewritten or in doubt, the text below the heading is exactly the planned moves, numbered in order, until the trailer matches. Then it's DONE, unless list.txt is ignored. In every other case it begins with STOP.
+**The moves,** for any log and any list, until the truck leaves:
+- If there's a list in force, and the log isn't unreadable, rewritten or in doubt, the text below the heading is exactly the planned moves, numbered in order, while the trailer doesn't match and no seal is on. Once it matches it's DONE, unless list.txt is ignored. In every other case it begins with STOP, so there's never a move while a seal is on.
 - Those moves only unload the pallet at the door, and take the trailer that the scans describe to exactly the list. No shorter series of loadings and unloadings does.
 - A pallet isn't unloaded if it and all those in front of it are right.
 - Nobody is sent to fetch a pallet that's in the trailer or set aside, or told that a listed one stays behind.
 - While the list stays the same, scanning the first move raises no doubt and leaves one move fewer.
 
-**The list:**
+**The list,** until a departure is recorded:
 - A list comes into force exactly when it's read with the same number at both ends and a different pallet on each line between, that number is above the one in force, the refused file in kept/, cut to its size, doesn't end with the same `END` number and the same byte, and its save is over. Its order is those lines.
 - A save is taken to be over when Linux doesn't report a writer, and a second reading after that gives the same bytes.
 - Any other file leaves the same list in force, and a refused one that has a newer `END` number is kept once its save is over. It's forgotten when list.txt is the list in force again.
 - list.txt counts as ignored whenever it can't be read, or doesn't give exactly the list in force.
 
 **The scans:**
-- If the log begins with the scans that were kept, every whole line of it counts, in order, and a line without its newline doesn't. Otherwise the kept scans count, and the driver is stopped.
-- What's in the trailer, what's set aside and whether there's a doubt follow from those lines alone, by the rules in NOTES.md, which `after_scan` in src/scans.stet states. Spotting a `TRAILER` line or a comment that a scan has run on from is only tested. A `TRAILER` line sets aside the pallets that it leaves out.
+- If the log begins with the scans that were kept, every whole line of it counts, in order, up to a departure. No later line does, and nor does one without its newline. Otherwise the kept scans count, and the driver is stopped unless the truck has left.
+- What's in the trailer, what's set aside, which seal is on, whether there's a doubt and whether the truck has left follow from those lines alone, by the rules in NOTES.md, which `after_scan` in src/scans.stet states. Spotting a `TRAILER` line or a comment that a scan has run on from is only tested. A `TRAILER` line sets aside the pallets that it leaves out.
 - Splitting either file into words drops only blank lines, a byte-order mark and comments that aren't garbled.
 
+**What left:**
+- A truck only leaves under a seal, and holds exactly the pallets that were inside when that seal went on.
+- The record has those pallets, that seal, the list in force and whether there was a doubt. It's only saved by a refresh that found no record and counted a departure, and that read the log before the list. Its bytes read back as the same record.
+- A refresh that finds a record brings no list into force.
+- Once there's a departure or a record, the text below the heading is just the GONE line. It says "left matching" exactly when there was a list, the pallets were that list's, in order, and there was no doubt. It says "wasn't confirmed" exactly when there was a doubt or no list.
+- manifest.txt is only written from the record, after that's in kept/. It begins with the record's heading, and ends with the same GONE line. GONE is only written to instructions.txt once the manifest is in place.
+
 **The files:**
-- A refresh that succeeds leaves that text in instructions.txt, and only writes it after the list and the scans are in kept/. The only other text that's written there is the STOP that withdraws it.
+- A refresh that succeeds leaves that text in instructions.txt, and only writes it after the list and the scans, or the record of what left, are in kept/. The only other text that's written there is the STOP that withdraws it.
 - Every save asks for a whole, durable replacement. A file that can't be read is never taken for a missing one.
 - A watcher that ends by a signal that it handles (NOTES.md) or by a failure, and a `--once` that fails, try to withdraw the instructions if they had the folder.
 - A run that has had the folder only chooses to wait for standard error while its instructions stand withdrawn. Its other messages go through `send_what_fits` in src/outbox.stet, and it's only tested that this doesn't wait.
@@ -129,10 +136,12 @@ The proofs are about one refresh, and start from the bytes that it read. They co
 ## What's only tested
 
 - **That half a save never looks like a whole list.** The tests cut a save at every byte, over the list in force and over a refused or half-saved one that the watcher has seen. The two kinds that are described under list.txt, above, can still pass.
-- **That a line which was never ended can't turn the next scan into a false one.** The tests join scans to every part of another, and to generated comments. The next scan is still misread where the two spell a single scan, as `UN` and `LOAD A` do, or `LOAD A` and a bare `TRAILER`.
-- That the watcher refreshes after each change, and recovers from a failure.
+- **That a line which was never ended can't turn the next scan into a false one.** The tests join scans to every part of another, and to generated comments. The next scan is still misread where the two spell a single scan, as `UN` does with `LOAD A` or `SEAL S7`, or `LOAD A` and a bare `TRAILER`.
+- **That the manifest never changes once GONE has been read.** The proofs stop at one refresh. The tests kill a run, or cut the power, at each file operation of a departure, and then save a new list and lose the log.
+- That the watcher refreshes after each change, puts a manifest back in time, and recovers from a failure.
 - That it carries on while standard error is a full pipe (test/blocked.sh). A write can still wait if standard error is a file on a disk that has stopped answering, or the system refused a second descriptor for it at the start.
 - The heading, the notes and the reason after STOP, and that none of them can add a line that reads as a move.
+- How the manifest spells out the record: its heading, its two lines of differences and the revision number after GONE.
 - That each file has the right name and is in the folder that was opened, that only the list and the log may be links, and that what one refresh keeps is what the next one reads.
-- That a scan under older instructions counts, with a planner and a driver working at once. src/main.tests also compares the running watcher with a plain model, on generated saves, scans and power cuts.
+- That a scan under older instructions counts, with a planner and a driver working at once. src/main.tests also compares the running watcher with a plain model, on generated saves, scans, seals, departures and power cuts.
 - Everything that the system does: events, the lock, signals, kills, power cuts and a full disk. src/main.tests simulates those, and test/ runs the built program, on up to 300,000 pallets.
