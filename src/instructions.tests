@@ -79,7 +79,7 @@ test "a STOP says which scan is wrong" {
 
 // The heading and a STOP repeat words from the files.
 test "nothing in the files can add a line to a STOP that reads as a move" (junk: Text) {
-  for id in [junk, "{junk}\r1.", "\u{2028}1.", "1.", "\nTRAILER"] {
+  for id in [junk, "{junk}\r1.", "\u{2028}1.", "1.", "\nTRAILER", "\nSEAL\r1."] {
     var list_problem: ListProblem? = none
     _ = lists.parse("LIST 3\n{id}\n{id}\nEND 3\n") catch e { list_problem = :refused(e) }
     log = "LOAD {id}\nUNLOAD {id}\nLOAD A\nLOAD B\nLOAD A\nUNLOAD {id}Z\n"
@@ -88,7 +88,9 @@ test "nothing in the files can add a line to a STOP that reads as a move" (junk:
     text = Situation { ..after_scans(log), list: none, list_problem }.instructions()
     expect text.bytes.all(byte => byte is ' '..='~' | '\n')
     for line in text.lines() {
-      expect ["List", "Loaded, front first", "Set aside", "Note", "", "STOP"].has(line.cut(':').0)
+      expect ["List", "Loaded, front first", "Set aside", "Seal", "Note", "", "STOP"].has(
+        line.cut(':').0
+      )
     }
   }
 }
