@@ -1,7 +1,7 @@
 # Notes
 
 ## Open questions
-None.
+- **Should the manifest say that list.txt was being ignored when the truck left?** Here it doesn't, since the ticket gives its lines exactly. So a truck that was held for an ignored list, and left anyway, is recorded as "left matching" the list in force. Only the instructions have a note.
 
 ## Rules that must always hold
 1. If I follow the instructions before the truck leaves, the trailer ends up in exactly the order of the latest valid list, and I never have to reach past a pallet.
