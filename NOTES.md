@@ -1,7 +1,7 @@
 # Notes
 
 ## Open questions
-- **Should the manifest say that list.txt was being ignored when the truck left?** Here it doesn't, since the ticket gives its lines exactly. So a truck that was held for an ignored list, and left anyway, is recorded as "left matching" the list in force. Only the instructions have a note.
+None.
 
 ## Rules that must always hold
 1. If I follow the instructions before the truck leaves, the trailer ends up in exactly the order of the latest valid list, and I never have to reach past a pallet.
@@ -16,6 +16,7 @@
 10. I'm never given a move while a seal is on, or after the truck has left.
 11. The manifest shows exactly the pallets that were inside when its seal went on, and says "left matching" only if they were that revision's, in order and beyond doubt.
 12. Once anyone has read GONE, no later save, scan, restart or power cut changes what the manifest says.
+13. If my truck left without a change of mine because list.txt was ignored, the manifest tells me so, and why.
 
 ## Other rules
 - A pallet ID or a seal is one word of visible ASCII, and its case matters. Both files may have blank lines, comment lines that begin with `#`, CR LF and a byte-order mark.
@@ -33,7 +34,8 @@
 - A `LOAD` or `UNLOAD` that changes what's inside takes the seal off, as does any good `TRAILER` line. A double scan, or one that can't be true, leaves it on.
 - Once the truck has left, there's a note about list.txt unless it gives exactly the list in force. So there's always one if the truck left with no list.
 - Once the truck has left, there's a note about later scans if a later whole line isn't blank, a skipped comment or the same `DEPART`. It stays if the log is then lost. A log that no longer begins with kept/scans.log adds no note.
-- A departure doesn't wait for list.txt. If that's refused, still open for writing or unreadable just then, the truck is judged by the list in force, and may be said to have left matching it.
+- A departure doesn't wait for list.txt. If that's refused, still being written, missing or unreadable just then, the truck is judged by the list in force, and may be said to have left matching it. The manifest then has the note that the instructions would have had at the dock.
+- The manifest's note is settled when the departure is recorded, by rule 12. No later save adds, rewords or removes it, and a departure that an older loadwatch recorded has none.
 - A `DEPART` in a log that doesn't begin with kept/scans.log doesn't count until the log is mended.
 - A manifest.txt that's there before the truck leaves is left alone until then. One that's a folder, or can't be read or replaced, is a failed save.
 - A change that Linux doesn't report, as on a network share, is found in about two seconds.
