@@ -138,13 +138,15 @@ pub fn Situation.instructions(self) -> Text {
 
 fn Situation.heading(self) -> Text {
   var text = Heading.new(@list, @progress).text()
-  if @list_problem is some(problem) { text.add("Note: list.txt is ignored, as {problem}.\n") }
+  if @list_problem is some(problem) { text.add(ignored_list_note("{problem}")) }
   if @log_state is :mid_line {
     text.add("Note: the last scan doesn't count until its line ends.\n")
   }
 
   text
 }
+
+pub fn ignored_list_note(reason: Str) -> Text { "Note: list.txt is ignored, as {reason}.\n" }
 
 // The lines that begin the instructions, before any notes.
 pub data Heading { revision: u64?, loaded: List<Text>, set_aside: List<Text>, seal: Text? }

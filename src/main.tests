@@ -2,6 +2,7 @@
 import file_details
 import io
 import sim
+import system { FsError }
 import tasks
 import unix
 import server/scenarios {
@@ -875,7 +876,9 @@ test "a truck that leaves with no list doesn't get one afterward" with scenarios
       expect is_shown("List: none\n") and orders() == left_unconfirmed
       expect manifest()
         == "List: none\nLoaded, front first: A\nSet aside: no pallets\nSeal: S7\n"
-          + "Listed but not loaded: no pallets\nLoaded but not listed: A\n\n{left_unconfirmed}"
+          + "Listed but not loaded: no pallets\nLoaded but not listed: A\n"
+          + "Note: list.txt is ignored, as it can't be read (no such file or folder).\n"
+          + "\n{left_unconfirmed}"
       save_list("LIST 1/A/END 1")
     }
   })
@@ -1031,6 +1034,86 @@ test "a list that's still open or unreadable when the truck leaves never counts"
   })
 }
 
+// The manifest of a truck that left matching revision 1, down to where a note would go.
+const matching_load = "List: revision 1\nLoaded, front first: A B C\nSet aside: no pallets\n"
+  + "Seal: S7\nListed but not loaded: no pallets\nLoaded but not listed: no pallets\n"
+
+fn manifest_noting(reason: Str) -> Text {
+  "{matching_load}Note: list.txt is ignored, as {reason}.\n\n{left_matching}"
+}
+
+test "the manifest says that a change without a new number was ignored" with scenarios {
+  with_log(sealed_log, _ => {
+    save_list("LIST 1/A/D/C/END 1")
+    add_scans("DEPART S7")
+    expect manifest() == """
+      List: revision 1
+      Loaded, front first: A B C
+      Set aside: no pallets
+      Seal: S7
+      Listed but not loaded: no pallets
+      Loaded but not listed: no pallets
+      Note: list.txt is ignored, as a change needs a revision number above 1.
+
+      GONE: the truck left matching revision 1.
+
+      """
+
+    expect is_shown("\nSeal: S7\n{list_note}\n{left_matching}")
+  })
+}
+
+test "the manifest's note goes with a load that doesn't match" with scenarios {
+  with_log("LOAD A/LOAD B/SEAL S7", _ => {
+    save_list("LIST 2/A/D")
+    add_scans("DEPART S7")
+    ending = "\nListed but not loaded: C\nLoaded but not listed: no pallets\n"
+      + "Note: list.txt is ignored, as it doesn't end with END 2, so it may be half saved.\n"
+      + "\n{left_without_matching(1)}"
+    expect manifest()?.ends_with(ending) == true
+  })
+}
+
+test "the manifest's note goes with a load that's in doubt" with scenarios {
+  with_log(sealed_log, _ => {
+    save_list("LIST 2/A/D/A/END 2")
+    add_scans("UNLOAD Z/DEPART S7")
+    expect manifest()
+      == "{matching_load}Note: list.txt is ignored, as it has A twice.\n\n{left_unconfirmed}"
+  })
+}
+
+test "the manifest says that the list was still being written" with scenarios {
+  with_log(sealed_log, _ => {
+    file = io.open_to_write("bay/list.txt")
+    file.resize(0)
+    file.add(lines_of("LIST 2/A/D/C/END 2"))
+    wait(500ms)
+    add_scans("DEPART S7")
+    expect manifest() == manifest_noting("a program is still writing it")
+
+    file.close()
+    expect consistently(3s, () => manifest() == manifest_noting("a program is still writing it"))
+  })
+}
+
+test "a list that's mended before the truck leaves gets no note in the manifest" with scenarios {
+  with_log(sealed_log, _ => {
+    save_list("LIST 1/A/D/C/END 1")
+    save_list("LIST 2/A/D/C/END 2")
+    add_scans("DEPART S7")
+    expect manifest()?.contains("Note") == false and do_both_end(left_without_matching(2))
+  })
+}
+
+test "a list that only gains a comment gets no note in the manifest" with scenarios {
+  with_log(sealed_log, _ => {
+    save_list("LIST 1/# checked/A/B/C/END 1")
+    add_scans("DEPART S7")
+    expect manifest() == "{matching_load}\n{left_matching}"
+  })
+}
+
 test "the manifest says how the load differs from the list" with scenarios {
   (loads, missing, extra) = each(
     ("LOAD Z/LOAD B/LOAD Y", "C A", "Z Y"),
@@ -1155,13 +1238,12 @@ test "whatever fails during a departure, the truck is judged just once" with sce
     // A run that can't read list.txt doesn't find the new list, so revision 1 is still in force.
     is_list_unread = read_file("bay/kept/shipment.json") is not none
       and read_file("bay/kept/list.txt") != read_file("bay/list.txt")
-    expect lasting_manifest()
-      == if is_list_unread {
-        "List: revision 1\nLoaded, front first: A B C\nSet aside: no pallets\nSeal: S7\n"
-          + "Listed but not loaded: no pallets\nLoaded but not listed: no pallets\n\n{left_matching}"
-      } else {
-        unseen_manifest
-      }
+    lasting = lasting_manifest()
+    if is_list_unread {
+      expect FsError.all.any(fault => lasting == manifest_noting("it can't be read ({fault})"))
+    } else {
+      expect lasting == unseen_manifest
+    }
   })
 }
 
@@ -1247,8 +1329,9 @@ fn take_step(edit expected: Model, step: Step, revision: Int) {
       expected.take_seal_off(seal.name)
     }
     :depart(seal) => {
+      shown = read_file("bay/instructions.txt") else panic("there are always instructions")
       scan("DEPART {seal.name}")
-      expected.depart(seal.name)
+      expected.depart(seal.name, shown)
     }
     :garble => {
       scan("1. UNLOAD A")

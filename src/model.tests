@@ -8,6 +8,7 @@ pub data Model {
   is_stopped: Bool = false,
   seal: Text? = none,
   has_left: Bool = false,
+  list_note: Text? = none,
 }
 
 pub fn Model.load(edit self, pallet: Text) {
@@ -50,8 +51,10 @@ pub fn Model.take_seal_off(edit self, seal: Text) {
   if @seal is not none { @is_stopped = true }
 }
 
-pub fn Model.depart(edit self, seal: Text) {
+// The manifest says of list.txt just what the last instructions at the dock did.
+pub fn Model.depart(edit self, seal: Text, instructions: Str) {
   if @seal == seal { @has_left = true } else { @is_stopped = true }
+  @list_note = instructions.lines().first_where(line => line.starts_with("Note: list.txt"))
 }
 
 pub fn has_repeat(pallets: [Text]) -> Bool { Set.of(pallets).size < pallets.size }
@@ -108,5 +111,6 @@ pub fn Model.manifest(self) -> Text? {
   if not @has_left { return none }
   missing = named(@order.filter(pallet => not @line.has(pallet)))
   extra = named(@line.filter(pallet => not @order.has(pallet)))
-  "{@heading()}Listed but not loaded: {missing}\nLoaded but not listed: {extra}\n\n{@gone()}"
+  note = @list_note.map(line => "{line}\n") else ""
+  "{@heading()}Listed but not loaded: {missing}\nLoaded but not listed: {extra}\n{note}\n{@gone()}"
 }

@@ -1,11 +1,12 @@
 // What left in a truck. It's settled when the departure is found, and never worked out again.
 import json { Json }
-import ./instructions { Heading, named }
+import ./instructions { Heading, ListProblem, ignored_list_note, named }
 import ./lists { LoadingList }
 import ./scans { Departure, Progress }
 
 // `order` is that of the revision in the heading, and is empty if there was no list.
-pub data Shipment { heading: Heading, order: List<Text>, is_in_doubt: Bool }
+// `list_problem` is why list.txt was ignored. It's kept as words, so no later version rewords it.
+pub data Shipment { heading: Heading, order: List<Text>, is_in_doubt: Bool, list_problem: Text? }
 
 pub Shipment is Json { is_saved = true }
 
@@ -13,7 +14,11 @@ claim every shipped: Shipment {
   json.decode_saved<Shipment>(json.encode(shipped)) returns shipped
 }
 
-pub fn Shipment.new(list: LoadingList?, progress: Progress) -> Shipment {
+pub fn Shipment.new(
+  list: LoadingList?,
+  list_problem: ListProblem?,
+  progress: Progress,
+) -> Shipment {
   claim result.heading.revision == list?.revision and result.order == (list?.order else [])
   claim result.heading.loaded == progress.trailer.line and result.heading.seal == progress.seal
   claim result.is_in_doubt == (progress.doubt is not none)
@@ -22,6 +27,7 @@ pub fn Shipment.new(list: LoadingList?, progress: Progress) -> Shipment {
     heading: Heading.new(list, progress),
     order: list?.order else [],
     is_in_doubt: progress.doubt is not none,
+    list_problem: list_problem.map(problem => "{problem}"),
   }
 }
 
@@ -32,6 +38,7 @@ pub fn Shipment.manifest(self) -> Text {
   @heading.text()
     + "Listed but not loaded: {named(without(@order, @heading.loaded))}\n"
     + "Loaded but not listed: {named(without(@heading.loaded, @order))}\n"
+    + (@list_problem.map(reason => ignored_list_note(reason)) else "")
     + "\n{@verdict()}"
 }
 
@@ -58,10 +65,7 @@ pub fn Shipment.instructions(self, is_list_ignored: Bool, logged: Departure?) ->
 
 fn notes(is_list_ignored: Bool, logged: Departure?) -> Text {
   var text = ""
-  if is_list_ignored {
-    text.add("Note: list.txt is ignored, as the truck has left.\n")
-  }
-
+  if is_list_ignored { text.add(ignored_list_note("the truck has left")) }
   if logged is some(Departure { line_number, has_later_scans: true }) {
     text.add("Note: scans after line {line_number} don't count, as the truck has left.\n")
   }

@@ -92,10 +92,10 @@ pub fn Truck.refresh(self) {
   claim before Folder.save(_, to) { to != shipment_name or Truck.kept_shipment returned none }
   claim before Truck.keep_shipment(_, shipped) {
     Truck.kept_shipment returned none
-      and any Truck.follow_list(_) returned (in_force, _) {
+      and any Truck.follow_list(_) returned (in_force, problem) {
         any Truck.follow_log(_) returned (log, _) {
           scans.replay(log).departure is not none
-            and shipped == Shipment.new(in_force, scans.replay(log))
+            and shipped == Shipment.new(in_force, problem, scans.replay(log))
         }
       }
   }
@@ -133,7 +133,7 @@ pub fn Truck.refresh(self) {
     return @publish(instructions_name, situation.instructions())
   }
 
-  shipment = Shipment.new(list, progress)
+  shipment = Shipment.new(list, list_problem, progress)
   @keep_shipment(shipment)
   @announce(shipment, progress.departure)
 }
