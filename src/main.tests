@@ -1114,6 +1114,66 @@ test "a list that only gains a comment gets no note in the manifest" with scenar
   })
 }
 
+test "the manifest has the note that was shown at the dock, from a watcher or --once"
+    with scenarios {
+  with_log(sealed_log, process => {
+    match each("refused", "saved over a refused one", "missing", "denied") {
+      "refused" => save_list(each("", "LIST 2/A B/END 2", `LIST 2/"A\/"A\/END 2`))
+      "saved over a refused one" => {
+        save_list("LIST 2/A/A/END 2")
+        save_list("LIST 2/A/D/END 2")
+      }
+      "missing" => io.remove("bay/list.txt")
+      else => main_host().edit_disk(disk => disk.denied.push("bay/list.txt"))
+    }
+
+    wait(3s)
+    shown = read_file("bay/instructions.txt") else panic("there are always instructions")
+    note = shown.lines().first_where(line => line.starts_with("Note")) else panic("it's ignored")
+    if each(false, true) {
+      add_scans("DEPART S7")
+    } else {
+      process.signal(:term)
+      expect process.wait_for_exit(1s) == 143
+      add_scans("DEPART S7")
+      run_once()
+    }
+
+    expect manifest() == "{matching_load}{note}\n\n{left_matching}"
+  })
+}
+
+const unnumbered_manifest = manifest_noting("a change needs a revision number above 1")
+
+test "no later save rewords or removes the manifest's note" with scenarios {
+  with_log(sealed_log, _ => {
+    save_list("LIST 1/A/D/C/END 1")
+    add_scans("DEPART S7")
+    for list in ["LIST 2/A/D", "LIST 2/A/D/C/END 2", "LIST 1/A/B/C/END 1"] {
+      io.remove("bay/manifest.txt")
+      save_list(list)
+      expect manifest() == unnumbered_manifest
+    }
+
+    expect not is_shown("Note")  // The instructions still go by list.txt as it is now.
+  })
+}
+
+test "a departure that an older version recorded keeps its manifest" with scenarios {
+  with_truck(() => {
+    save_list("LIST 1/A/D/C/END 1")
+    write_file("bay/scans.log", lines_of("{sealed_log}/DEPART S7"))
+    write_file(
+      "bay/kept/shipment.json",
+      `{"heading":{"revision":1,"loaded":["A","B","C"],"set_aside":[],"seal":"S7"},`
+        + `"order":["A","B","C"],"is_in_doubt":false}`,
+    )
+
+    run_once()
+    expect manifest() == "{matching_load}\n{left_matching}" and is_shown(list_note)
+  })
+}
+
 test "the manifest says how the load differs from the list" with scenarios {
   (loads, missing, extra) = each(
     ("LOAD Z/LOAD B/LOAD Y", "C A", "Z Y"),
@@ -1179,16 +1239,18 @@ test "nobody reads GONE until the manifest can be saved" with scenarios {
   })
 }
 
-// Revision 2 has been saved and the truck has left, and no run has seen either.
-fn with_unseen_departure(scene: fn()) {
+// The list has been saved and the truck has left, and no run has seen either.
+fn with_unseen_departure(list: Str, scene: fn()) {
   with_truck(() => {
     io.save("bay/scans.log", lines_of(sealed_log))
     run_once()
-    save_list("LIST 2/A/B/END 2")
+    save_list(list)
     add_scans("DEPART S7")
     scene()
   })
 }
+
+const unseen_list = "LIST 2/A/B/END 2"
 
 const unseen_manifest = "List: revision 2\nLoaded, front first: A B C\nSet aside: no pallets\n"
   + "Seal: S7\nListed but not loaded: no pallets\nLoaded but not listed: C\n\n"
@@ -1210,7 +1272,9 @@ fn lasting_manifest() -> Text {
 
 test "a kill or a power cut at any point of a departure can't change what was read" with scenarios {
   set_time_limit(120s)
-  with_unseen_departure(() => {
+  (list, expected) =
+    each((unseen_list, unseen_manifest), ("LIST 1/A/D/C/END 1", unnumbered_manifest))
+  with_unseen_departure(list, () => {
     operation = each(1..=250)
     is_power_cut = each(false, true)
     (_, stop) = sim.pause_at_file_operation(
@@ -1224,12 +1288,12 @@ test "a kill or a power cut at any point of a departure can't change what was re
 
     if operation == 250 { expect stop is none }  // So no operation was left out.
     if is_power_cut and stop is not none { main_host().start() }
-    expect lasting_manifest() == unseen_manifest
+    expect lasting_manifest() == expected
   })
 }
 
 test "whatever fails during a departure, the truck is judged just once" with scenarios {
-  with_unseen_departure(() => {
+  with_unseen_departure(unseen_list, () => {
     run = simulate(() => run_command("bay --once"))
     if run.exit_code == 0 and not is_shown("STOP: the scan log can't be read") {
       expect is_shown("GONE")

@@ -98,6 +98,22 @@ cmp shipped bay/manifest.txt
 grep -qF 'LIST 4' departed/list.txt
 rm -r bay
 
+# A truck leaves while a new list is still open, and the manifest says so even once it's closed.
+mkdir bay
+printf 'LIST 1\nA\nEND 1\n' > bay/list.txt
+printf 'LOAD A\nSEAL S7\n' > bay/scans.log
+"$PROGRAM" bay --once
+exec 3> bay/list.txt
+printf 'LIST 2\nD\nEND 2\n' >&3
+echo 'DEPART S7' >> bay/scans.log
+"$PROGRAM" bay --once 3>&-
+exec 3>&-
+mv bay/manifest.txt shipped
+grep -qxF 'Note: list.txt is ignored, as a program is still writing it.' shipped
+"$PROGRAM" bay --once
+cmp shipped bay/manifest.txt
+rm -r bay
+
 # A named pipe in place of a file doesn't hang it.
 mkdir bay
 mkfifo bay/list.txt bay/scans.log
