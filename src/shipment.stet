@@ -22,6 +22,8 @@ pub fn Shipment.new(
   claim result.heading.revision == list?.revision and result.order == (list?.order else [])
   claim result.heading.loaded == progress.trailer.line and result.heading.seal == progress.seal
   claim result.is_in_doubt == (progress.doubt is not none)
+  claim (result.list_problem is none) == (list_problem is none)
+  claim if list_problem is some(problem) { result.list_problem == "{problem}" }
 
   Shipment {
     heading: Heading.new(list, progress),
@@ -34,6 +36,15 @@ pub fn Shipment.new(
 // Returns the whole of manifest.txt.
 pub fn Shipment.manifest(self) -> Text {
   claim result.starts_with(@heading.text()) and result.ends_with("\n\n" + @verdict())
+
+  // Between the differences and the verdict is why list.txt was ignored, or else nothing.
+  claim if @list_problem is some(reason) {
+    result.ends_with("\nNote: list.txt is ignored, as " + reason + ".\n\n" + @verdict())
+  } else {
+    result.ends_with(
+      "\nLoaded but not listed: " + named(without(@heading.loaded, @order)) + "\n\n" + @verdict()
+    )
+  }
 
   @heading.text()
     + "Listed but not loaded: {named(without(@order, @heading.loaded))}\n"

@@ -100,6 +100,19 @@ pub fn Truck.refresh(self) {
       }
   }
 
+  // No planner's change is left behind in silence. A record that doesn't say why list.txt was
+  // ignored has just the revision and the pallets that were read from it.
+  claim before Truck.keep_shipment(_, shipped) {
+    shipped.list_problem is not none
+      or any Truck.read_list(_) returned contents {
+        any list: LoadingList {
+          lists.spell_out(syntax.lines(contents), list)
+            and shipped.heading.revision == list.revision
+            and shipped.order == list.order
+        }
+      }
+  }
+
   // A list that was saved before the departure was logged is there to be found.
   claim before Truck.follow_list(_) { Truck.follow_log returned _ }
 
