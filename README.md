@@ -90,13 +90,16 @@ Set aside: no pallets
 Seal: S7
 Listed but not loaded: D
 Loaded but not listed: B
+Note: list.txt is ignored, as a change needs a revision number above 2.
 
 GONE: the truck left without matching revision 2.
 ```
 
-**If loadwatch finds a new list and the departure together, the list comes first.** It can't tell which happened first. So a list that's saved after the truck has left, but before loadwatch has recorded that, as when it wasn't running, is the one that the load is judged by.
+**The `Note:` line is only there if list.txt was ignored when the departure was recorded,** because it was refused, still being written, missing or unreadable. It gives the reason in the words that the instructions use at the dock, and no later save changes it. It can go with any GONE line. The other lines judge the load by the list in force, so **a truck that "left matching" with this note may lack a planner's change.**
 
-The departure is recorded in kept/shipment.json, and removing kept/list.txt no longer changes anything. Leave that record alone, unless loadwatch reports that it's damaged. If it's removed, the departure is found afresh, with whatever list is there by then.
+**If loadwatch finds a new list and the departure together, the list comes first.** It can't tell which happened first. So a list that's saved after the truck has left, but before loadwatch has recorded that, as when it wasn't running, is the one that the load is judged by, or that gets the note if it's ignored.
+
+The departure is recorded in kept/shipment.json, and removing kept/list.txt no longer changes anything. Leave that record alone, unless loadwatch reports that it's damaged. If it's removed, the departure is found afresh, with whatever list is there by then. A record from a loadwatch that didn't yet write the note still opens, and its manifest stays as it was. That older loadwatch reports a record that has a note as damaged, so run the newer one on it, and don't remove it.
 
 ## What's proved
 
@@ -122,10 +125,11 @@ The proofs are about one refresh, and start from the bytes that it read. They co
 
 **What left:**
 - A truck only leaves under a seal, and holds exactly the pallets that were inside when that seal went on.
-- The record has those pallets, that seal, the list in force and whether there was a doubt. It's only saved by a refresh that found no record and counted a departure, and that read the log before the list. Its bytes read back as the same record.
+- The record has those pallets, that seal, the list in force, whether there was a doubt, and whether and why list.txt was ignored. It's only saved by a refresh that found no record and counted a departure, and that read the log before the list. Its bytes read back as the same record.
+- A record is only saved without such a reason if that refresh read list.txt, and it gave exactly the recorded revision and order.
 - A refresh that finds a record brings no list into force.
 - Once there's a departure or a record, the text below the heading is just the GONE line. It says "left matching" exactly when there was a list, the pallets were that list's, in order, and there was no doubt. It says "wasn't confirmed" exactly when there was a doubt or no list.
-- manifest.txt is only written from the record, after that's in kept/. It begins with the record's heading, and ends with the same GONE line. GONE is only written to instructions.txt once the manifest is in place.
+- manifest.txt is only written from the record, after that's in kept/. It begins with the record's heading, and ends with the same GONE line. Before that and its blank line comes the note with the record's reason, or `Loaded but not listed:` if it has none. GONE is only written to instructions.txt once the manifest is in place.
 
 **The files:**
 - A refresh that succeeds leaves that text in instructions.txt, and only writes it after the list and the scans, or the record of what left, are in kept/. The only other text that's written there is the STOP that withdraws it.
@@ -141,7 +145,7 @@ The proofs are about one refresh, and start from the bytes that it read. They co
 - That the watcher refreshes after each change, puts a manifest back in time, and recovers from a failure.
 - That it carries on while standard error is a full pipe (test/blocked.sh). A write can still wait if standard error is a file on a disk that has stopped answering, or the system refused a second descriptor for it at the start.
 - The heading, the notes and the reason after STOP, and that none of them can add a line that reads as a move.
-- How the manifest spells out the record: its heading, its two lines of differences and the revision number after GONE.
+- How the manifest spells out the record: its heading, its two lines of differences and the revision number after GONE, and that its note has the same words as the one at the dock.
 - That each file has the right name and is in the folder that was opened, that only the list and the log may be links, and that what one refresh keeps is what the next one reads.
 - That a scan under older instructions counts, with a planner and a driver working at once. src/main.tests also compares the running watcher with a plain model, on generated saves, scans, seals, departures and power cuts.
 - Everything that the system does: events, the lock, signals, kills, power cuts and a full disk. src/main.tests simulates those, and test/ runs the built program, on up to 300,000 pallets.
