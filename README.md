@@ -103,7 +103,7 @@ The departure is recorded in kept/shipment.json, and removing kept/list.txt no l
 
 ## What's proved
 
-The proofs are about one refresh, and start from the bytes that it read. They cover the calls that return, so they don't rule out a crash.
+The proofs are about one refresh, in which loadwatch reads the folder and brings its files up to date. They start from the bytes that it read, and don't rule out a crash. Below, a doubt is a garbled or impossible scan with no good `TRAILER` line after it, and the record is kept/shipment.json.
 
 **The moves,** for any log and any list, until the truck leaves:
 - If there's a list in force, and the log isn't unreadable, rewritten or in doubt, the text below the heading is exactly the planned moves, numbered in order, while the trailer doesn't match and no seal is on. Once it matches it's DONE, unless list.txt is ignored. In every other case it begins with STOP, so there's never a move while a seal is on.
@@ -113,9 +113,12 @@ The proofs are about one refresh, and start from the bytes that it read. They co
 - While the list stays the same, scanning the first move raises no doubt and leaves one move fewer.
 
 **The list,** until a departure is recorded:
-- A list comes into force exactly when it's read with the same number at both ends and a different pallet on each line between, that number is above the one in force, the refused file in kept/, cut to its size, doesn't end with the same `END` number and the same byte, and its save is over. Its order is those lines.
-- A save is taken to be over when Linux doesn't report a writer, and a second reading after that gives the same bytes.
-- Any other file leaves the same list in force, and a refused one that has a newer `END` number is kept once its save is over. It's forgotten when list.txt is the list in force again.
+- A list comes into force, in the order of its lines, exactly when it passes these four checks. Some half saves pass them too (see below).
+  1. It has the same number at both ends, and a different pallet on each line between.
+  2. That number is above the one in force.
+  3. Its end doesn't look left over from the refused file in kept/. It does if that file, cut to the list's size, ends with the same `END` number and the same byte. A list that's longer than that file always passes.
+  4. Its save seems to be over: Linux doesn't report a writer, and a second reading after that gives the same bytes.
+- Any other file leaves the same list in force. A refused one that has a newer `END` number is copied to kept/ once its save is over, and forgotten when list.txt is the list in force again.
 - list.txt counts as ignored whenever it can't be read, or doesn't give exactly the list in force.
 
 **The scans:**
@@ -124,12 +127,14 @@ The proofs are about one refresh, and start from the bytes that it read. They co
 - Splitting either file into words drops only blank lines, a byte-order mark and comments that aren't garbled.
 
 **What left:**
-- A truck only leaves under a seal, and holds exactly the pallets that were inside when that seal went on.
-- The record has those pallets, that seal, the list in force, whether there was a doubt, and whether and why list.txt was ignored. It's only saved by a refresh that found no record and counted a departure, and that read the log before the list. Its bytes read back as the same record.
-- A record is only saved without such a reason if that refresh read list.txt, and it gave exactly the recorded revision and order.
+- Going by the scans, a truck only leaves under a seal, and holds exactly the pallets that were inside when that seal went on.
+- The record has those pallets, that seal, the list in force, whether there was a doubt, and any reason that the refresh gave for ignoring list.txt. It reads back as it was saved.
+- A record is only saved if there's none yet and the log has a departure. The log is read before the list.
+- A new record has a reason for ignoring list.txt unless that file was read, and gave exactly the recorded revision and order.
 - A refresh that finds a record brings no list into force.
 - Once there's a departure or a record, the text below the heading is just the GONE line. It says "left matching" exactly when there was a list, the pallets were that list's, in order, and there was no doubt. It says "wasn't confirmed" exactly when there was a doubt or no list.
-- manifest.txt is only written from the record, after that's in kept/. It begins with the record's heading, and ends with the same GONE line. Before that and its blank line comes the note with the record's reason, or `Loaded but not listed:` if it has none. GONE is only written to instructions.txt once the manifest is in place.
+- manifest.txt is only written from the record, after that's in kept/. It begins with the record's heading, and ends with the same GONE line. It has the note above that line just when the record has a reason, and gives that reason.
+- GONE is only written to instructions.txt once the manifest is in place.
 
 **The files:**
 - A refresh that succeeds leaves that text in instructions.txt, and only writes it after the list and the scans, or the record of what left, are in kept/. The only other text that's written there is the STOP that withdraws it.
@@ -139,13 +144,14 @@ The proofs are about one refresh, and start from the bytes that it read. They co
 
 ## What's only tested
 
-- **That half a save never looks like a whole list.** The tests cut a save at every byte, over the list in force and over a refused or half-saved one that the watcher has seen. The two kinds that are described under list.txt, above, can still pass.
+- **That half a save never looks like a whole list.** The tests cut a save at every byte, over the list in force and over a refused or half-saved one that the watcher has seen. The two kinds that are described under list.txt, above, can still pass. So can a third, which first makes the file longer, and is an open bug in REVIEWS.md.
+- **That list.txt isn't called ignored while it's still the list in force,** which would hold back DONE and put a false note in the manifest. Also that the reason given for ignoring a list is the true one.
 - **That a line which was never ended can't turn the next scan into a false one.** The tests join scans to every part of another, and to generated comments. The next scan is still misread where the two spell a single scan, as `UN` does with `LOAD A` or `SEAL S7`, or `LOAD A` and a bare `TRAILER`.
 - **That the manifest never changes once GONE has been read.** The proofs stop at one refresh. The tests kill a run, or cut the power, at each file operation of a departure, and then save a new list and lose the log.
 - That the watcher refreshes after each change, puts a manifest back in time, and recovers from a failure.
 - That it carries on while standard error is a full pipe (test/blocked.sh). A write can still wait if standard error is a file on a disk that has stopped answering, or the system refused a second descriptor for it at the start.
 - The heading, the notes and the reason after STOP, and that none of them can add a line that reads as a move.
-- How the manifest spells out the record: its heading, its two lines of differences and the revision number after GONE, and that its note has the same words as the one at the dock.
+- The pallets that the record has as set aside, and how the manifest spells out the record: its heading, its two lines of differences and the revision number after GONE, and that its note has the same words as the one at the dock.
 - That each file has the right name and is in the folder that was opened, that only the list and the log may be links, and that what one refresh keeps is what the next one reads.
 - That a scan under older instructions counts, with a planner and a driver working at once. src/main.tests also compares the running watcher with a plain model, on generated saves, scans, seals, departures and power cuts.
 - Everything that the system does: events, the lock, signals, kills, power cuts and a full disk. src/main.tests simulates those, and test/ runs the built program, on up to 300,000 pallets.
