@@ -69,3 +69,83 @@ All of it was on the built program.
 - test/large.sh with 1,000,000 pallets, which took 13 s in all.
 
 Not tried: a watcher that isn't root, a network share and a real power cut.
+
+## 2027-01-08, second review, at 6ca94f0
+
+The code is the same as above, so that bug and those questions still stand. This review looked mostly at how loadwatch gets on with the system and with other programs, and found two more bugs. Both need an unusual setup.
+
+### Bug 1: a watcher that's stopped while a file is holding it up leaves a false DONE
+
+**Input.** A B C are loaded for revision 1. Another program has a write lease on scans.log, and is slow to give it up, as a file server may be when its client has dropped off the network. A planner saves revision 2, and the watcher is sent SIGTERM.
+
+```sh
+mkdir bay
+printf 'LIST 1\nA\nB\nC\nEND 1\n' > bay/list.txt
+printf 'LOAD A\nLOAD B\nLOAD C\n' > bay/scans.log
+tmp/main bay & watcher=$!
+sleep 1
+python3 -c 'import fcntl, signal, time
+signal.signal(signal.SIGIO, signal.SIG_IGN)
+log = open("bay/scans.log")
+fcntl.fcntl(log, fcntl.F_SETLEASE, fcntl.F_WRLCK)
+time.sleep(10)' &
+sleep 0.5
+printf 'LIST 2\nA\nD\nC\nEND 2\n' > bay/list.txt
+sleep 1; kill $watcher; wait
+cat bay/instructions.txt
+```
+
+**The right answer** is `STOP: loadwatch isn't following this truck.`, or no file. NOTES.md says that a watcher that exits leaves one of those, and that SIGTERM counts as an exit. README.md calls it proved that such a watcher tries to withdraw the instructions. The folder can be written the whole time.
+
+**The program** prints `stopped: the grace period after a signal ran out`, and dies of the signal. It leaves `List: revision 1` and `DONE: the trailer matches the list.`, with no note, until someone runs it again. The truck would leave with B in place of D.
+
+- It's the same with the lease on list.txt or instructions.txt, and `UNLOAD C` logged in place of the save.
+- SIGTERM also left DONE on a disk that took 6 s for each sync, which was made with `strace -e inject=fsync:delay_enter=6000000`. At 1 s it left STOP, and at 2 s or 3 s no file.
+- With no signal, and a lease that's never given up, the false DONE stood for 45 s, until Linux broke the lease. The watcher said nothing meanwhile.
+
+### Bug 2: some links to a file in the folder are refused
+
+**Input.** list.txt links to the file beside it, by a full path that passes through a link to the folder.
+
+```sh
+loadwatch=$PWD/tmp/main
+mkdir -p trucks/17
+ln -s trucks/17 bay
+cd bay
+printf 'LIST 1\nA\nEND 1\n' > rev1.txt
+ln -s "$PWD/rev1.txt" list.txt
+"$loadwatch" . --once
+cat list.txt instructions.txt
+```
+
+**The right answer** is revision 1, and `1. FETCH A and load it`. NOTES.md says that "list.txt and scans.log may be symbolic links to other files in the folder", and `cat` reads this one.
+
+**The program** says `Note: list.txt is ignored, as it can't be read (access is denied).` and `STOP: there's no valid list yet.` Standard error says that the link points outside its folder, which isn't so. The same folder works if it's given as `bay`, and fails as `trucks/17`. In a folder that isn't a link, `ln -s ../plain/today.log plain/scans.log` likewise gives `STOP: the scan log can't be read (access is denied).` The driver is told, so this holds up a load, but doesn't spoil one.
+
+### For the owner to decide
+
+These follow from what README.md or NOTES.md says, so they aren't counted as bugs. Each was tried, and could hurt someone. Unless it says otherwise, `LIST 1/A/B/C/END 1/` is in force, and A, B and C are loaded.
+
+1. **Scanning the wrong label can ship an extra pallet under "left matching".** The list becomes just A. The driver takes out C, but scans `UNLOAD B`. Both count as set aside, with no doubt, and the manifest says `left matching revision 2` with B still inside. Should unloading a pallet that isn't at the door stop the driver, as loading one that's further in does?
+2. **A `DEPART` that's scanned too early leaves a clean, wrong manifest.** After `SEAL S7/DEPART S7/UNSEAL S7/UNLOAD C/SEAL S8/DEPART S8/`, it shows A B C under seal S7, and `left matching`. Only the instructions mention the later scans.
+3. **A folder that's cleared with `rm bay/*` gives the next truck the last one's manifest,** since kept/ survives. With the same standing list and the new log `LOAD A/SEAL S9/DEPART S9/`, both files say that A B C `left matching revision 1` under seal S7. Neither has a note.
+4. **Two planners who save at once, with the same number, can put a blend in force.** Both empty the file. One writes `LIST 2/A/`, the other `LIST 2/X/B/C/END 2/`, and the first goes on with `B/D/END 2/`. The driver is told to unload everything for X B D, which neither wrote. With different numbers, a revision 3 that's saved while the other planner has the file open is ignored, and then lost when they write revision 2. That ends in DONE, with no note. Saving by rename avoids the blend.
+5. **A refused list that couldn't be copied to kept/ doesn't guard against a half save.** While the watcher couldn't write, it saw `LIST 2/D/D/C/END 2/`, and then `LIST 2/A/` was written over that. Once it recovered, it told the driver to unload C and B. README.md's exception only speaks of a file that the watcher never saw finished.
+6. **A last scan with no newline doesn't hold back DONE or the moves.** `UNLOAD C` gives DONE, and `SEAL S7` and a new list give four moves. Both have the note about the unended line.
+7. **Ctrl-Z leaves DONE up, as SIGKILL does.** A suspended watcher (tried with SIGSTOP) also keeps the folder, so no other run can correct it.
+
+A smaller thing: a list.txt with mode 600 is copied to a kept/list.txt that anyone can read.
+
+### What else was tried, and was right
+
+All of it was on the built program.
+
+- 120,000 random saves, about half of them cut short, over whole, refused and half-saved lists. Each had a higher number, and either emptied the file, shortened it or wrote over it. Every list that came into force had just the pallets that its save had before `END`.
+- A departure with SIGTERM, EIO, EINTR or ESTALE at each file call in turn, and ENOENT at each open, which was about 1,250 runs. No manifest changed, and one that missed the new list always had its note.
+- Saves by vim, ed, `sed -i`, `cp`, `install` and `dd`, and a byte at a time with the watcher's lease denied, as it is for one that doesn't own list.txt.
+- Subfolders made, moved and removed nonstop, a path of 6,000 bytes, names that aren't UTF-8, and the manifest, the instructions or a save's hidden file removed nonstop.
+- Other programs' `flock` and `fcntl` locks on the list, the log and the instructions, and leases that are given up promptly.
+- `nohup`, closed standard streams, and the message about an outside link sent to a full pipe, a full socket and a paused terminal.
+- 300,000 `TRAILER` lines, 900,000 doubts and 2,000,000 `END` lines, each in under a second, and 100 MB of junk as list.txt in 3 s.
+
+Not tried: another user's watcher, a real file server or network share, and a real power cut.
