@@ -1311,6 +1311,49 @@ test "whatever fails during a departure, the truck is judged just once" with sce
   })
 }
 
+const loaded_log = "LOAD A/LOAD B/LOAD C"
+
+test "scanning the wrong label stops the driver until someone has looked inside" with scenarios {
+  with_log(loaded_log, _ => {
+    save_list("LIST 2/A/END 2")
+    add_scans("UNLOAD B")
+    expect read_file("bay/instructions.txt") == """
+      List: revision 2
+      Loaded, front first: A
+      Set aside: B C
+
+      STOP: line 4 of the scan log unloads B, which wasn't at the door. Look inside, and log TRAILER and its pallets, front first.
+
+      """
+
+    add_scans("TRAILER A B")
+    expect orders() == "1. UNLOAD B and SET ASIDE to stay behind\n"
+    add_scans("UNLOAD B/UNLOAD B/UNLOAD C")
+    expect orders() == done
+  })
+}
+
+test "a wrong label in a kept log leaves the load unconfirmed, unless that's already recorded"
+    with scenarios {
+  with_truck(() => {
+    save_list("LIST 2/A/END 2")
+    log = lines_of("{loaded_log}/UNLOAD B/SEAL S7/DEPART S7")
+    for name in ["bay/scans.log", "bay/kept/scans.log"] { write_file(name, log) }
+    is_recorded = each(false, true)
+    if is_recorded {
+      write_file(
+        "bay/kept/shipment.json",
+        `{"heading":{"revision":2,"loaded":["A"],"set_aside":["B","C"],"seal":"S7"},`
+          + `"order":["A"],"is_in_doubt":false}`,
+      )
+    }
+
+    run_once()
+    expect manifest()?.contains("\nLoaded, front first: A\nSet aside: B C\n") == true
+    expect do_both_end(if is_recorded { shipped_verdict } else { left_unconfirmed })
+  })
+}
+
 table Pallet | id: Str {
   a          | "A"
   b          | "B"
