@@ -49,6 +49,22 @@ pub proof fn first_move_makes_headway(
   claim catch_up(after.trailer, list.order).size == moves.size - 1
 }
 
+// No pallet is taken to be out of the trailer, beyond doubt, unless its own label was scanned or
+// someone has looked inside.
+pub proof fn no_pallet_is_out_by_guesswork(scanned: [Line], since: Int, pallet: Text) {
+  require 0 <= since <= scanned.size, bay_after(scanned[..since]).line.has(pallet)
+
+  claim bay_after(scanned).line.has(pallet)
+    or bay_after(scanned).is_in_doubt
+    or any at in since..scanned.size {
+      scanned[at].words == ["UNLOAD", pallet] or scanned[at].words.first() == "TRAILER"
+    }
+
+  if since < scanned.size {
+    no_pallet_is_out_by_guesswork(scanned[..scanned.size - 1], since, pallet)
+  }
+}
+
 // A seal that's on was put on by a scan, and what's inside is what was inside then.
 pub proof fn seal_holds_the_load(scanned: [Line]) {
   claim if bay_after(scanned).seal is some(seal) {

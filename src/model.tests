@@ -25,6 +25,7 @@ pub fn Model.load(edit self, pallet: Text) {
 
 pub fn Model.unload(edit self, pallet: Text) {
   if @line.has(pallet) { @seal = none }
+  if @line.has(pallet) and @line.last() != pallet { @is_stopped = true }
   while @line.has(pallet) { @set_aside.push(@line.remove(@line.size - 1)) }
   if not @set_aside.has(pallet) { @is_stopped = true }
 }
