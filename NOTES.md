@@ -17,6 +17,7 @@ None.
 11. The manifest shows exactly the pallets that were inside when its seal went on, and says "left matching" only if they were that revision's, in order and beyond doubt.
 12. Once anyone has read GONE, no later save, scan, restart or power cut changes what the manifest says.
 13. If my truck left without a change of mine because list.txt was ignored, the manifest tells me so, and why.
+14. After I unload a pallet that wasn't at the door, I get no move, DONE or "left matching" until someone has looked inside.
 
 ## Other rules
 - A pallet ID or a seal is one word of visible ASCII, and its case matters. Both files may have blank lines, comment lines that begin with `#`, CR LF and a byte-order mark.
@@ -25,7 +26,7 @@ None.
 - The last refused file that has an `END` line with a number above the one in force is remembered. A list is refused if that file, cut to the list's size, ends with the same `END` number and the same byte, even if the list was saved by a rename. A file isn't remembered for this while a program has it open for writing, and it's forgotten once list.txt is the list in force again.
 - A revision that's saved over before the watcher has read it never comes into force.
 - Loading the pallet that's at the door, or unloading one that's set aside, is a double scan and changes nothing.
-- Unloading a pallet from further in also sets aside those behind it, since they had to come out first.
+- Unloading a pallet from further in also sets aside those behind it, and stops the driver, since the wrong label may have been scanned. That goes for a log that was already kept, but changes no recorded departure.
 - Loading a pallet that's already further in, or unloading one that was never loaded, can't be true, and stops the driver.
 - Pallets that were thought to be inside, and that a `TRAILER` line leaves out, count as set aside.
 - A `TRAILER` line is garbled if another scan may have run on from it: one of its IDs ends in `TRAILER`, or its last but one ends in `LOAD`, `SEAL` or `DEPART`. If those really are the IDs, end the line before that pallet and log the rest with `LOAD`.

@@ -60,7 +60,7 @@ A `#` inside a word is part of that word, so **a comment that runs on from an un
 | It says STOP because | To go on |
 |-|-|
 | there's no valid list yet | save one |
-| a line of the log is garbled, or a scan can't be true, such as one that names the wrong seal | look in the trailer, and add a `TRAILER` line |
+| a line of the log is garbled, unloads a pallet that wasn't at the door, or can't be true, as when it names the wrong seal | look in the trailer, and add a `TRAILER` line |
 | the log was emptied, rotated or edited | make it kept/scans.log, followed by just the scans that came after those |
 | the log can't be read | mend what it names, such as the permissions |
 | the trailer matches the list in force, but list.txt is ignored | ask the planner to mend or close it, as the note says. Any moves or other STOP come first |
@@ -103,7 +103,7 @@ The departure is recorded in kept/shipment.json, and removing kept/list.txt no l
 
 ## What's proved
 
-The proofs are about one refresh, in which loadwatch reads the folder and brings its files up to date. They start from the bytes that it read, and don't rule out a crash. Below, a doubt is a garbled or impossible scan with no good `TRAILER` line after it, and the record is kept/shipment.json.
+The proofs are about one refresh, in which loadwatch reads the folder and brings its files up to date. They start from the bytes that it read, and don't rule out a crash. Below, a doubt is a scan that's garbled, is impossible or unloads a pallet from further in, with no good `TRAILER` line after it, and the record is kept/shipment.json.
 
 **The moves,** for any log and any list, until the truck leaves:
 - If there's a list in force, and the log isn't unreadable, rewritten or in doubt, the text below the heading is exactly the planned moves, numbered in order, while the trailer doesn't match and no seal is on. Once it matches it's DONE, unless list.txt is ignored. In every other case it begins with STOP, so there's never a move while a seal is on.
@@ -124,6 +124,7 @@ The proofs are about one refresh, in which loadwatch reads the folder and brings
 **The scans:**
 - If the log begins with the scans that were kept, every whole line of it counts, in order, up to a departure. No later line does, and nor does one without its newline. Otherwise the kept scans count, and the driver is stopped unless the truck has left.
 - What's in the trailer, what's set aside, which seal is on, whether there's a doubt and whether the truck has left follow from those lines alone, by the rules in NOTES.md, which `after_scan` in src/scans.stet states. Spotting a `TRAILER` line or a comment that a scan has run on from is only tested. A `TRAILER` line sets aside the pallets that it leaves out.
+- Unloading a pallet that's inside, but not at the door, raises a doubt that only a `TRAILER` line can end. Without such a line or a doubt, no pallet is counted out of the trailer unless its own label was scanned.
 - Splitting either file into words drops only blank lines, a byte-order mark and comments that aren't garbled.
 
 **What left:**

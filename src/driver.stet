@@ -5,6 +5,7 @@ import ./lists { LoadingList }
 import ./plan { Move, catch_up, count_correct, line_after }
 import ./scans { Bay, Progress, after_scan, bay_after }
 import ./syntax { Line, is_valid_id }
+import ./trailer { has_no_repeats }
 
 // The numbered lines take the trailer that the scans describe to exactly the list, and unload no
 // pallet that's right with only right ones in front of it. Only a seal holds them back.
@@ -61,7 +62,31 @@ pub proof fn no_pallet_is_out_by_guesswork(scanned: [Line], since: Int, pallet: 
     }
 
   if since < scanned.size {
-    no_pallet_is_out_by_guesswork(scanned[..scanned.size - 1], since, pallet)
+    earlier = scanned[..scanned.size - 1]
+    no_pallet_is_out_by_guesswork(earlier, since, pallet)
+    no_pallet_is_inside_twice(earlier)
+  }
+}
+
+proof fn no_pallet_is_inside_twice(scanned: [Line]) {
+  claim has_no_repeats(bay_after(scanned).line)
+
+  if not scanned.is_empty() { no_pallet_is_inside_twice(scanned[..scanned.size - 1]) }
+}
+
+// Unloading a pallet that isn't at the door leaves a doubt until someone has looked inside.
+pub proof fn wrong_label_needs_a_look(scanned: [Line], at: Int, pallet: Text) {
+  require 0 <= at < scanned.size, scanned[at].words == ["UNLOAD", pallet]
+
+  spec before = bay_after(scanned[..at])
+
+  require not before.has_left, before.line.has(pallet), before.line.last() != pallet
+
+  claim bay_after(scanned).is_in_doubt
+    or any later in at + 1..scanned.size { scanned[later].words.first() == "TRAILER" }
+
+  if at + 1 < scanned.size {
+    wrong_label_needs_a_look(scanned[..scanned.size - 1], at, pallet)
   }
 }
 

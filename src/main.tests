@@ -10,6 +10,7 @@ import server/scenarios {
   read_file, remove_file, run_command, set_disk_fault, start_command, wait, write_file,
 }
 import ./model { Model, has_repeat }
+import ./scans
 
 // The driver has loaded two of the three pallets.
 fn with_truck(scene: fn()) {
@@ -438,7 +439,10 @@ fn make_next_move(time: Duration) {
   text = orders() else panic("there are always instructions")
   words = text.words().list()
   wait(time)
-  if text != done and not [1, 2, 3].any(revision => text == held_at(revision)) {
+  if text.contains("which wasn't at the door") {
+    // An UNLOAD was out of date, as another pallet had gone in behind it.
+    scan("TRAILER {scans.replay(io.read("bay/scans.log")).trailer.line.join(" ")}")
+  } else if text != done and not [1, 2, 3].any(revision => text == held_at(revision)) {
     expect words[0] == "1." and words[2] != "A"  // A is at the front in every revision.
     scan("{if words[1] == "UNLOAD" { "UNLOAD" } else { "LOAD" }} {words[2]}")
   }
@@ -476,9 +480,9 @@ test "a driver catches up while a planner keeps saving and the watcher restarts"
     })
 
     // The simulator holds tasks up for seconds, so the watcher may still be held, and the last save
-    // may have come after the driver's last turn. A plan here has at most six moves.
+    // may have come after the driver's last turn. At most a look inside and six moves are left.
     wait(1m)
-    for _ in 0..6 { make_next_move(move_time) }
+    for _ in 0..7 { make_next_move(move_time) }
     expect read_file("bay/instructions.txt")
       == "List: revision 4\nLoaded, front first: A D B C\nSet aside: no pallets\n\n{done}"
   })

@@ -16,6 +16,7 @@ pub type Doubt =
   | garbled(line_number: Int)
   | already_inside(line_number: Int, pallet: Text)
   | never_loaded(line_number: Int, pallet: Text)
+  | not_at_door(line_number: Int, pallet: Text)
   | wrong_seal(line_number: Int)
 
 pub Doubt is Shown {
@@ -26,6 +27,8 @@ pub Doubt is Shown {
         "line {number} of the scan log loads {pallet}, which was already further in"
       :never_loaded(number, pallet) =>
         "line {number} of the scan log unloads {pallet}, which was never loaded"
+      :not_at_door(number, pallet) =>
+        "line {number} of the scan log unloads {pallet}, which wasn't at the door"
       :wrong_seal(number) => "line {number} of the scan log names the wrong seal"
     }
   }
@@ -84,7 +87,8 @@ pub spec fn after_scan(bay: Bay, words: [Text]) -> Bay {
 
   if keyword == "UNLOAD" and bay.fetched.has(pallet) {
     place = bay.line.find(pallet) else return bay
-    return Bay { ..bay, line: bay.line[..place], seal: none }
+    is_in_doubt = bay.is_in_doubt or bay.line.last() != pallet
+    return Bay { ..bay, line: bay.line[..place], is_in_doubt, seal: none }
   }
 
   doubted
@@ -140,8 +144,9 @@ fn Progress.count(edit self, line: Line) {
     some(:load(pallet)) => if not @trailer.load(pallet) {
       @doubt = :already_inside(line.number, pallet)
     }
-    some(:unload(pallet)) => if not @trailer.unload(pallet) {
-      @doubt = :never_loaded(line.number, pallet)
+    some(:unload(pallet)) => {
+      if @trailer.is_further_in(pallet) { @doubt = :not_at_door(line.number, pallet) }
+      if not @trailer.unload(pallet) { @doubt = :never_loaded(line.number, pallet) }
     }
     some(:stocktake(pallets)) => {
       @trailer.correct_to(pallets)

@@ -110,7 +110,7 @@ test "a seal stays on through a scan that changes nothing inside" {
 
 test "a pallet that goes in or out, or a stocktake, takes the seal off" {
   line = each("LOAD C", "LOAD D", "UNLOAD A", "UNLOAD B", "TRAILER A B", "TRAILER B A", "TRAILER")
-  expect replay("{sealed}{line}\n") == replay("{sealed}UNSEAL S7\n{line}\n")
+  expect replay("{sealed}\n{line}\n") == replay("{sealed}UNSEAL S7\n{line}\n")
   expect replay("{sealed}{line}\n").seal is none
 }
 

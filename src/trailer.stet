@@ -31,6 +31,13 @@ pub fn Trailer.was_fetched(self, pallet: Text) -> Bool {
   @aboard.has(pallet) or @set_aside.has(pallet)
 }
 
+// Whether the pallet is inside, but not at the door.
+pub fn Trailer.is_further_in(self, pallet: Text) -> Bool {
+  claim result == (@line.has(pallet) and @line.last() != pallet)
+
+  @aboard.has(pallet) and @line.last() != pallet
+}
+
 // Puts a pallet in at the door, unless it's there already because it was scanned twice. Returns
 // false for one that's further in, since that doesn't say where the pallets behind it went.
 pub fn Trailer.load(edit self, pallet: Text) -> Bool {
