@@ -1358,6 +1358,35 @@ test "a wrong label in a kept log leaves the load unconfirmed, unless that's alr
   })
 }
 
+test "half a save that began by lengthening the file sends nobody to unload" with scenarios {
+  with_log(loaded_log, _ => {
+    io.save("bay/list.txt", "LIST 2\nA\nB\nC\nEND 3\n# Pat")
+    wait(500ms)
+    file = io.open_to_write("bay/list.txt")
+    file.resize(31)
+    file.write_at(0, "LIST 3\n# S")
+    file.close()
+    wait(500ms)
+    expected = "List: revision 1\nLoaded, front first: A B C\nSet aside: no pallets\n"
+      + "Note: list.txt is ignored, as it has a zero byte, so it may be half saved.\n"
+      + "\n{held_at(1)}"
+    expect read_file("bay/instructions.txt") == expected
+    expect consistently(5s, () => read_file("bay/instructions.txt") == expected)
+
+    save_list("LIST 4/A/B/C/D/END 4")
+    expect not is_shown("Note") and orders() == "1. FETCH D and load it\n"
+  })
+}
+
+test "a list with a zero byte stays in force if it already was" with scenarios {
+  with_truck(() => {
+    list = lines_of("LIST 1/# \u{0}/A/B/END 1")
+    for name in ["bay/list.txt", "bay/kept/list.txt"] { write_file(name, list) }
+    run_once()
+    expect not is_shown("Note") and orders() == done
+  })
+}
+
 table Pallet | id: Str {
   a          | "A"
   b          | "B"
