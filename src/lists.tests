@@ -147,3 +147,42 @@ test "half a save that first sets the size of a refused list never comes into fo
     }
   }
 }
+
+// What a planner may leave around a list's lines.
+table Filler      | text: Str {
+  nothing         | ""
+  space           | " "
+  newline         | "\n"
+  windows_newline | "\r\n"
+  comment         | "\n# Pat"
+  ended_comment   | "\n# Pat\n"
+}
+
+type Body = List<(Pallet, Filler)> where it.size <= 5
+
+fn padded_list(first: Int, body: Body, last: Int, ending: Filler) -> List<u8> {
+  lines = body.map(((pallet, filler)) => "{pallet.id}{filler.text}\n").join("")
+  "LIST {first}\n{lines}END {last}{ending.text}".into_bytes()
+}
+
+test "half a save never comes into force, whatever the old file's end and new size" (
+  old_body: Body,
+  new_body: Body,
+  new_ending: Filler,
+) {
+  start = Seen { in_force: parse("LIST 1\nA\nEND 1\n") }
+  saving = padded_list(3, new_body, 3, new_ending)
+  whole: LoadingList? = parse(saving) catch _ { none }
+
+  for ending in Filler.all {
+    file = padded_list(2, old_body, 3, ending)
+    seen = start.after(file)
+    for size in [0, file.size, saving.size, max(file.size, saving.size) + 1] {
+      resized = written_over(List.filled(size, u8(0)), file.first_items(size))
+      for written in 0..=saving.size {
+        in_force = seen.after(written_over(resized, saving[..written])).in_force
+        expect in_force == start.in_force or in_force == whole
+      }
+    }
+  }
+}
