@@ -24,6 +24,7 @@ None.
 - A list with no pallets is valid, and empties the trailer. A log that has never existed means that nothing is loaded.
 - A list doesn't count while a program has it open for writing. Linux only tells that to the file's owner or root, on a local disk. Elsewhere the list's two ends decide alone, which is enough for a save that has a new number and is written from start to end.
 - The last refused file that has an `END` line with a number above the one in force is remembered. A list is refused if that file, cut to the list's size, ends with the same `END` number and the same byte, even if the list was saved by a rename. A file isn't remembered for this while a program has it open for writing, and it's forgotten once list.txt is the list in force again.
+- A valid, newer list is refused if it has a zero byte, even in a comment. That's the reason given even if it also ends like the remembered file. A zero byte doesn't count against the list in force, in list.txt or in kept/.
 - A revision that's saved over before the watcher has read it never comes into force.
 - Loading the pallet that's at the door, or unloading one that's set aside, is a double scan and changes nothing.
 - Unloading a pallet from further in also sets aside those behind it, and stops the driver, since the wrong label may have been scanned. That goes for a log that was already kept, but changes no recorded departure.

@@ -28,7 +28,7 @@ It runs until it gets a signal, or with `--once` writes the instructions and exi
 
 ## A truck's folder
 
-**list.txt** has `LIST` and a revision number, then one pallet ID on each line, starting at the front of the trailer, and then `END` and the same number. **Give every save a higher number,** even one that mends a refused list. That's how a whole list is told from one that was cut short, or that only partly overwrote the last. While the file is unfinished, wrong or missing, the last valid list stays in force, and a note in the instructions says why. To go back to a lower number, as after a mistyped one, remove kept/list.txt before the truck leaves.
+**list.txt** has `LIST` and a revision number, then one pallet ID on each line, starting at the front of the trailer, and then `END` and the same number. **Give every save a higher number,** even one that mends a refused list. That's how a whole list is told from one that was cut short, or that only partly overwrote the last. A new list is also refused if it has a zero byte anywhere, even in a comment. While the file is unfinished, wrong or missing, the last valid list stays in force, and a note in the instructions says why. To go back to a lower number, as after a mistyped one, remove kept/list.txt before the truck leaves.
 
 Two kinds of half save can't be told from a whole one by their bytes, and could send a driver to unload:
 1. one that dies while writing over a file, without emptying it, and whose `END` and number are already in that file, if the watcher never saw that file finished or they weren't a line of their own;
@@ -115,7 +115,7 @@ The proofs are about one refresh, in which loadwatch reads the folder and brings
 **The list,** until a departure is recorded:
 - A list comes into force, in the order of its lines, exactly when it passes these four checks. Some half saves pass them too (see below).
   1. It has the same number at both ends, and a different pallet on each line between.
-  2. That number is above the one in force.
+  2. That number is above the one in force, and the file has no zero byte.
   3. Its end doesn't look left over from the refused file in kept/. It does if that file, cut to the list's size, ends with the same `END` number and the same byte. A list that's longer than that file always passes.
   4. Its save seems to be over: Linux doesn't report a writer, and a second reading after that gives the same bytes.
 - Any other file leaves the same list in force. A refused one that has a newer `END` number is copied to kept/ once its save is over, and forgotten when list.txt is the list in force again.
@@ -145,7 +145,7 @@ The proofs are about one refresh, in which loadwatch reads the folder and brings
 
 ## What's only tested
 
-- **That half a save never looks like a whole list.** The tests cut a save at every byte, over the list in force and over a refused or half-saved one that the watcher has seen. The two kinds that are described under list.txt, above, can still pass. So can a third, which first makes the file longer, and is an open bug in REVIEWS.md.
+- **That half a save never looks like a whole list.** The tests cut a save at every byte, over the list in force and over a refused or half-saved one that the watcher has seen, which the save may first shorten or lengthen. The two kinds that are described under list.txt, above, can still pass.
 - **That list.txt isn't called ignored while it's still the list in force,** which would hold back DONE and put a false note in the manifest. Also that the reason given for ignoring a list is the true one.
 - **That a line which was never ended can't turn the next scan into a false one.** The tests join scans to every part of another, and to generated comments. The next scan is still misread where the two spell a single scan, as `UN` does with `LOAD A` or `SEAL S7`, or `LOAD A` and a bare `TRAILER`.
 - **That the manifest never changes once GONE has been read.** The proofs stop at one refresh. The tests kill a run, or cut the power, at each file operation of a departure, and then save a new list and lose the log.

@@ -3,6 +3,7 @@
 // A list has its revision number at both ends. A save that's cut short lacks the second, and one
 // that stops partway through overwriting an older list leaves the older number there. A file that
 // was refused may have a newer END number, so a list that could have inherited that end is refused.
+// A save that first lengthens the file leaves zeros where it hasn't written yet.
 import ./syntax { Line, is_pallet_id, is_valid_id }
 import ./trailer { has_no_repeats }
 
@@ -17,6 +18,7 @@ pub type Refusal =
   | not_a_pallet(line_number: Int)
   | repeated(pallet: Text)
   | not_newer(in_force: u64)
+  | zero_byte
   | same_end_as_refused(revision: u64)
 
 pub Refusal is Shown {
@@ -27,6 +29,7 @@ pub Refusal is Shown {
       :not_a_pallet(line_number) => "line {line_number} isn't one pallet ID"
       :repeated(pallet) => "it has {pallet} twice"
       :not_newer(in_force) => "a change needs a revision number above {in_force}"
+      :zero_byte => "it has a zero byte, so it may be half saved"
       :same_end_as_refused(revision) =>
         "it may be half saved over a refused list, and needs a revision number above {revision}"
     }
@@ -68,6 +71,7 @@ pub spec fn ends_with_revision(lines: [Line], revision: u64) -> Bool {
 pub spec fn takes_over(in_force: LoadingList?, refused: [u8], contents: [u8]) -> Bool {
   valid_revision(syntax.lines(contents)) is some(revision)
     and (if in_force is some(current) { revision > current.revision })
+    and not contents.has(0)
     and not (refused.get(contents.size - 1) == contents.last()
       and ends_with_revision(syntax.lines(refused.first_items(contents.size)), revision))
 }
@@ -102,6 +106,9 @@ pub fn successor(in_force: LoadingList?, refused: [u8], contents: [u8]) -> Loadi
     if saved == current { return none }
     if saved.revision <= current.revision { fail Refusal.not_newer(current.revision) }
   }
+
+  // This comes first, so that the reason stays the same once this file is the refused one.
+  if contents.has(0) { fail Refusal.zero_byte }
 
   // A save that dies before it reaches the end leaves the old last byte. It may have begun by
   // cutting the file to its new size.

@@ -32,6 +32,15 @@ test "only a higher revision takes over" {
   expect successor(in_force, [], "LIST 8\nB\nEND 8") fails :not_newer(9)
 }
 
+test "a zero byte is only the reason for refusing a valid, newer list" {
+  in_force = parse("LIST 1\nA\nEND 1")
+  expect successor(each(none, in_force), [], "#\u{0}\nLIST 2\nA\nEND 2") fails :zero_byte
+  expect successor(in_force, [], "LIST 1\nA\n#\u{0}\nEND 1") is none
+  expect successor(in_force, [], "LIST 1\nB\n#\u{0}\nEND 1") fails :not_newer(1)
+  expect successor(in_force, [], "LIST 2\nA\u{0}\nEND 2") fails :not_a_pallet(2)
+  expect successor(in_force, [], "LIST 2\nA\nEND 2\n\u{0}") fails :unfinished(2)
+}
+
 test "a list is refused only if a refused one had the same END where it ends" {
   in_force = each(none, parse("LIST 1\nA\nEND 1"))
   refused = "LIST 2\nA\nA\nEND 2"
