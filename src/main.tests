@@ -1387,6 +1387,36 @@ test "a list with a zero byte stays in force if it already was" with scenarios {
   })
 }
 
+const log_note =
+  "Note: scans.log is no longer the log of the truck that left. Use a new folder for each load.\n"
+
+test "a folder that's cleared for the next load says that it's the last one's" with scenarios {
+  with_log("{sealed_log}/DEPART S7", process => {
+    process.signal(:term)
+    expect process.wait_for_exit(1s) == 143
+    for name in io.list_names("bay") {
+      if name != "kept" { io.remove("bay/{name}") }
+    }
+
+    save_list("LIST 1/A/B/C/END 1")
+
+    logs: List<(Text?, Str)> = [
+      (none, log_note),
+      (lines_of("LOAD A/SEAL S9/DEPART S9"), log_note),
+      (read_file("bay/kept/scans.log"), ""),
+    ]
+
+    for (log, note) in logs {
+      if log is some(text) { write_file("bay/scans.log", text) }
+      run_once()
+      expect read_file("bay/instructions.txt")
+        == "List: revision 1\nLoaded, front first: A B C\nSet aside: no pallets\nSeal: S7\n"
+          + "{note}\n{left_matching}"
+      expect manifest() == "{matching_load}\n{left_matching}"
+    }
+  })
+}
+
 table Pallet | id: Str {
   a          | "A"
   b          | "B"
