@@ -7,7 +7,8 @@ import tasks
 import unix
 import server/scenarios {
   CommandResult, HostProcess, becomes_true, check_concurrent, consistently, main_host, power_loss,
-  read_file, remove_file, run_command, set_disk_fault, start_command, wait, write_file,
+  read_file, read_file_bytes, remove_file, run_command, set_disk_fault, start_command, wait,
+  write_file,
 }
 import ./model { Model, has_repeat }
 import ./scans
@@ -1413,6 +1414,34 @@ test "a folder that's cleared for the next load says that it's the last one's" w
         == "List: revision 1\nLoaded, front first: A B C\nSet aside: no pallets\nSeal: S7\n"
           + "{note}\n{left_matching}"
       expect manifest() == "{matching_load}\n{left_matching}"
+    }
+  })
+}
+
+type LogChange = remove | restore | cut(size: u8) | add(List<u8>) | prepend(List<u8>) | deny
+type LogChanges = List<LogChange> where it.size <= 6
+
+test "whatever becomes of the log after GONE, the manifest stays and a strange log is noted" (
+  changes: LogChanges,
+) with scenarios {
+  with_log("{sealed_log}/DEPART S7", _ => {
+    for change in changes {
+      log = io.read("bay/scans.log") catch io.Error { reason: :missing, .. } { [] }
+      match change {
+        :remove => io.remove("bay/scans.log")
+        :restore => io.copy_file("bay/kept/scans.log", "bay/scans.log")
+        :cut(size) => io.save("bay/scans.log", log.first_items(size))
+        :add(more) => io.save("bay/scans.log", log + more)
+        :prepend(more) => io.save("bay/scans.log", more + log)
+        :deny => main_host().edit_disk(disk => disk.denied.push("bay/scans.log"))
+      }
+
+      wait(3s)
+      is_strange = not (change is :deny)
+        and read_file_bytes("bay/scans.log")?.starts_with(io.read("bay/kept/scans.log")) != true
+      expect is_shown("{log_note}\n{left_matching}") == is_strange and orders() == left_matching
+      expect manifest() == "{matching_load}\n{left_matching}"
+      main_host().edit_disk(disk => disk.denied.clear())
     }
   })
 }
