@@ -35,7 +35,8 @@ None.
 - Naming any other seal while one is on, or `DEPART` with none on, can't be true. It changes nothing, and stops the driver. No `SEAL`, `UNSEAL` or `DEPART` ends a doubt.
 - A `LOAD` or `UNLOAD` that changes what's inside takes the seal off, as does any good `TRAILER` line. A double scan, or one that can't be true, leaves it on.
 - Once the truck has left, the instructions have a note about list.txt unless it gives exactly the list in force. So there's always one if the truck left with no list.
-- Once the truck has left, the instructions have a note about later scans if a later whole line isn't blank, a skipped comment or the same `DEPART`. It stays if the log is then lost. A log that no longer begins with kept/scans.log adds no note.
+- Once the truck has left, the instructions have a note about later scans if a later whole line isn't blank, a skipped comment or the same `DEPART`. It stays if the log is then lost.
+- Once the truck has left, the instructions' last note is that scans.log is no longer its log, while that's missing or doesn't begin with kept/scans.log. A log that can't be read doesn't get it.
 - A departure doesn't wait for list.txt. If that's refused, still being written, missing or unreadable just then, the truck is judged by the list in force, and may be said to have left matching it. The manifest then has the note that the instructions would have had at the dock.
 - The manifest's note is settled when the departure is recorded, by rule 12. No later save adds, rewords or removes it, and a departure that an older loadwatch recorded has none.
 - A `DEPART` in a log that doesn't begin with kept/scans.log doesn't count until the log is mended.

@@ -79,7 +79,10 @@ No list comes into force, and no later scan counts. The instructions keep their 
 | `GONE: the truck left matching revision 3.` | The trailer held just that list's pallets, in its order |
 | `GONE: the truck left without matching revision 3.` | Otherwise |
 
-Two notes can follow the heading. One says that list.txt is ignored, while it doesn't give exactly the list in force, and the other that the log has later scans, which don't count.
+Three notes can follow the heading, in this order. They say that:
+1. list.txt is ignored, while it doesn't give exactly the list in force;
+2. the log has later scans, which don't count;
+3. scans.log is no longer the log of the truck that left, while it's missing or doesn't begin with kept/scans.log. That's what the next load sees after `rm bay/*`, which leaves kept/. A log that can't be read doesn't get this note.
 
 **manifest.txt** is the shipping record. It's written whole, before the instructions say GONE, and stays when they're withdrawn. If it's removed or altered, it's put back within three seconds, or by the next run. While it can't be saved, the instructions are withdrawn.
 
@@ -148,7 +151,7 @@ The proofs are about one refresh, in which loadwatch reads the folder and brings
 - **That half a save never looks like a whole list.** The tests cut a save at every byte, over the list in force and over a refused or half-saved one that the watcher has seen, which the save may first shorten or lengthen. The two kinds that are described under list.txt, above, can still pass.
 - **That list.txt isn't called ignored while it's still the list in force,** which would hold back DONE and put a false note in the manifest. Also that the reason given for ignoring a list is the true one.
 - **That a line which was never ended can't turn the next scan into a false one.** The tests join scans to every part of another, and to generated comments. The next scan is still misread where the two spell a single scan, as `UN` does with `LOAD A` or `SEAL S7`, or `LOAD A` and a bare `TRAILER`.
-- **That the manifest never changes once GONE has been read.** The proofs stop at one refresh. The tests kill a run, or cut the power, at each file operation of a departure, and then save a new list and lose the log.
+- **That the manifest never changes once GONE has been read.** The proofs stop at one refresh. The tests kill a run, or cut the power, at each file operation of a departure, and then save a new list and lose the log. Others cut, extend, rewrite and remove the log at random.
 - That the watcher refreshes after each change, puts a manifest back in time, and recovers from a failure.
 - That it carries on while standard error is a full pipe (test/blocked.sh). A write can still wait if standard error is a file on a disk that has stopped answering, or the system refused a second descriptor for it at the start.
 - The heading, the notes and the reason after STOP, and that none of them can add a line that reads as a move.

@@ -20,7 +20,8 @@ pub ListProblem is Shown {
   }
 }
 
-pub type LogState = whole | mid_line | rewritten | unreadable(FsError)
+// A missing log is `not_begun` if no scans were kept, and otherwise `rewritten`.
+pub type LogState = not_begun | whole | mid_line | rewritten | unreadable(FsError)
 
 pub data Situation {
   list: LoadingList?,
@@ -42,7 +43,7 @@ fn Situation.advice(self) -> Advice {
   claim (result is :go(_))
     == (@list is some(in_force)
       and @progress.doubt is none
-      and @log_state is :whole | :mid_line
+      and @log_state is :not_begun | :whole | :mid_line
       and if @progress.trailer.line == in_force.order {
         @list_problem is none
       } else {
@@ -59,7 +60,7 @@ fn Situation.advice(self) -> Advice {
     :unreadable(reason) => return :stop("the scan log can't be read ({reason})")
     :rewritten =>
       return :stop("scans.log has lost or changed scans. It has to begin with kept/scans.log")
-    :whole | :mid_line => {}
+    :not_begun | :whole | :mid_line => {}
   }
 
   if @progress.doubt is some(doubt) {
@@ -96,7 +97,9 @@ pub spec fn words_for(move: Move) -> [u8] {
 pub fn Situation.instructions(self) -> Text {
   // Below the heading are exactly the planned moves, DONE if the truck may leave, or else STOP.
   spec top = @heading() + "\n"
-  claim if @list is some(list) and @progress.doubt is none and @log_state is :whole | :mid_line {
+  claim if @list is some(list)
+      and @progress.doubt is none
+      and @log_state is :not_begun | :whole | :mid_line {
     if @progress.trailer.line != list.order and @progress.seal is none {
       result == top + lines_for(plan.catch_up(@progress.trailer, list.order))
     } else if @progress.trailer.line == list.order and @list_problem is none {
@@ -118,7 +121,7 @@ pub fn Situation.instructions(self) -> Text {
     @list?.order == @progress.trailer.line
       and @list_problem is none
       and @progress.doubt is none
-      and @log_state is :whole | :mid_line
+      and @log_state is :not_begun | :whole | :mid_line
   }
 
   body: Text = match @advice() {

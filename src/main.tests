@@ -914,7 +914,8 @@ test "a list that's saved before the departure comes first, at any point of a ru
 
 test "what left outlasts the log and the kept copies" with scenarios {
   with_log("{sealed_log}/DEPART S7", _ => {
-    if each(false, true) {
+    is_unreadable = each(false, true)
+    if is_unreadable {
       main_host().edit_disk(disk => disk.denied.push("bay/scans.log"))
     } else {
       io.remove("bay/scans.log")
@@ -924,6 +925,7 @@ test "what left outlasts the log and the kept copies" with scenarios {
 
     save_list("LIST 2/A/END 2")
     expect is_shown("List: revision 1\nLoaded, front first: A B C\n") and do_both_end(left_matching)
+    expect is_shown(log_note) != is_unreadable
   })
 }
 
@@ -995,7 +997,8 @@ test "a later list and scan only get notes, which outlast the watcher and the lo
     remove_file("bay/manifest.txt")
     write_file("bay/scans.log", "")
     run_once()
-    expect read_file("bay/instructions.txt") == noted and manifest() == shipped_manifest
+    expect read_file("bay/instructions.txt") == noted.replace("\nGONE", "{log_note}\nGONE")
+    expect manifest() == shipped_manifest
   })
 }
 

@@ -1,6 +1,6 @@
 // What left in a truck. It's settled when the departure is found, and never worked out again.
 import json { Json }
-import ./instructions { Heading, ListProblem, ignored_list_note, named }
+import ./instructions { Heading, ListProblem, LogState, ignored_list_note, named }
 import ./lists { LoadingList }
 import ./scans { Departure, Progress }
 
@@ -67,18 +67,28 @@ pub fn Shipment.is_list(self, contents: [u8]) -> Bool {
 }
 
 // Returns the whole instruction file. `logged` is the departure as the log has it now.
-pub fn Shipment.instructions(self, is_list_ignored: Bool, logged: Departure?) -> Text {
+pub fn Shipment.instructions(
+  self,
+  is_list_ignored: Bool,
+  logged: Departure?,
+  log_state: LogState,
+) -> Text {
   // Below the heading and its notes there's only the verdict, and so no move.
-  claim result == @heading.text() + notes(is_list_ignored, logged) + "\n" + @verdict()
+  claim result == @heading.text() + notes(is_list_ignored, logged, log_state) + "\n" + @verdict()
 
-  "{@heading.text()}{notes(is_list_ignored, logged)}\n{@verdict()}"
+  "{@heading.text()}{notes(is_list_ignored, logged, log_state)}\n{@verdict()}"
 }
 
-fn notes(is_list_ignored: Bool, logged: Departure?) -> Text {
+fn notes(is_list_ignored: Bool, logged: Departure?, log_state: LogState) -> Text {
   var text = ""
   if is_list_ignored { text.add(ignored_list_note("the truck has left")) }
   if logged is some(Departure { line_number, has_later_scans: true }) {
     text.add("Note: scans after line {line_number} don't count, as the truck has left.\n")
+  }
+
+  if log_state is :not_begun | :rewritten {
+    text.add("Note: scans.log is no longer the log of the truck that left. ")
+    text.add("Use a new folder for each load.\n")
   }
 
   text

@@ -138,7 +138,9 @@ pub fn Truck.refresh(self) {
   // The log is read first, so that a list which was saved before a departure is found with it.
   (counted, log_state) = @follow_log()
   progress = scans.replay(counted)
-  if @kept_shipment() is some(shipment) { return @announce(shipment, progress.departure) }
+  if @kept_shipment() is some(shipment) {
+    return @announce(shipment, progress.departure, log_state)
+  }
 
   (list, list_problem) = @follow_list()
   if progress.departure is none {
@@ -148,7 +150,7 @@ pub fn Truck.refresh(self) {
 
   shipment = Shipment.new(list, list_problem, progress)
   @keep_shipment(shipment)
-  @announce(shipment, progress.departure)
+  @announce(shipment, progress.departure, log_state)
 }
 
 // The text is the recorded shipment's manifest, or its instructions once the manifest is there.
@@ -168,7 +170,7 @@ spec fn tells_of(shipment: Shipment, name: Str, text: Str) -> Bool {
 }
 
 // Says that the truck has left, once the manifest is there to say with what.
-fn Truck.announce(self, shipment: Shipment, logged: Departure?) {
+fn Truck.announce(self, shipment: Shipment, logged: Departure?, log_state: LogState) {
   claim before Folder.remove(_, path) { path == manifest_name }
   claim never uses files except [files.read, Folder.remove, Truck.publish]
 
@@ -177,7 +179,7 @@ fn Truck.announce(self, shipment: Shipment, logged: Departure?) {
   @publish(manifest_name, shipment.manifest())
 
   is_list_ignored = (not shipment.is_list(@read_list())) catch _ { true }
-  @publish(instructions_name, shipment.instructions(is_list_ignored, logged))
+  @publish(instructions_name, shipment.instructions(is_list_ignored, logged, log_state))
 }
 
 // Takes back instructions that can't be kept up to date. A full disk has no room for the notice,
@@ -387,12 +389,12 @@ fn Truck.follow_log(self) -> (List<u8>, LogState) {
   claim if succeeds {
     any Truck.kept_log(_) returned kept {
       (Truck.read_log failed _ and result.0 == kept and result.1 is :unreadable(_))
-        or any Truck.read_log(_) returned log {
-          if scans.whole_lines(log).starts_with(kept) {
+        or any Truck.read_log(_) returned found {
+          if found is some(log) and scans.whole_lines(log).starts_with(kept) {
             result.0 == scans.whole_lines(log)
               and result.1 == if result.0 == log { :whole } else { :mid_line }
           } else {
-            result.0 == kept and result.1 is :rewritten
+            result.0 == kept and result.1 == if kept.is_empty() { :not_begun } else { :rewritten }
           }
         }
     }
@@ -409,18 +411,19 @@ fn Truck.follow_log(self) -> (List<u8>, LogState) {
   claim never uses files except [files.read, Folder.save]
 
   counted = @kept_log()
-  log = @read_log() catch e { return (counted, :unreadable(e.reason)) }
+  found = @read_log() catch e { return (counted, :unreadable(e.reason)) }
+  log = found else return (counted, if counted.is_empty() { :not_begun } else { :rewritten })
   whole = scans.whole_lines(log)
   if not whole.starts_with(counted) { return (counted, :rewritten) }
   if whole.size > counted.size { @folder.save(kept_log_name, whole) }
   (copy whole, if whole.size < log.size { :mid_line } else { :whole })
 }
 
-fn Truck.read_log(self) -> List<u8> {
-  claim if succeeds { was_read(log_name, result) }
+fn Truck.read_log(self) -> List<u8>? {
+  claim if succeeds { Truck.read_if_present(_, log_name) returned result }
   claim if fails { Truck.read failed _ }
 
-  @read_if_present(log_name) else []
+  @read_if_present(log_name)
 }
 
 fn Truck.kept_log(self) -> List<u8> {
