@@ -1449,6 +1449,49 @@ test "whatever becomes of the log after GONE, the manifest stays and a strange l
   })
 }
 
+const leaves_folder = "its link's path leaves the folder"
+
+fn log_unreadable(reason: Str) -> Text { "STOP: the scan log can't be read ({reason}).\n" }
+
+// A, B and C are loaded, going by today.log.
+fn with_linked_log(target: Str, scene: fn()) {
+  with_truck(() => {
+    remove_file("bay/scans.log")
+    write_file("bay/today.log", lines_of(loaded_log))
+    file_details.make_symlink(system.any_path(target), "bay/scans.log")
+    scene()
+  })
+}
+
+test "a log's link that's mistyped or leaves the folder stops the driver, and says which"
+    with scenarios {
+  (target, expected): (Str, Text) = each(
+    ("todya.log", log_unreadable("no such file or folder")),
+    ("../bay/today.log", log_unreadable(leaves_folder)),
+    ("today.log", done),
+  )
+
+  with_linked_log(target, () => {
+    run_once()
+    expect orders() == expected
+  })
+}
+
+test "a list's link that leaves the folder is ignored, at the dock and in the manifest"
+    with scenarios {
+  with_truck(() => {
+    io.rename("bay/list.txt", "outside.txt")
+    file_details.make_symlink("../outside.txt", "bay/list.txt")
+    run_once()
+    note = "\nNote: list.txt is ignored, as it can't be read ({leaves_folder}).\n"
+    expect is_shown(note) and orders() == "STOP: there's no valid list yet.\n"
+
+    add_scans("SEAL S7/DEPART S7")
+    run_once()
+    expect manifest()?.contains(note) == true
+  })
+}
+
 table Pallet | id: Str {
   a          | "A"
   b          | "B"
