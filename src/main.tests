@@ -1492,6 +1492,40 @@ test "a list's link that leaves the folder is ignored, at the dock and in the ma
   })
 }
 
+// `inward` is a link to sub, `outward` one to the folder above, and `broken` one to nothing.
+type PathStep = up | sub | inward | outward | broken
+type PathSteps = List<PathStep> where it.size <= 4
+
+// What the driver is told if the log is the today.log that these steps lead to from the folder.
+fn orders_by_way_of(steps: PathSteps) -> Text {
+  var is_in_sub = false
+  for step in steps {
+    match (is_in_sub, step) {
+      (false, :up | :outward) => return log_unreadable(leaves_folder)
+      (false, :sub | :inward) | (true, :up) => is_in_sub = not is_in_sub
+      else => return log_unreadable("no such file or folder")
+    }
+  }
+
+  if is_in_sub { log_unreadable("no such file or folder") } else { done }
+}
+
+test "any link is followed, or else refused for the true reason" (steps: PathSteps) with scenarios {
+  start = each("", "/here/bay/", "/here/alias/")
+  way = steps.map(step => if step is :up { "../" } else { "{step.name}/" }).join("")
+  with_linked_log("{start}{way}today.log", () => {
+    io.make_folders("bay/sub")
+    file_details.make_symlink("bay", "alias")
+    file_details.make_symlink("sub", "bay/inward")
+    file_details.make_symlink("..", "bay/outward")
+    file_details.make_symlink("nothing", "bay/broken")
+    run_once()
+    is_by_alias = start == "/here/alias/"
+    expect orders()
+      == if is_by_alias { log_unreadable(leaves_folder) } else { orders_by_way_of(steps) }
+  })
+}
+
 table Pallet | id: Str {
   a          | "A"
   b          | "B"
