@@ -55,6 +55,10 @@ A line that begins with `#` is a comment. One that lacks its newline swallows th
 
 A `#` inside a word is part of that word, so **a comment that runs on from an unended scan can be misread.** `TRAILER A B# ok` reads as three pallets, and `# teaLOAD B# back` as one comment.
 
+**Either file may be a symbolic link** to another file in the folder, or below it. **Write the target as seen from the folder,** as in `ln -s today.log bay/scans.log`. A full path works too, if it begins with the folder's real path, or spells the folder as the command line does. A link can't be read if:
+- it leads to nothing (`no such file or folder`);
+- it leads outside, goes out and back in as `../bay/today.log` does, or goes by any other name for the folder (`its link's path leaves the folder`). If such a path also has the folder as the command line spells it, standard error may get advice about package.stet, which you can ignore.
+
 **instructions.txt** is replaced whole whenever it changes. It has numbered moves, `DONE`, `GONE` (below), or `STOP` and one of these reasons:
 
 | It says STOP because | To go on |
@@ -62,7 +66,7 @@ A `#` inside a word is part of that word, so **a comment that runs on from an un
 | there's no valid list yet | save one |
 | a line of the log is garbled, unloads a pallet that wasn't at the door, or can't be true, as when it names the wrong seal | look in the trailer, and add a `TRAILER` line |
 | the log was emptied, rotated or edited | make it kept/scans.log, followed by just the scans that came after those |
-| the log can't be read | mend what it names, such as the permissions |
+| the log can't be read | mend what it names, such as the permissions or a link |
 | the trailer matches the list in force, but list.txt is ignored | ask the planner to mend or close it, as the note says. Any moves or other STOP come first |
 | a seal is on, but the trailer doesn't match the list | ask the planner, or break the seal and log `UNSEAL` |
 | loadwatch isn't following the truck | see its standard error, and start it again if it has exited |
@@ -142,7 +146,7 @@ The proofs are about one refresh, in which loadwatch reads the folder and brings
 
 **The files:**
 - A refresh that succeeds leaves that text in instructions.txt, and only writes it after the list and the scans, or the record of what left, are in kept/. The only other text that's written there is the STOP that withdraws it.
-- Every save asks for a whole, durable replacement. A file that can't be read is never taken for a missing one.
+- Every save asks for a whole, durable replacement. A file that can't be read is never taken for a missing one, and nor is a scans.log that was found to be a link.
 - A watcher that ends by a signal that it handles (NOTES.md) or by a failure, and a `--once` that fails, try to withdraw the instructions if they had the folder.
 - A run that has had the folder only chooses to wait for standard error while its instructions stand withdrawn. Its other messages go through `send_what_fits` in src/outbox.stet, and it's only tested that this doesn't wait.
 
@@ -156,6 +160,6 @@ The proofs are about one refresh, in which loadwatch reads the folder and brings
 - That it carries on while standard error is a full pipe (test/blocked.sh). A write can still wait if standard error is a file on a disk that has stopped answering, or the system refused a second descriptor for it at the start.
 - The heading, the notes and the reason after STOP, and that none of them can add a line that reads as a move.
 - The pallets that the record has as set aside, and how the manifest spells out the record: its heading, its two lines of differences and the revision number after GONE, and that its note has the same words as the one at the dock.
-- That each file has the right name and is in the folder that was opened, that only the list and the log may be links, and that what one refresh keeps is what the next one reads.
+- That each file has the right name and is in the folder that was opened, that only the list and the log may be links, which links are refused and why, and that what one refresh keeps is what the next one reads.
 - That a scan under older instructions counts, with a planner and a driver working at once. src/main.tests also compares the running watcher with a plain model, on generated saves, scans, seals, departures and power cuts.
 - Everything that the system does: events, the lock, signals, kills, power cuts and a full disk. src/main.tests simulates those, and test/ runs the built program, on up to 300,000 pallets.

@@ -1,5 +1,6 @@
 // Decides what to tell the driver, and words it.
 import system { FsError }
+import ./links
 import ./lists { LoadingList }
 import ./plan { Move, line_after }
 import ./scans { Progress }
@@ -14,10 +15,14 @@ pub ListProblem is Shown {
   fn text(self) -> LogLine {
     match self {
       :being_saved => "a program is still writing it"
-      :unreadable(reason) => "it can't be read ({reason})"
+      :unreadable(reason) => "it can't be read ({why_unreadable(reason)})"
       :refused(refusal) => "{refusal}"
     }
   }
+}
+
+fn why_unreadable(reason: FsError) -> LogLine {
+  if reason == links.leaves_folder { "its link's path leaves the folder" } else { "{reason}" }
 }
 
 // A missing log is `not_begun` if no scans were kept, and otherwise `rewritten`.
@@ -57,7 +62,7 @@ fn Situation.advice(self) -> Advice {
   }
 
   match @log_state {
-    :unreadable(reason) => return :stop("the scan log can't be read ({reason})")
+    :unreadable(reason) => return :stop("the scan log can't be read ({why_unreadable(reason)})")
     :rewritten =>
       return :stop("scans.log has lost or changed scans. It has to begin with kept/scans.log")
     :not_begun | :whole | :mid_line => {}

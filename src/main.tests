@@ -1526,6 +1526,30 @@ test "any link is followed, or else refused for the true reason" (steps: PathSte
   })
 }
 
+test "a full path may name the folder as the command line does, and no other way" with scenarios {
+  (target, expected): (Str, Text) = each(
+    ("/here/alias/today.log", done),
+    ("/here/bay/today.log", done),
+    ("/here/alias/../bay/today.log", log_unreadable(leaves_folder)),
+    ("/elsewhere/alias/today.log", log_unreadable(leaves_folder)),
+  )
+
+  with_linked_log(target, () => {
+    file_details.make_symlink("bay", "alias")
+    expect run_command("{each("alias", "./alias/", "/here/alias")} --once").exit_code == 0
+    expect orders() == expected
+  })
+}
+
+test "a link to a file that's really denied still says so" with scenarios {
+  with_linked_log("sub/today.log", () => {
+    write_file("bay/sub/today.log", "")
+    file_details.chmod(if each(false, true) { "bay/sub" } else { "bay/sub/today.log" }, 0)
+    run_once()
+    expect orders() == log_unreadable("access is denied")
+  })
+}
+
 table Pallet | id: Str {
   a          | "A"
   b          | "B"

@@ -3,10 +3,10 @@
 // Its subfolder kept/ has copies of the list in force, a refused list and the scans that were
 // counted, and a record of what left. They're saved before the driver is told anything that depends
 // on them.
-import file_details
 import io { Folder }
 import json
 import ./instructions { ListProblem, LogState, Situation }
+import ./links
 import ./lists { LoadingList }
 import ./scans { Departure }
 import ./shipment { Shipment }
@@ -175,7 +175,7 @@ fn Truck.announce(self, shipment: Shipment, logged: Departure?, log_state: LogSt
   claim never uses files except [files.read, Folder.remove, Truck.publish]
 
   // A link can't be the record, and nothing is written through one.
-  if @folder.stat(manifest_name)?.kind == :link { @folder.remove(manifest_name) }
+  if @is_link(manifest_name) { @folder.remove(manifest_name) }
   @publish(manifest_name, shipment.manifest())
 
   is_list_ignored = (not shipment.is_list(@read_list())) catch _ { true }
@@ -420,10 +420,18 @@ fn Truck.follow_log(self) -> (List<u8>, LogState) {
 }
 
 fn Truck.read_log(self) -> List<u8>? {
-  claim if succeeds { Truck.read_if_present(_, log_name) returned result }
-  claim if fails { Truck.read failed _ }
+  // A link to nothing isn't taken for a missing log, since the scans may be under another name.
+  claim if succeeds {
+    match result {
+      some(log) => Truck.read(_, log_name) returned log
+      none => Truck.is_link(_, log_name) returned false
+        and Truck.read_if_present(_, log_name) returned none
+    }
+  }
 
-  @read_if_present(log_name)
+  claim if fails { Truck.is_link failed _ or Truck.read failed _ }
+
+  if @is_link(log_name) { @read(log_name) } else { @read_if_present(log_name) }
 }
 
 fn Truck.kept_log(self) -> List<u8> {
@@ -512,12 +520,14 @@ fn Truck.read(self, name: Str) -> List<u8> {
 // The list or the log may be a link to another file in the folder.
 fn Truck.resolve(self, name: Str) -> Text {
   claim if succeeds {
-    result == name or file_details.resolve_inside_text(@path, name, :follow) returned result
+    result == name or links.follow(_, @path, name) returned result
   }
 
-  if (name == list_name or name == log_name) and @folder.stat(name)?.kind == :link {
-    file_details.resolve_inside_text(@path, name, :follow)
+  if (name == list_name or name == log_name) and @is_link(name) {
+    links.follow(@folder, @path, name)
   } else {
     name
   }
 }
+
+fn Truck.is_link(self, name: Str) -> Bool { @folder.stat(name)?.kind == :link }

@@ -1,6 +1,7 @@
 #!/bin/sh
 # Runs the built program, $PROGRAM, with real files, events and signals, in an empty folder.
 set -eu
+cd -P .
 
 wait_for() {
   for _ in $(seq 200); do
@@ -112,6 +113,24 @@ mv bay/manifest.txt shipped
 grep -qxF 'Note: list.txt is ignored, as a program is still writing it.' shipped
 "$PROGRAM" bay --once
 cmp shipped bay/manifest.txt
+rm -r bay
+
+# A full path works by the folder's real name, or the one that it was given by. Others are refused,
+# with nothing on standard error.
+mkdir bay
+ln -s bay alias
+printf 'LIST 1\nA\nEND 1\n' > bay/list.txt
+echo 'LOAD A' | tee outside.log > bay/today.log
+for target in "$PWD/bay/today.log" "$PWD/alias/today.log"; do
+  ln -sf "$target" bay/scans.log
+  "$PROGRAM" alias --once
+  wait_for DONE
+done
+for target in ../bay/today.log "$PWD/alias/today.log" "$PWD/outside.log"; do
+  ln -sf "$target" bay/scans.log
+  "$PROGRAM" bay --once 2>&1 | diff /dev/null -
+  wait_for "STOP: the scan log can't be read (its link's path leaves the folder)."
+done
 rm -r bay
 
 # A named pipe in place of a file doesn't hang it.
