@@ -1,0 +1,141 @@
+#!/usr/bin/env python3
+"""Holds $PROGRAM up with write leases and slow syncs, which the simulator can't interrupt."""
+import fcntl
+import os
+import signal
+import subprocess
+import sys
+import tempfile
+import time
+from concurrent.futures import ThreadPoolExecutor
+from contextlib import contextmanager
+from pathlib import Path
+
+WITHDRAWN = "STOP: loadwatch isn't following this truck.\n"
+DONE = "DONE: the trailer matches the list.\n"
+RELOAD = "1. RELOAD C\n"
+FOUR_MOVES = """\
+1. UNLOAD C and SET ASIDE to reload
+2. UNLOAD B and SET ASIDE to stay behind
+3. FETCH D and load it
+4. RELOAD C
+"""
+
+
+class Bay:
+    """A truck's folder, whose instructions say DONE for A, B and C."""
+
+    def __init__(self):
+        self.path = Path(tempfile.mkdtemp(dir="."))
+        self.save("LIST 1/A/B/C/END 1")
+        self.scan("LOAD A/LOAD B/LOAD C")
+        self.run_once()
+
+    def save(self, lines):
+        (self.path / "list.txt").write_text(lines.replace("/", "\n") + "\n")
+
+    def scan(self, lines):
+        with open(self.path / "scans.log", "a") as log:
+            log.write(lines.replace("/", "\n") + "\n")
+
+    def change_other_than(self, name):
+        """Makes DONE untrue without touching that file, and returns the right moves."""
+        if name == "scans.log":
+            self.save("LIST 2/A/D/C/END 2")
+            return FOUR_MOVES
+        self.scan("UNLOAD C")
+        return RELOAD
+
+    def orders(self):
+        """The instructions below their heading, or None if they're gone."""
+        try:
+            with open(os.open(self.path / "instructions.txt", os.O_NONBLOCK)) as file:
+                return file.read().split("\n\n")[-1]
+        except FileNotFoundError:
+            return None
+        except BlockingIOError:
+            return "the leased file"
+
+    def expect(self, seconds, *allowed):
+        deadline = time.monotonic() + seconds
+        while (orders := self.orders()) not in allowed:
+            assert time.monotonic() < deadline, f"expected {allowed}, but got {orders!r}"
+            time.sleep(0.02)
+
+    def run_once(self):
+        subprocess.run([os.environ["PROGRAM"], self.path, "--once"], check=True, timeout=60)
+
+    @contextmanager
+    def running(self, *options, sync_seconds=0):
+        command = [os.environ["PROGRAM"], self.path, *options]
+        if sync_seconds:
+            delay = f"inject=fsync:delay_enter={int(sync_seconds * 1e6)}"
+            command = ["strace", "-Dfqq", "-o/dev/null", "-efsync", "-e", delay, *command]
+        process = subprocess.Popen(command, stderr=subprocess.DEVNULL)
+        try:
+            time.sleep(1)
+            yield process
+        finally:
+            process.kill()
+            process.wait()
+
+    def lease(self, name):
+        """Returns the file with a write lease on it, which lasts until it's closed."""
+        file = open(self.path / name)
+        for _ in range(5000):
+            try:
+                fcntl.fcntl(file, fcntl.F_SETLEASE, fcntl.F_WRLCK)
+                return file
+            except BlockingIOError:  # The watcher has it open just now.
+                time.sleep(0.001)
+        raise AssertionError(f"couldn't lease {name}")
+
+
+def expect_stop_at_exit(bay, process):
+    process.terminate()
+    assert process.wait(30) == -signal.SIGTERM
+    bay.expect(0, WITHDRAWN, None)
+
+
+def kept_lease(bay, name):
+    with bay.running():
+        with bay.lease(name):
+            moves = bay.change_other_than(name)
+            bay.expect(5, WITHDRAWN, None)
+        bay.expect(3, moves)
+
+
+def signal_under_lease(bay, name):
+    with bay.running() as watcher, bay.lease(name):
+        bay.change_other_than(name)
+        time.sleep(1)
+        expect_stop_at_exit(bay, watcher)
+
+
+def signal_under_slow_syncs(bay, after_seconds):
+    with bay.running(sync_seconds=6) as watcher:
+        bay.scan("UNLOAD C")
+        time.sleep(after_seconds)
+        expect_stop_at_exit(bay, watcher)
+
+
+SCENES = [
+    (kept_lease, "scans.log"),
+    *[(signal_under_lease, name) for name in ["scans.log", "list.txt", "instructions.txt"]],
+    (signal_under_slow_syncs, 7),
+]
+
+
+def passes(scene):
+    play, argument = scene
+    try:
+        play(Bay(), argument)
+        return True
+    except AssertionError as failure:
+        print(f"{play.__name__}({argument}): {failure}")
+        return False
+
+
+signal.signal(signal.SIGIO, signal.SIG_IGN)  # That's how Linux asks for a lease back.
+with ThreadPoolExecutor(8) as pool:
+    sys.exit(not all(list(pool.map(passes, SCENES))))
