@@ -11,6 +11,7 @@ from concurrent.futures import ThreadPoolExecutor
 from contextlib import contextmanager
 from pathlib import Path
 
+FILES = "scans.log list.txt instructions.txt kept/scans.log kept/list.txt kept/refused.txt".split()
 WITHDRAWN = "STOP: loadwatch isn't following this truck.\n"
 DONE = "DONE: the trailer matches the list.\n"
 RELOAD = "1. RELOAD C\n"
@@ -30,6 +31,7 @@ class Bay:
         self.save("LIST 1/A/B/C/END 1")
         self.scan("LOAD A/LOAD B/LOAD C")
         self.run_once()
+        (self.path / "kept/refused.txt").touch()
 
     def save(self, lines):
         (self.path / "list.txt").write_text(lines.replace("/", "\n") + "\n")
@@ -91,6 +93,14 @@ class Bay:
         raise AssertionError(f"couldn't lease {name}")
 
 
+def give_up_when_asked(leased, delay_seconds):
+    deadline = time.monotonic() + 6
+    while fcntl.fcntl(leased, fcntl.F_GETLEASE) == fcntl.F_WRLCK and time.monotonic() < deadline:
+        time.sleep(0.005)
+    time.sleep(delay_seconds)
+    leased.close()
+
+
 def expect_stop_at_exit(bay, process):
     process.terminate()
     assert process.wait(30) == -signal.SIGTERM
@@ -119,10 +129,75 @@ def signal_under_slow_syncs(bay, after_seconds):
         expect_stop_at_exit(bay, watcher)
 
 
+def prompt_lease(bay, name):
+    with bay.running(), bay.lease(name) as leased:
+        moves = bay.change_other_than(name)
+        give_up_when_asked(leased, 0.1)
+        for _ in range(200):
+            bay.expect(0, DONE, moves)
+            time.sleep(0.005)
+        bay.expect(3, moves)
+
+
+def leases_that_add_up(bay, seconds_each):
+    with bay.running(), ThreadPoolExecutor(len(FILES)) as holders:
+        leases = [bay.lease(name) for name in FILES if name != "instructions.txt"]
+        (bay.path / "draft").write_text("LIST 2\nA\nD\nC\nEND 2\n")
+        leases.append(bay.lease("draft"))
+        (bay.path / "draft").rename(bay.path / "list.txt")
+        for leased in leases:
+            holders.submit(give_up_when_asked, leased, seconds_each)
+        bay.expect(5, WITHDRAWN, None, FOUR_MOVES)
+
+
+def lease_between_a_read_and_a_save(bay, name):
+    # The watcher reads the instructions just after it has kept the scan, and then syncs twice.
+    with bay.running(sync_seconds=0.4):
+        bay.scan("UNLOAD C")
+        time.sleep(1.3)
+        with bay.lease(name):
+            bay.expect(3.7, WITHDRAWN, None, RELOAD)
+
+
+def departure_under_lease(bay, name):
+    bay.save("LIST 2/A/END 2")
+    bay.scan("SEAL S7/DEPART S7")
+    with bay.lease(name) as leased, bay.running():
+        bay.expect(4, WITHDRAWN, None)
+        leased.close()
+        bay.expect(3, "GONE: the truck left without matching revision 2.\n")
+        assert "Note" not in (bay.path / "manifest.txt").read_text()
+
+
+def lease_after_departure(bay, name):
+    bay.scan("SEAL S7/DEPART S7")
+    bay.run_once()
+    with bay.running():
+        with bay.lease(name):
+            bay.change_other_than(name)
+            bay.expect(5, WITHDRAWN, None)
+        bay.expect(3, "GONE: the truck left matching revision 1.\n")
+
+
+def once_under_lease(bay, is_stopped):
+    moves = bay.change_other_than("scans.log")
+    with bay.lease("scans.log") as leased, bay.running("--once") as run:
+        time.sleep(2)
+        if is_stopped:
+            return expect_stop_at_exit(bay, run)
+        leased.close()
+        assert run.wait(30) == 0
+        bay.expect(0, moves)
+
+
 SCENES = [
-    (kept_lease, "scans.log"),
-    *[(signal_under_lease, name) for name in ["scans.log", "list.txt", "instructions.txt"]],
-    (signal_under_slow_syncs, 7),
+    *[(signal_under_slow_syncs, seconds) for seconds in [0, 7]],  # As it starts, and as it saves.
+    *[(play, name) for play in [kept_lease, signal_under_lease, prompt_lease] for name in FILES],
+    *[(lease_after_departure, name) for name in ["list.txt", "manifest.txt", "kept/shipment.json"]],
+    *[(once_under_lease, is_stopped) for is_stopped in [False, True]],
+    (leases_that_add_up, 1.1),
+    (lease_between_a_read_and_a_save, "instructions.txt"),
+    (departure_under_lease, "list.txt"),
 ]
 
 
@@ -132,7 +207,7 @@ def passes(scene):
         play(Bay(), argument)
         return True
     except AssertionError as failure:
-        print(f"{play.__name__}({argument}): {failure}")
+        sys.stdout.write(f"{play.__name__}({argument}): {failure}\n")
         return False
 
 
