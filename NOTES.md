@@ -18,6 +18,8 @@ None.
 12. Once anyone has read GONE, no later save, scan, restart or power cut changes what the manifest says.
 13. If my truck left without a change of mine because list.txt was ignored, the manifest tells me so, and why.
 14. After I unload a pallet that wasn't at the door, I get no move, DONE or "left matching" until someone has looked inside.
+15. A watcher that another program holds up never leaves me with out-of-date moves or DONE for more than five seconds.
+16. Nothing that I do to the log after GONE changes the manifest.
 
 ## Other rules
 - A pallet ID or a seal is one word of visible ASCII, and its case matters. Both files may have blank lines, comment lines that begin with `#`, CR LF and a byte-order mark.
@@ -46,4 +48,5 @@ None.
 - Nothing is written through a link: one at instructions.txt is removed, one at manifest.txt is replaced by the manifest, and one at kept/ is an error.
 - A run keeps to the folder that it opened. A watcher exits with 1 if that folder or its kept/ is moved or removed, or its path comes to lead elsewhere.
 - A watcher that exits or can't save replaces the instructions with STOP, even after GONE, or removes the file if even that can't be written. After a failed save it keeps trying. SIGINT, SIGTERM, SIGHUP, SIGQUIT and SIGXCPU count as exits. Any other signal that kills or suspends it, a power cut or running out of memory leaves the last instructions until it starts again.
+- A file that another program has a lease on isn't unreadable. It holds up everything, even the recording of a departure. After a second of that, a watcher withdraws the instructions, as for a failed save, and keeps trying. `--once` waits for up to a minute, and then fails.
 - A watcher whose standard error isn't being read, such as a full pipe or a paused terminal, carries on, and writes its messages in order once there's room. A run that's exiting lets go of the folder and waits for them to be read. It drops those that don't fit if a signal ended it, or it couldn't withdraw the instructions.

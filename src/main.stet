@@ -21,6 +21,7 @@ Options is cli.Cli { folder as "FOLDER" }
 
 const stop_signals: List<unix.SignalKind> = [:int, :term, :hup, :quit, :xcpu]
 const shutdown_grace = 5s
+const once_patience = 1m  // By default, Linux ends a lease 45 seconds after asking for it back.
 
 // No other code can get round the claims in truck.stet. Every file is replaced whole, and durably.
 claim never uses files except [files.read, Truck.open, Truck.refresh, Truck.withdraw]
@@ -51,7 +52,13 @@ fn run(options: Options, edit messages: Outbox) -> Ending {
     return Ending { exit_code: 1 }
   }
 
-  (if options.once { opened.refresh() } else { watcher.run(opened, edit messages) }) catch e {
+  {
+    if options.once {
+      opened.refresh_when_free(once_patience)
+    } else {
+      watcher.run(opened, edit messages)
+    }
+  } catch e {
     ending = sign_off(opened, 1, edit messages)
     report_failure("{e}", edit messages)
     return ending

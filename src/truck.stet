@@ -5,6 +5,8 @@
 // on them.
 import io { Folder }
 import json
+import system { FsError }
+import tasks
 import ./instructions { ListProblem, LogState, Situation }
 import ./links
 import ./lists { LoadingList }
@@ -21,6 +23,10 @@ const kept_list_name = "kept/list.txt"
 const refused_name = "kept/refused.txt"
 const kept_log_name = "kept/scans.log"
 const shipment_name = "kept/shipment.json"
+
+// Opening a file that another program has a lease on blocks the whole process, signals and all. So
+// it fails with :busy after this long, which is short enough to pay for every file of a refresh.
+const lease_wait = 50ms
 
 // What's in kept/ isn't a list that this program could have put there.
 pub data DamagedCopy { refusal: lists.Refusal }
@@ -61,6 +67,21 @@ pub fn Truck.open(path: Path) -> Truck {
 pub fn Truck.check_in_place(self) {
   found = io.stat("{@path}/{kept_name}")
   if found?.is_same_file(@locked) != true { fail @folder.error(kept_name, :missing) }
+}
+
+// Refreshes, and starts over while another program holds that up, so that nothing is published from
+// what was read before the wait. Fails with :busy if it's still held up after `patience`.
+pub fn Truck.refresh_when_free(self, patience: Duration) {
+  deadline = Clock.monotonic() + patience
+  loop {
+    return @refresh() catch io.Error(e) {
+      if e.reason is :busy and Clock.monotonic() < deadline and tasks.sleep(1ms) is :woke {
+        continue
+      }
+
+      fail e
+    }
+  }
 }
 
 // Brings the instruction file and any manifest up to date. It starts from the disk each time, so
@@ -178,7 +199,11 @@ fn Truck.announce(self, shipment: Shipment, logged: Departure?, log_state: LogSt
   if @is_link(manifest_name) { @folder.remove(manifest_name) }
   @publish(manifest_name, shipment.manifest())
 
-  is_list_ignored = (not shipment.is_list(@read_list())) catch _ { true }
+  is_list_ignored = (not shipment.is_list(@read_list())) catch e {
+    _ = unless_held_up(e)
+    true
+  }
+
   @publish(instructions_name, shipment.instructions(is_list_ignored, logged, log_state))
 }
 
@@ -254,9 +279,13 @@ fn Truck.follow_list(self) -> (LoadingList?, ListProblem?) {
     }
   }
 
-  // Only trouble with kept/ makes this fail, and nothing that a planner saves.
+  // Only a hold-up or trouble with kept/ makes this fail, and nothing that a planner saves.
+  claim if succeeds { result.1 is not some(:unreadable(:busy)) }
   claim if fails {
-    Truck.kept_list failed _ or Truck.kept_refused failed _ or Folder.save failed _
+    Truck.kept_list failed _
+      or Truck.kept_refused failed _
+      or Truck.save failed _
+      or unless_held_up failed _
   }
 
   claim never uses files except [files.read, Truck.keep_list, Truck.keep_refused]
@@ -276,11 +305,14 @@ fn Truck.follow_list(self) -> (LoadingList?, ListProblem?) {
 
   in_force = @kept_list()
   refused = @kept_refused()
-  contents = @read_list() catch e { return (in_force, :unreadable(e.reason)) }
+  contents = @read_list() catch e { return (in_force, :unreadable(unless_held_up(e))) }
   successor = lists.successor(in_force, refused, contents) catch refusal {
     if contents != refused and lists.has_newer_end(in_force, contents) {
       // A writer that's still at work may yet fill in the middle, and that list has to count.
-      finished = @is_finished(contents) catch e { return (in_force, :unreadable(e.reason)) }
+      finished = @is_finished(contents) catch e {
+        return (in_force, :unreadable(unless_held_up(e)))
+      }
+
       if finished { @keep_refused(contents) }
     }
 
@@ -288,12 +320,18 @@ fn Truck.follow_list(self) -> (LoadingList?, ListProblem?) {
   }
 
   if successor is none and refused.is_empty() { return (in_force, none) }
-  finished = @is_finished(contents) catch e { return (in_force, :unreadable(e.reason)) }
+  finished = @is_finished(contents) catch e { return (in_force, :unreadable(unless_held_up(e))) }
   if not finished { return (in_force, :being_saved) }
 
   if successor is not none { @keep_list(contents) }
   if not refused.is_empty() { @keep_refused([]) }
   (successor else in_force, none)
+}
+
+// A file that's only held up may have a change in it, so a refresh can't go on without it.
+fn unless_held_up(failure: io.Error) -> FsError {
+  if failure.reason is :busy { fail failure }
+  failure.reason
 }
 
 spec fn would_take_over(contents: [u8]) -> Bool {
@@ -338,7 +376,9 @@ fn Truck.is_finished(self, contents: [u8]) -> Bool {
     Truck.resolve failed _ or Folder.is_open_for_writing failed _ or Truck.read failed _
   }
 
-  @folder.is_open_for_writing(@resolve(list_name)) != true and @read(list_name) == contents
+  target = @resolve(list_name)
+  is_open = tasks.limit_waits(lease_wait, () => @folder.is_open_for_writing(target))
+  is_open != true and @read(list_name) == contents
 }
 
 fn Truck.kept_list(self) -> LoadingList? {
@@ -359,7 +399,7 @@ fn Truck.kept_list(self) -> LoadingList? {
 fn Truck.keep_list(self, contents: [u8]) {
   claim if succeeds { Folder.save(_, kept_list_name, contents) returned _ }
 
-  @folder.save(kept_list_name, contents)
+  @save(kept_list_name, contents)
 }
 
 fn Truck.kept_refused(self) -> List<u8> {
@@ -371,7 +411,7 @@ fn Truck.kept_refused(self) -> List<u8> {
 fn Truck.keep_refused(self, contents: [u8]) {
   claim if succeeds { Folder.save(_, refused_name, contents) returned _ }
 
-  @folder.save(refused_name, contents)
+  @save(refused_name, contents)
 }
 
 // Returns the lines that count. If the log has lost any, that doesn't mean that pallets came out.
@@ -406,16 +446,19 @@ fn Truck.follow_log(self) -> (List<u8>, LogState) {
     Truck.kept_log returned counting or Folder.save(_, kept_log_name, counting) returned _
   }
 
-  claim if fails { Truck.kept_log failed _ or Folder.save failed _ }
+  claim if fails {
+    Truck.kept_log failed _ or Truck.save failed _ or unless_held_up failed _
+  }
+
   claim before Folder.save(_, path) { path == kept_log_name }
   claim never uses files except [files.read, Folder.save]
 
   counted = @kept_log()
-  found = @read_log() catch e { return (counted, :unreadable(e.reason)) }
+  found = @read_log() catch e { return (counted, :unreadable(unless_held_up(e))) }
   log = found else return (counted, if counted.is_empty() { :not_begun } else { :rewritten })
   whole = scans.whole_lines(log)
   if not whole.starts_with(counted) { return (counted, :rewritten) }
-  if whole.size > counted.size { @folder.save(kept_log_name, whole) }
+  if whole.size > counted.size { @save(kept_log_name, whole) }
   (copy whole, if whole.size < log.size { :mid_line } else { :whole })
 }
 
@@ -460,7 +503,7 @@ fn Truck.keep_shipment(self, shipment: Shipment) {
     Folder.save(_, shipment_name, json.encode(shipment).bytes) returned _
   }
 
-  @folder.save(shipment_name, json.encode(shipment))
+  @save(shipment_name, json.encode(shipment))
 }
 
 // The file is only replaced if it would change, so that the driver's screen can alert on that.
@@ -485,7 +528,18 @@ fn Truck.publish(self, name: Str, text: Str) {
   // durable yet.
   @folder.sync(kept_name)
   @folder.sync()
-  @folder.save(name, text)
+  @save(name, text)
+}
+
+fn Truck.save(self, name: Str, contents: [u8]) {
+  // A save opens the file that it replaces, and can't have a time limit, as its syncs may be slow.
+  // But nobody can take a write lease on a file that's already open.
+  _replaced: io.File? = @open_file(name) catch e {
+    _ = unless_held_up(e)
+    none
+  }
+
+  @folder.save(name, contents)
 }
 
 // A missing file counts as empty.
@@ -514,7 +568,11 @@ fn Truck.read(self, name: Str) -> List<u8> {
     }
   }
 
-  @folder.open(@resolve(name)).read_all()
+  @open_file(@resolve(name)).read_all()
+}
+
+fn Truck.open_file(self, name: Str) -> io.File {
+  tasks.limit_waits(lease_wait, () => @folder.open(name))
 }
 
 // The list or the log may be a link to another file in the folder.

@@ -13,6 +13,10 @@ const settle_time = 50ms
 // Linux doesn't report every change, such as one that another machine makes on a network share.
 const recheck_interval = 2s
 
+// How long another program may hold up a refresh before the instructions are withdrawn. With the
+// interval above, that has to come within five seconds of a change.
+const patience = 1s
+
 // Runs until the task is canceled.
 pub fn run(watched: Truck, edit messages: Outbox) {
   // The watch begins before the first look, so that no change falls between the two.
@@ -26,13 +30,13 @@ pub fn run(watched: Truck, edit messages: Outbox) {
   }
 }
 
-// A disk that's full or failing may recover, so its failure is logged once and the watch goes on.
+// A bad disk may recover and a lease may end, so a failure is logged once and the watch goes on.
 // A folder that's gone took the lock with it, which ends the watch.
 fn refresh_or_withdraw(watched: Truck, edit reported: io.Error?, edit messages: Outbox) {
   {
     // Linux doesn't report that a folder above was moved, or that a link now leads elsewhere.
     watched.check_in_place()
-    watched.refresh()
+    watched.refresh_when_free(patience)
   } catch io.Error(failure) {
     if failure.reason is :missing or tasks.is_canceled() { fail failure }
     is_new = reported != failure
