@@ -47,6 +47,6 @@ None.
 - list.txt and scans.log may be symbolic links to other files in the folder. One that leads to nothing can't be read, and isn't a log that has never existed. Nor can one whose path leaves the folder, even to come back.
 - Nothing is written through a link: one at instructions.txt is removed, one at manifest.txt is replaced by the manifest, and one at kept/ is an error.
 - A run keeps to the folder that it opened. A watcher exits with 1 if that folder or its kept/ is moved or removed, or its path comes to lead elsewhere.
-- A watcher that exits or can't save replaces the instructions with STOP, even after GONE, or removes the file if even that can't be written. After a failed save it keeps trying. SIGINT, SIGTERM, SIGHUP, SIGQUIT and SIGXCPU count as exits. Any other signal that kills or suspends it, a power cut or running out of memory leaves the last instructions until it starts again.
+- A watcher that exits or can't save replaces the instructions with STOP, even after GONE, or removes the file if even that can't be written. If a lease or a slow disk holds that up for half a second, it removes the file, and gives STOP four more seconds. After a failed save it keeps trying. SIGINT, SIGTERM, SIGHUP, SIGQUIT and SIGXCPU count as exits. Any other signal that kills or suspends it, a power cut or running out of memory leaves the last instructions until it starts again.
 - A file that another program has a lease on isn't unreadable. It holds up everything, even the recording of a departure. After a second of that, a watcher withdraws the instructions, as for a failed save, and keeps trying. `--once` waits for up to a minute, and then fails.
 - A watcher whose standard error isn't being read, such as a full pipe or a paused terminal, carries on, and writes its messages in order once there's room. A run that's exiting lets go of the folder and waits for them to be read. It drops those that don't fit if a signal ended it, or it couldn't withdraw the instructions.

@@ -71,6 +71,12 @@ A `#` inside a word is part of that word, so **a comment that runs on from an un
 | a seal is on, but the trailer doesn't match the list | ask the planner, or break the seal and log `UNSEAL` |
 | loadwatch isn't following the truck | see its standard error, and start it again if it has exited |
 
+**No instruction file means STOP too.** If another program's lease on one of the truck's files holds a watcher up for a second, as a file server's can, the instructions say STOP or are gone within five seconds of any change. They're right again within three seconds of its release. Recording a departure and putting back a manifest wait for that too. `--once` just waits, for up to a minute.
+
+A signal that counts as an exit (NOTES.md) leaves STOP or no file, even under a lease or with slow syncs. A save that it interrupts may leave a hidden `.saving~` file, which is safe to remove. There are two limits:
+- **On a disk that won't even remove a file,** because it's read-only or has stopped answering, the last instructions stay, even DONE. loadwatch says so on standard error if the disk answers, and a signal gives up on it after five seconds.
+- With no signal, slow syncs just make the instructions late, and cause no STOP.
+
 **kept/** has loadwatch's copies of the list in force, the counted scans and a refused list whose end a later save could inherit, and its record of what left, so that they outlast a restart. Use a new folder for each load.
 
 ## Once the truck has left

@@ -3,6 +3,7 @@
 // Its subfolder kept/ has copies of the list in force, a refused list and the scans that were
 // counted, and a record of what left. They're saved before the driver is told anything that depends
 // on them.
+import cores
 import io { Folder }
 import json
 import system { FsError }
@@ -27,6 +28,10 @@ const shipment_name = "kept/shipment.json"
 // Opening a file that another program has a lease on blocks the whole process, signals and all. So
 // it fails with :busy after this long, which is short enough to pay for every file of a refresh.
 const lease_wait = 50ms
+
+// The limits on two tries at saving the notice. Together they're within a signal's grace period.
+const notice_wait = 500ms
+const second_notice_wait = 4s
 
 // What's in kept/ isn't a list that this program could have put there.
 pub data DamagedCopy { refusal: lists.Refusal }
@@ -53,7 +58,10 @@ pub fn Truck.open(path: Path) -> Truck {
   claim never uses files except [files.read, Folder.open_to_edit, Folder.lock, Folder.make_folders]
 
   folder = Folder.open_to_edit(path)
-  folder.make_folders(kept_name)
+
+  // If a signal cuts its sync short, the run still needs the lock, to withdraw the instructions.
+  cores.without_blocking(() => folder.make_folders(kept_name)) catch cores.Interrupted(_) {}
+
   kept = folder.subfolder(kept_name)
   Truck {
     path,
@@ -208,7 +216,7 @@ fn Truck.announce(self, shipment: Shipment, logged: Departure?, log_state: LogSt
 }
 
 // Takes back instructions that can't be kept up to date. A full disk has no room for the notice,
-// but still lets the file be removed.
+// and a slow one or a lease holds it up, but they all let the file be removed at once.
 pub fn Truck.withdraw(self) {
   claim before Truck.publish(_, name, text) {
     name == instructions_name and text == instructions.withdrawn
@@ -218,7 +226,17 @@ pub fn Truck.withdraw(self) {
   claim if succeeds { Truck.publish returned _ or Folder.remove returned _ }
   claim never uses files except [Truck.publish, Folder.remove]
 
-  @publish(instructions_name, instructions.withdrawn) catch _ { @folder.remove(instructions_name) }
+  @publish_notice(notice_wait) catch e {
+    if e.reason is not :busy | :canceled { return @folder.remove(instructions_name) }
+
+    // The driver is safe once it's gone. The second try makes that durable, if there's time.
+    @folder.remove(instructions_name, durable: false)
+    @publish_notice(second_notice_wait) catch _ {}
+  }
+}
+
+fn Truck.publish_notice(self, limit: Duration) {
+  tasks.limit_waits(limit, () => @publish(instructions_name, instructions.withdrawn))
 }
 
 // Returns the list in force, and what's wrong with the planners' file if it isn't that list.
@@ -539,7 +557,10 @@ fn Truck.save(self, name: Str, contents: [u8]) {
     none
   }
 
-  @folder.save(name, contents)
+  // A signal couldn't otherwise end the wait for its last sync.
+  cores.without_blocking(() => @folder.save(name, contents)) catch cores.Interrupted(_) {
+    fail @folder.error(name, :canceled)
+  }
 }
 
 // A missing file counts as empty.

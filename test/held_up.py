@@ -191,14 +191,19 @@ def once_under_lease(bay, is_stopped):
 
 
 SCENES = [
-    *[(signal_under_slow_syncs, seconds) for seconds in [0, 7]],  # As it starts, and as it saves.
     *[(play, name) for play in [kept_lease, signal_under_lease, prompt_lease] for name in FILES],
     *[(lease_after_departure, name) for name in ["list.txt", "manifest.txt", "kept/shipment.json"]],
     *[(once_under_lease, is_stopped) for is_stopped in [False, True]],
     (leases_that_add_up, 1.1),
-    (lease_between_a_read_and_a_save, "instructions.txt"),
     (departure_under_lease, "list.txt"),
 ]
+
+if subprocess.run("strace true", shell=True, capture_output=True).returncode == 0:
+    # The signal comes during the sync at the start, or either of the first save's two.
+    SCENES[:0] = [(signal_under_slow_syncs, seconds) for seconds in [0, 7, 13]]
+    SCENES.append((lease_between_a_read_and_a_save, "instructions.txt"))
+else:
+    Path(os.environ["SKIP_FILE"]).write_text("the scenes with slow syncs need strace")
 
 
 def passes(scene):
