@@ -73,7 +73,7 @@ A `#` inside a word is part of that word, so **a comment that runs on from an un
 
 **No instruction file means STOP too.** If another program's lease on one of the truck's files holds a watcher up for a second, as a file server's can, the instructions say STOP or are gone within five seconds of any change. They're right again within three seconds of its release. Recording a departure and putting back a manifest wait for that too. `--once` just waits, for up to a minute.
 
-A signal that counts as an exit (NOTES.md) leaves STOP or no file, even under a lease or with slow syncs. A save that it interrupts may leave a hidden `.saving~` file, which is safe to remove. There are two limits:
+A signal that counts as an exit (NOTES.md) leaves STOP or no file, even under a lease or with slow syncs. There are two limits:
 - **On a disk that won't even remove a file,** because it's read-only or has stopped answering, the last instructions stay, even DONE. loadwatch says so on standard error if the disk answers, and a signal gives up on it after five seconds.
 - With no signal, slow syncs just make the instructions late, and cause no STOP.
 
@@ -152,7 +152,7 @@ The proofs are about one refresh, in which loadwatch reads the folder and brings
 
 **The files:**
 - A refresh that succeeds leaves that text in instructions.txt, and only writes it after the list and the scans, or the record of what left, are in kept/. The only other text that's written there is the STOP that withdraws it.
-- Every save asks for a whole, durable replacement. A file that can't be read is never taken for a missing one, and nor is a scans.log that was found to be a link.
+- Every save writes a draft, syncs it, renames it into place and then syncs a folder. A file that can't be read is never taken for a missing one, and nor is a scans.log that was found to be a link.
 - A watcher that ends by a signal that it handles (NOTES.md) or by a failure, and a `--once` that fails, try to withdraw the instructions if they had the folder.
 - A run that has had the folder only chooses to wait for standard error while its instructions stand withdrawn. Its other messages go through `send_what_fits` in src/outbox.stet, and it's only tested that this doesn't wait.
 

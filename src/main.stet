@@ -23,9 +23,9 @@ const stop_signals: List<unix.SignalKind> = [:int, :term, :hup, :quit, :xcpu]
 const shutdown_grace = 5s
 const once_patience = 1m  // By default, Linux ends a lease 45 seconds after asking for it back.
 
-// No other code can get round the claims in truck.stet. Every file is replaced whole, and durably.
+// No other code can get round the claims in truck.stet. Every file is written by Truck.save.
 claim never uses files except [files.read, Truck.open, Truck.refresh, Truck.withdraw]
-claim before io.Folder.save(durable: is_durable) { is_durable }
+claim never uses Disk.write_at except [Truck.save]
 
 // A write to standard error can wait forever, so none is made while the driver relies on this run.
 claim never uses Log except [cli.report, Truck.open, Outbox.send_what_fits, Outbox.send_all]

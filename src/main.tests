@@ -577,6 +577,7 @@ test "a watcher that's stopped leaves no moves to go stale" with scenarios {
     process.signal(signal)
     expect process.wait_for_exit(1s) == exit_code and process.stderr() == ""
     expect read_file("bay/instructions.txt") == notice
+    expect not (io.list_names("bay") + io.list_names("bay/kept")).any(name => name.starts_with("."))
   })
 }
 

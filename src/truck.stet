@@ -3,10 +3,10 @@
 // Its subfolder kept/ has copies of the list in force, a refused list and the scans that were
 // counted, and a record of what left. They're saved before the driver is told anything that depends
 // on them.
-import cores
+import file_changes { PendingFile, SaveOptions }
 import io { Folder }
 import json
-import system { FsError }
+import system { Disk, FsError }
 import tasks
 import ./instructions { ListProblem, LogState, Situation }
 import ./links
@@ -55,12 +55,21 @@ pub type Truck { pub readonly path: Path, folder: Folder, locked: io.Stat, _lock
 // Fails with :busy if another run has the folder.
 pub fn Truck.open(path: Path) -> Truck {
   claim if succeeds { Folder.lock(shared: false) returned _ }
-  claim never uses files except [files.read, Folder.open_to_edit, Folder.lock, Folder.make_folders]
+  claim never uses files except [
+    files.read,
+    Folder.open_to_edit,
+    Folder.lock,
+    Folder.make_folders,
+    Folder.sync,
+  ]
 
   folder = Folder.open_to_edit(path)
+  folder.make_folders(kept_name, durable: false)
 
-  // If a signal cuts its sync short, the run still needs the lock, to withdraw the instructions.
-  cores.without_blocking(() => folder.make_folders(kept_name)) catch cores.Interrupted(_) {}
+  // A signal can interrupt this, and the run then needs the lock, to withdraw the instructions.
+  folder.sync() catch e {
+    if not tasks.is_canceled() { fail e }
+  }
 
   kept = folder.subfolder(kept_name)
   Truck {
@@ -118,7 +127,7 @@ pub fn Truck.refresh(self) {
 
   // What left is recorded once, from that list and those scans, and no list counts after it.
   claim before Truck.follow_list(_) { Truck.kept_shipment returned none }
-  claim before Folder.save(_, to) { to != shipment_name or Truck.kept_shipment returned none }
+  claim before Truck.save(_, to) { to != shipment_name or Truck.kept_shipment returned none }
   claim before Truck.keep_shipment(_, shipped) {
     Truck.kept_shipment returned none
       and any Truck.follow_list(_) returned (in_force, problem) {
@@ -307,8 +316,8 @@ fn Truck.follow_list(self) -> (LoadingList?, ListProblem?) {
   }
 
   claim never uses files except [files.read, Truck.keep_list, Truck.keep_refused]
-  claim never uses files except [files.read, Folder.save]
-  claim before Folder.save(_, to, saved) {
+  claim never uses files except [files.read, Truck.save]
+  claim before Truck.save(_, to, saved) {
     to == refused_name or (to == kept_list_name and would_take_over(saved))
   }
 
@@ -415,7 +424,7 @@ fn Truck.kept_list(self) -> LoadingList? {
 }
 
 fn Truck.keep_list(self, contents: [u8]) {
-  claim if succeeds { Folder.save(_, kept_list_name, contents) returned _ }
+  claim if succeeds { Truck.save(_, kept_list_name, contents) returned _ }
 
   @save(kept_list_name, contents)
 }
@@ -427,7 +436,7 @@ fn Truck.kept_refused(self) -> List<u8> {
 }
 
 fn Truck.keep_refused(self, contents: [u8]) {
-  claim if succeeds { Folder.save(_, refused_name, contents) returned _ }
+  claim if succeeds { Truck.save(_, refused_name, contents) returned _ }
 
   @save(refused_name, contents)
 }
@@ -439,7 +448,7 @@ fn Truck.follow_log(self) -> (List<u8>, LogState) {
     any Truck.kept_log(_) returned kept { result.0.starts_with(kept) }
   }
 
-  claim before Folder.save(_, _, saved) {
+  claim before Truck.save(_, _, saved) {
     any Truck.kept_log(_) returned kept { saved.starts_with(kept) }
   }
 
@@ -461,15 +470,15 @@ fn Truck.follow_log(self) -> (List<u8>, LogState) {
   // What counts has been kept.
   claim if succeeds {
     counting = result.0
-    Truck.kept_log returned counting or Folder.save(_, kept_log_name, counting) returned _
+    Truck.kept_log returned counting or Truck.save(_, kept_log_name, counting) returned _
   }
 
   claim if fails {
     Truck.kept_log failed _ or Truck.save failed _ or unless_held_up failed _
   }
 
-  claim before Folder.save(_, path) { path == kept_log_name }
-  claim never uses files except [files.read, Folder.save]
+  claim before Truck.save(_, path) { path == kept_log_name }
+  claim never uses files except [files.read, Truck.save]
 
   counted = @kept_log()
   found = @read_log() catch e { return (counted, :unreadable(unless_held_up(e))) }
@@ -518,7 +527,7 @@ fn Truck.kept_shipment(self) -> Shipment? {
 
 fn Truck.keep_shipment(self, shipment: Shipment) {
   claim if succeeds {
-    Folder.save(_, shipment_name, json.encode(shipment).bytes) returned _
+    Truck.save(_, shipment_name, json.encode(shipment).bytes) returned _
   }
 
   @save(shipment_name, json.encode(shipment))
@@ -527,18 +536,18 @@ fn Truck.keep_shipment(self, shipment: Shipment) {
 // The file is only replaced if it would change, so that the driver's screen can alert on that.
 fn Truck.publish(self, name: Str, text: Str) {
   claim if succeeds {
-    Folder.save(_, name, text.bytes) returned _
+    Truck.save(_, name, text.bytes) returned _
       or any Truck.read_if_present(_, from) returned shown { from == name and shown == text.bytes }
   }
 
-  claim before Folder.save(_, to, saved) {
+  claim before Truck.save(_, to, saved) {
     to == name
       and saved == text.bytes
       and Folder.sync(_, kept_name) returned _
       and Folder.sync(_, "") returned _
   }
 
-  claim never uses files except [files.read, Folder.sync, Folder.save]
+  claim never uses files except [files.read, Folder.sync, Truck.save]
 
   if @read_if_present(name) == text.bytes { return }
 
@@ -549,18 +558,42 @@ fn Truck.publish(self, name: Str, text: Str) {
   @save(name, text)
 }
 
+// This is `Folder.save` in steps, since a signal can't interrupt that call's sync of the folder.
 fn Truck.save(self, name: Str, contents: [u8]) {
-  // A save opens the file that it replaces, and can't have a time limit, as its syncs may be slow.
-  // But nobody can take a write lease on a file that's already open.
+  // The file is replaced whole, and durably.
+  claim before file_changes.with_uncommitted_file_in(_, to) { to == name }
+  claim before Disk.sync_yielding(_) { Disk.write_at(_, 0, contents) returned :done }
+  claim before PendingFile.commit_unsynced(_) { Disk.sync_yielding returned :done }
+  claim before Folder.sync(_) { PendingFile.commit_unsynced returned _ }
+  claim if succeeds { Folder.sync returned _ }
+  claim never uses files except [
+    files.read,
+    file_changes.with_uncommitted_file_in,
+    Disk.write_at,
+    Disk.sync_yielding,
+    PendingFile.commit_unsynced,
+    Folder.sync,
+  ]
+
+  // Making the draft opens the old file, on which nobody can take a write lease while this is open.
   _replaced: io.File? = @open_file(name) catch e {
     _ = unless_held_up(e)
     none
   }
 
-  // A signal couldn't otherwise end the wait for its last sync.
-  cores.without_blocking(() => @folder.save(name, contents)) catch cores.Interrupted(_) {
-    fail @folder.error(name, :canceled)
-  }
+  file_changes.with_uncommitted_file_in(@folder, name, SaveOptions { mode: 0o666 }, draft => {
+    if Disk.write_at(draft.file, 0, contents) is :failed(reason) {
+      fail @folder.error(name, reason)
+    }
+
+    match Disk.sync_yielding(draft.file, true) {
+      :done => draft.commit_unsynced()
+      :failed(reason) => fail @folder.error(name, reason)
+      else => fail @folder.error(name, :canceled)
+    }
+  })
+
+  @folder.sync(if name.has('/') { kept_name } else { "" })
 }
 
 // A missing file counts as empty.
