@@ -34,8 +34,12 @@ Two kinds of half save can't be told from a whole one by their bytes, and could 
 1. one that dies while writing over a file, without emptying it, and whose `END` and number are already in that file, if the watcher never saw that file finished or they weren't a line of their own;
 2. one that writes its last line before its middle, and then dies or can't be seen to have the file open.
 
+There are two more limits:
+- **Two planners saving at once** into the file itself can leave a blend of their lists, which comes into force if they used the same number. With different numbers, one save can be lost under the other, with no note.
+- **A refused list that couldn't be kept,** as on a full disk, isn't remembered. Half a save over it is then like the first kind above, though the watcher saw the file finished.
+
 So, where you can:
-- **Save by renaming a finished file over list.txt.** That rules out both kinds, since list.txt is then never half written.
+- **Save by renaming a finished file over list.txt.** That rules out both kinds of half save, and a blend, since list.txt is then never half written.
 - **Run loadwatch as the owner of list.txt.** On a local disk, Linux then tells it, as it does root, whether a program has the file open for writing. That rules out taking a save that's still going on for a whole one, but not a save that has died.
 
 **scans.log** may only grow. A line counts once its newline is written.
@@ -132,7 +136,7 @@ The proofs are about one refresh, in which loadwatch reads the folder and brings
   3. Its end doesn't look left over from the refused file in kept/. It does if that file, cut to the list's size, ends with the same `END` number and the same byte. A list that's longer than that file always passes.
   4. Its save seems to be over: Linux doesn't report a writer, and a second reading after that gives the same bytes.
 - Any other file leaves the same list in force. A refused one that has a newer `END` number is copied to kept/ once its save is over, and forgotten when list.txt is the list in force again.
-- list.txt counts as ignored whenever it can't be read, or doesn't give exactly the list in force.
+- list.txt counts as ignored whenever it can't be read, or doesn't give exactly the list in force. If it's only busy, the refresh fails instead.
 
 **The scans:**
 - If the log begins with the scans that were kept, every whole line of it counts, in order, up to a departure. No later line does, and nor does one without its newline. Otherwise the kept scans count, and the driver is stopped unless the truck has left.
@@ -153,7 +157,7 @@ The proofs are about one refresh, in which loadwatch reads the folder and brings
 **The files:**
 - A refresh that succeeds leaves that text in instructions.txt, and only writes it after the list and the scans, or the record of what left, are in kept/. The only other text that's written there is the STOP that withdraws it.
 - Every save writes a draft, syncs it, renames it into place and then syncs a folder. A file that can't be read is never taken for a missing one, and nor is a scans.log that was found to be a link.
-- A watcher that ends by a signal that it handles (NOTES.md) or by a failure, and a `--once` that fails, try to withdraw the instructions if they had the folder.
+- A watcher that ends by a signal that it handles (NOTES.md) or by a failure, and a `--once` that fails, try to withdraw the instructions before they return, if they had the folder. That they get that far in the five seconds that a signal allows is only tested.
 - A run that has had the folder only chooses to wait for standard error while its instructions stand withdrawn. Its other messages go through `send_what_fits` in src/outbox.stet, and it's only tested that this doesn't wait.
 
 ## What's only tested
@@ -163,6 +167,7 @@ The proofs are about one refresh, in which loadwatch reads the folder and brings
 - **That a line which was never ended can't turn the next scan into a false one.** The tests join scans to every part of another, and to generated comments. The next scan is still misread where the two spell a single scan, as `UN` does with `LOAD A` or `SEAL S7`, or `LOAD A` and a bare `TRAILER`.
 - **That the manifest never changes once GONE has been read.** The proofs stop at one refresh. The tests kill a run, or cut the power, at each file operation of a departure, and then save a new list and lose the log. Others cut, extend, rewrite and remove the log at random.
 - That the watcher refreshes after each change, puts a manifest back in time, and recovers from a failure.
+- **That a lease leaves no out-of-date moves or DONE for more than five seconds,** and that a signal leaves STOP or no file under a lease or slow syncs. test/held_up.py tries those on the built program, and needs Python and strace.
 - That it carries on while standard error is a full pipe (test/blocked.sh). A write can still wait if standard error is a file on a disk that has stopped answering, or the system refused a second descriptor for it at the start.
 - The heading, the notes and the reason after STOP, and that none of them can add a line that reads as a move.
 - The pallets that the record has as set aside, and how the manifest spells out the record: its heading, its two lines of differences and the revision number after GONE, and that its note has the same words as the one at the dock.

@@ -1,5 +1,7 @@
 # Reviews
 
+Each review describes the program at its commit. The three bugs below have since been dealt with, as have the wrong label, the cleared folder and the links' messages. README.md says what holds today.
+
 ## 2027-01-08, at 5b85a98
 
 One bug, in a rare kind of save. `/` stands for a newline below.
