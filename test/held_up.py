@@ -98,12 +98,14 @@ def give_up_when_asked(leased, delay_seconds):
     while fcntl.fcntl(leased, fcntl.F_GETLEASE) == fcntl.F_WRLCK and time.monotonic() < deadline:
         time.sleep(0.005)
     time.sleep(delay_seconds)
-    leased.close()
+    fcntl.fcntl(leased, fcntl.F_SETLEASE, fcntl.F_UNLCK)
 
 
 def expect_stop_at_exit(bay, process):
     process.terminate()
-    assert process.wait(30) == -signal.SIGTERM
+
+    # It sends itself the signal, and exits with 143 if strace holds that up. To a shell they're one.
+    assert process.wait(30) in (-signal.SIGTERM, 143), f"it exited with {process.returncode}"
     bay.expect(0, WITHDRAWN, None)
 
 
