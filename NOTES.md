@@ -39,7 +39,7 @@ None.
 - Once the truck has left, the instructions have a note about list.txt unless it gives exactly the list in force. So there's always one if the truck left with no list.
 - Once the truck has left, the instructions have a note about later scans if a later whole line isn't blank, a skipped comment or the same `DEPART`. It stays if the log is then lost.
 - Once the truck has left, the instructions' last note is that scans.log is no longer its log, while that's missing or doesn't begin with kept/scans.log. A log that can't be read doesn't get it.
-- A departure doesn't wait for list.txt. If that's refused, still being written, missing or unreadable just then, the truck is judged by the list in force, and may be said to have left matching it. The manifest then has the note that the instructions would have had at the dock.
+- A departure doesn't wait for list.txt, except under a lease. If that's refused, still being written, missing or unreadable just then, the truck is judged by the list in force, and may be said to have left matching it. The manifest then has the note that the instructions would have had at the dock.
 - The manifest's note is settled when the departure is recorded, by rule 12. No later save adds, rewords or removes it, and a departure that an older loadwatch recorded has none.
 - A `DEPART` in a log that doesn't begin with kept/scans.log doesn't count until the log is mended.
 - A manifest.txt that's there before the truck leaves is left alone until then. One that's a folder, or can't be read or replaced, is a failed save.
