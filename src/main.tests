@@ -13,14 +13,44 @@ import server/scenarios {
 import ./model { Model, has_repeat }
 import ./scans
 
-// The driver has loaded two of the three pallets.
-fn with_truck(scene: fn()) {
+// Ends each line of a file that's written as "LOAD A/LOAD B".
+fn lines_of(slashed: Str) -> Text { "{slashed.replace("/", "\n")}\n" }
+
+const first_list = "LIST 1/A/B/C/END 1"
+const first_log = "LOAD A/LOAD B"
+
+// This is below the interval between rechecks, so only an event can make a watcher look in time.
+const look_time = 500ms
+
+// The folder bay has this list and this log, and loadwatch hasn't run yet.
+fn with_truck(list: Str = first_list, log: Str = first_log, scene: fn()) {
   scenarios.run(
     main,
     autostart: false,
-    files: [("bay/list.txt", "LIST 1\nA\nB\nC\nEND 1\n"), ("bay/scans.log", "LOAD A\nLOAD B\n")],
+    files: [("bay/list.txt", lines_of(list)), ("bay/scans.log", lines_of(log))],
     scene,
   )
+}
+
+// The same, once a watcher has written its first instructions.
+fn with_watcher(list: Str = first_list, log: Str = first_log, scene: fn(HostProcess)) {
+  with_truck(list, log, () => {
+    process = start_command("bay")
+    expect becomes_true(look_time, () => is_shown("List: revision 1\n"))
+    scene(process)
+  })
+}
+
+// Gives a watcher time to look, unless `pause` says otherwise.
+fn add_scans(slashed: Str, pause: Duration = look_time) {
+  io.append_lines("bay/scans.log", lines_of(slashed))
+  wait(pause)
+}
+
+// Saves by a rename, and gives a watcher time to look.
+fn save_list(slashed: Str) {
+  io.save("bay/list.txt", lines_of(slashed))
+  wait(look_time)
 }
 
 const second_list = "LIST 2\nA\nC\nB\nEND 2\n"
@@ -71,7 +101,7 @@ test "a log that can't be read isn't taken for an empty trailer" with scenarios 
   with_truck(() => {
     main_host().edit_disk(disk => disk.denied.push("bay/scans.log"))
     run_once()
-    expect orders() == "STOP: the scan log can't be read (access is denied).\n"
+    expect orders() == log_unreadable("access is denied")
   })
 }
 
@@ -220,12 +250,9 @@ test "a scan that runs on from an unended TRAILER line stops the driver" with sc
   with_truck(() => {
     write_file("bay/scans.log", "LOAD A\nLOAD B\nTRAILER A B" + "LOAD C\n")
     run_once()
-    expect orders()?.starts_with("STOP: line 3 of the scan log isn't a scan") == true
+    expect orders() == doubted(3, "isn't a scan")
   })
 }
-
-const second_line_is_garbled = "STOP: line 2 of the scan log isn't a scan. "
-  + "Look inside, and log TRAILER and its pallets, front first.\n"
 
 test "a scan that runs on from an unended comment stops the driver" with scenarios {
   with_truck(() => {
@@ -238,9 +265,9 @@ test "a scan that runs on from an unended comment stops the driver" with scenari
     write_file("bay/scans.log", log)
     if each(false, true) { write_file("bay/kept/scans.log", log) }  // An older version counted it.
     run_once()
-    expect is_shown("Loaded, front first: A C\n") and orders() == second_line_is_garbled
+    expect is_shown("Loaded, front first: A C\n") and orders() == doubted(2, "isn't a scan")
 
-    scan("TRAILER A B C")
+    add_scans("TRAILER A B C")
     run_once()
     expect orders() == done
   })
@@ -251,16 +278,16 @@ test "a log that was already kept is garbled where a seal's scan may have run on
     log = "LOAD A\n{each("# teaSEAL S7", "# DEPART soon", "TRAILER A BSEAL S7")}\n"
     for name in ["bay/scans.log", "bay/kept/scans.log"] { write_file(name, log) }
     run_once()
-    expect orders() == second_line_is_garbled
+    expect orders() == doubted(2, "isn't a scan")
   })
 }
 
 test "a comment only stops the driver if it's in the log and ends like a scan" with scenarios {
   with_truck(() => {
-    (comment, expected) = if each(false, true) {
+    (comment, expected): (Str, Text) = if each(false, true) {
       (
         each("# breakUNLOAD A", "#LOAD B", "# LOAD B", "# checkedTRAILER A B", "#TRAILER"),
-        second_line_is_garbled[..],
+        doubted(2, "isn't a scan"),
       )
     } else {
       (each("# load B", "# LOADING at bay 4", "# LOAD the rest later", "# second LOAD"), done)
@@ -317,30 +344,21 @@ test "two runs at once act as if one ran after the other" with scenarios {
   with_truck(() => check_concurrent("bay --once", "bay --once", busy: ["another loadwatch"]))
 }
 
-fn start_watcher() -> HostProcess {
-  process = start_command("bay")
-  expect_orders(first_moves)
-  process
-}
-
-// The limit is below the interval between rechecks, so only an event can meet it.
-fn expect_orders(expected: Str) { expect becomes_true(500ms, () => orders() == expected) }
-
-fn scan(line: Str) { io.append_lines("bay/scans.log", "{line}\n") }
+fn expect_orders(expected: Str) { expect becomes_true(look_time, () => orders() == expected) }
 
 test "a scan that was made under the old instructions counts" with scenarios {
-  with_truck(() => {
-    _ = start_watcher()
+  with_watcher(_ => {
+    expect orders() == first_moves
     io.save("bay/list.txt", second_list)
     expect_orders(second_moves)
-    scan("LOAD C")
-    expect_orders("""
+    add_scans("LOAD C")
+    expect orders() == """
       1. UNLOAD C and SET ASIDE to reload
       2. UNLOAD B and SET ASIDE to reload
       3. RELOAD C
       4. RELOAD B
 
-      """)
+      """
   })
 }
 
@@ -349,21 +367,11 @@ fn held_at(revision: Int) -> Text {
     + "Ask the planner before the truck leaves.\n"
 }
 
-// A watcher is running, and revision 1 has just A and B.
-fn with_short_list(log: Str, scene: fn()) {
-  with_truck(() => {
-    write_file("bay/list.txt", "LIST 1\nA\nB\nEND 1\n")
-    write_file("bay/scans.log", log)
-    _ = start_command("bay")
-    expect becomes_true(500ms, () => is_shown("List: revision 1\n"))
-    scene()
-  })
-}
+const short_list = "LIST 1/A/B/END 1"
 
 test "a truck isn't sent off while a change that lacks a new number is ignored" with scenarios {
-  with_short_list("LOAD A\nLOAD B\n", () => {
-    io.save("bay/list.txt", "LIST 1\nA\nC\nEND 1\n")
-    wait(500ms)
+  with_watcher(list: short_list, _ => {
+    save_list("LIST 1/A/C/END 1")
     expect read_file("bay/instructions.txt") == """
       List: revision 1
       Loaded, front first: A B
@@ -374,26 +382,26 @@ test "a truck isn't sent off while a change that lacks a new number is ignored" 
 
       """
 
-    io.save("bay/list.txt", "LIST 2\nA\nC\nEND 2\n")
-    expect_orders("1. UNLOAD B and SET ASIDE to stay behind\n2. FETCH C and load it\n")
+    save_list("LIST 2/A/C/END 2")
+    expect orders() == "1. UNLOAD B and SET ASIDE to stay behind\n2. FETCH C and load it\n"
   })
 }
 
 test "a truck is held until a half-saved or missing list is put back" with scenarios {
-  with_short_list("LOAD A\nLOAD B\n", () => {
-    io.save("bay/list.txt", "LIST 2\nA\n")
-    expect_orders(held_at(1))
+  with_watcher(list: short_list, _ => {
+    save_list("LIST 2/A")
+    expect orders() == held_at(1)
     io.remove("bay/list.txt")
-    wait(500ms)
+    wait(look_time)
     expect is_shown("it can't be read") and orders() == held_at(1)
-    io.save("bay/list.txt", "LIST 1\nA\nB\nEND 1\n")
-    expect_orders(done)
+    save_list("LIST 1/A/B/END 1")
+    expect orders() == done
     expect not is_shown("Note")
   })
 }
 
 test "a truck is held until a newer list's writer closes it" with scenarios {
-  with_short_list("LOAD A\nLOAD B\n", () => {
+  with_watcher(list: short_list, _ => {
     file = io.open_to_write("bay/list.txt")
     file.write_at(0, "LIST 2\nA\nB\nEND 2\n")
     expect_orders(held_at(1))
@@ -404,31 +412,25 @@ test "a truck is held until a newer list's writer closes it" with scenarios {
 }
 
 test "moves and other reasons to stop come before an ignored list" with scenarios {
-  with_short_list("LOAD A\n", () => {
-    io.save("bay/list.txt", "LIST 2\nA\nC\nC\nEND 2\n")
-    wait(500ms)
+  with_watcher(list: short_list, log: "LOAD A", _ => {
+    save_list("LIST 2/A/C/C/END 2")
     expect is_shown("it has C twice") and orders() == "1. FETCH B and load it\n"
-    scan("LOAD B")
-    expect_orders(held_at(1))
-    scan("UNLOAD Z")
-    expect_orders(
-      "STOP: line 3 of the scan log unloads Z, which was never loaded. "
-        + "Look inside, and log TRAILER and its pallets, front first.\n"
-    )
+    add_scans("LOAD B")
+    expect orders() == held_at(1)
+    add_scans("UNLOAD Z")
+    expect orders() == doubted(3, "unloads Z, which was never loaded")
   })
 }
 
 test "a change that the system doesn't report is still found" with scenarios {
-  with_truck(() => {
-    _ = start_watcher()
+  with_watcher(_ => {
     main_host().edit_disk(disk => { disk.files["bay/list.txt"] = second_list.bytes })
     expect becomes_true(3s, () => orders() == second_moves)
   })
 }
 
 test "a second watcher is turned away" with scenarios {
-  with_truck(() => {
-    _ = start_watcher()
+  with_watcher(_ => {
     expect run_command("bay")
       == CommandResult { exit_code: 1, stderr: "loadwatch: another loadwatch is using bay\n" }
     expect orders() == first_moves
@@ -442,10 +444,11 @@ fn make_next_move(time: Duration) {
   wait(time)
   if text.contains("which wasn't at the door") {
     // An UNLOAD was out of date, as another pallet had gone in behind it.
-    scan("TRAILER {scans.replay(io.read("bay/scans.log")).trailer.line.join(" ")}")
+    inside = scans.replay(io.read("bay/scans.log")).trailer.line
+    add_scans("TRAILER {inside.join(" ")}", pause: 0s)
   } else if text != done and not [1, 2, 3].any(revision => text == held_at(revision)) {
     expect words[0] == "1." and words[2] != "A"  // A is at the front in every revision.
-    scan("{if words[1] == "UNLOAD" { "UNLOAD" } else { "LOAD" }} {words[2]}")
+    add_scans("{if words[1] == "UNLOAD" { "UNLOAD" } else { "LOAD" }} {words[2]}", pause: 0s)
   }
 
   wait(300ms)
@@ -461,8 +464,7 @@ fn save_slowly(text: Str) {
 }
 
 test "a driver catches up while a planner keeps saving and the watcher restarts" with scenarios {
-  with_truck(() => {
-    process = start_watcher()
+  with_watcher(process => {
     move_time = each(10ms, 250ms, 700ms)
     simulate(only: [], () => {
       _ = tasks.all(
@@ -490,8 +492,7 @@ test "a driver catches up while a planner keeps saving and the watcher restarts"
 }
 
 test "a list that looks whole doesn't count until its writer closes it" with scenarios {
-  with_truck(() => {
-    _ = start_watcher()
+  with_watcher(_ => {
     file = io.open_to_write("bay/list.txt")
     file.write_at(0, "LIST 2\nX\nX\nC\nEND 2\n")  // This is refused, but doesn't use up its number.
     expect consistently(5s, () => orders() == first_moves)
@@ -568,8 +569,7 @@ test "a save that ends just after it was read doesn't put what was read in force
 }
 
 test "a watcher that's stopped leaves no moves to go stale" with scenarios {
-  with_truck(() => {
-    process = start_watcher()
+  with_watcher(process => {
     io.save("bay/list.txt", second_list)
     wait(5ms * each(0..25))  // The signal comes before, during and after the refresh.
     (signal, exit_code) =
@@ -582,8 +582,7 @@ test "a watcher that's stopped leaves no moves to go stale" with scenarios {
 }
 
 test "a full disk leaves no stale moves, and the watcher recovers" with scenarios {
-  with_truck(() => {
-    process = start_watcher()
+  with_watcher(process => {
     io.save("bay/list.txt", second_list)
     set_disk_fault(:full)
     wait(10s)
@@ -598,8 +597,7 @@ test "a full disk leaves no stale moves, and the watcher recovers" with scenario
 }
 
 test "moves that couldn't be withdrawn at first are withdrawn once they can be" with scenarios {
-  with_truck(() => {
-    process = start_watcher()
+  with_watcher(process => {
     main_host().edit_disk(disk => { disk.denied = ["bay/kept/scans.log", "bay/instructions.txt"] })
     wait(5s)
     expect process.stderr().count("may be out of date") == 1
@@ -610,8 +608,7 @@ test "moves that couldn't be withdrawn at first are withdrawn once they can be" 
 }
 
 test "a watcher with nothing new to say writes nothing" with scenarios {
-  with_truck(() => {
-    _ = start_watcher()
+  with_watcher(_ => {
     write_file("bay/list.txt", each("LIST 1\nA\nB\nC\nEND 1\n", "LIST 2\nA\nA\nEND 2\n"))
     wait(5s)
     before = (io.list("bay"), io.list("bay/kept"))
@@ -621,8 +618,7 @@ test "a watcher with nothing new to say writes nothing" with scenarios {
 }
 
 test "a watcher whose folder is removed ends" with scenarios {
-  with_truck(() => {
-    process = start_watcher()
+  with_watcher(process => {
     io.remove_tree("bay")
     expect process.wait_for_exit(3s) == 1 and not io.exists("bay")
   })
@@ -630,10 +626,9 @@ test "a watcher whose folder is removed ends" with scenarios {
 
 test "a watcher whose folder is filed away leaves the next truck's instructions alone"
     with scenarios {
-  with_truck(() => {
+  with_watcher(process => {
     write_file("next/list.txt", "LIST 1\nX\nEND 1\n")
     expect run_command("next --once") == CommandResult {}
-    process = start_watcher()
     expect io.swap("bay", "next")
     expect process.wait_for_exit(3s) == 1
     expect orders() == "1. FETCH X and load it\n"
@@ -661,7 +656,7 @@ test "two trucks that trade names at any point of a run get nothing of each othe
     expect run_command("next --once") == CommandResult {}
     run_once()
     io.save("bay/list.txt", second_list)
-    scan("UNLOAD B")
+    add_scans("UNLOAD B")
     operation = each(1..=250)
     (_, trade) = sim.pause_at_file_operation(
       operation,
@@ -682,8 +677,7 @@ test "two trucks that trade names at any point of a run get nothing of each othe
 }
 
 test "if kept/ is removed and a second watcher starts, only the second goes on" with scenarios {
-  with_truck(() => {
-    first = start_watcher()
+  with_watcher(first => {
     io.remove_tree("bay/kept")
     second = start_command("bay")
     expect first.wait_for_exit(3s) == 1
@@ -714,7 +708,7 @@ test "a kill or a power cut at any point leaves whole instructions, with all the
     run_once()
     earlier = read_file("bay/instructions.txt")
     io.save("bay/list.txt", second_list)
-    scan("UNLOAD B")
+    add_scans("UNLOAD B")
     operation = each(1..=150)
     is_power_cut = each(false, true)
     (_, stop) = sim.pause_at_file_operation(
@@ -745,30 +739,6 @@ test "a kill or a power cut at any point leaves whole instructions, with all the
   })
 }
 
-// Ends each line of a file that's written as "LOAD A/LOAD B".
-fn lines_of(slashed: Str) -> Text { "{slashed.replace("/", "\n")}\n" }
-
-// These two give a watcher time to look.
-fn add_scans(slashed: Str) {
-  io.append_lines("bay/scans.log", lines_of(slashed))
-  wait(500ms)
-}
-
-fn save_list(slashed: Str) {
-  io.save("bay/list.txt", lines_of(slashed))
-  wait(500ms)
-}
-
-// A watcher is running, and revision 1 has A, B and C.
-fn with_log(slashed: Str, scene: fn(HostProcess)) {
-  with_truck(() => {
-    write_file("bay/scans.log", lines_of(slashed))
-    process = start_command("bay")
-    wait(500ms)
-    scene(process)
-  })
-}
-
 fn manifest() -> Text? { read_file("bay/manifest.txt") }
 
 fn do_both_end(last_line: Str) -> Bool {
@@ -788,7 +758,7 @@ fn doubted(line_number: Int, reason: Str) -> Text {
 }
 
 test "a new list gets no moves until the seal comes off" with scenarios {
-  with_log("{sealed_log}/SEAL S7", _ => {
+  with_watcher(log: "{sealed_log}/SEAL S7", _ => {
     expect is_shown("\nSeal: S7\n\n") and orders() == done and manifest() is none
     save_list("LIST 2/A/D/C/END 2")
     expect read_file("bay/instructions.txt") == """
@@ -814,7 +784,7 @@ test "a new list gets no moves until the seal comes off" with scenarios {
 }
 
 test "a seal outlasts a double scan, but not a pallet that goes in" with scenarios {
-  with_log("LOAD A/LOAD B/SEAL S7/LOAD B", _ => {
+  with_watcher(log: "LOAD A/LOAD B/SEAL S7/LOAD B", _ => {
     expect is_shown("\nSeal: S7\n") and orders() == sealed_against(1)
     add_scans("LOAD C")
     expect not is_shown("Seal:") and orders() == done
@@ -831,42 +801,43 @@ test "a wrong seal or a garbled line stops the driver, and leaves the seal on" w
     )
   }
 
-  with_log("{sealed_log}/{line}", _ => {
+  with_watcher(log: "{sealed_log}/{line}", _ => {
     expect is_shown("\nSeal: S7\n") and orders() == doubted(5, reason)
   })
 }
 
 test "a comment leaves the seal on, and a TRAILER line takes it off" with scenarios {
   (line, is_sealed) = each(("# seal checked", true), ("TRAILER A B C", false))
-  with_log("{sealed_log}/{line}", _ => {
+  with_watcher(log: "{sealed_log}/{line}", _ => {
     expect is_shown("\nSeal: S7\n") == is_sealed and orders() == done
   })
 }
 
 test "an ignored list still holds a sealed truck, and its note follows the seal" with scenarios {
-  with_log(sealed_log, _ => {
+  with_watcher(log: sealed_log, _ => {
     save_list("LIST 2/A")
     expect is_shown("\nSeal: S7\nNote: list.txt is ignored") and orders() == held_at(1)
   })
 }
 
-const left_matching = "GONE: the truck left matching revision 1.\n"
 const left_unconfirmed = "GONE: the truck left, and its load wasn't confirmed.\n"
+
+fn left_matching(revision: Int) -> Text { "GONE: the truck left matching revision {revision}.\n" }
 
 fn left_without_matching(revision: Int) -> Text {
   "GONE: the truck left without matching revision {revision}.\n"
 }
 
 test "a truck can't leave under a seal that has come off" with scenarios {
-  with_log("LOAD A/LOAD B/SEAL S7/LOAD B/LOAD C/DEPART S7", _ => {
+  with_watcher(log: "LOAD A/LOAD B/SEAL S7/LOAD B/LOAD C/DEPART S7", _ => {
     expect orders() == doubted(6, "names the wrong seal") and manifest() is none
     add_scans("TRAILER A B C/SEAL S9/DEPART S9")
-    expect do_both_end(left_matching)
+    expect do_both_end(left_matching(1))
   })
 }
 
 test "a doubt that a truck leaves with can't be settled afterward" with scenarios {
-  with_log("LOAD A/LOAD B/LOAD C/UNLOAD Z/SEAL S7/DEPART S7", _ => {
+  with_watcher(log: "LOAD A/LOAD B/LOAD C/UNLOAD Z/SEAL S7/DEPART S7", _ => {
     expect do_both_end(left_unconfirmed)
     add_scans("TRAILER A B C")
     expect do_both_end(left_unconfirmed)
@@ -874,9 +845,8 @@ test "a doubt that a truck leaves with can't be settled afterward" with scenario
 }
 
 test "a truck that leaves with no list doesn't get one afterward" with scenarios {
-  with_truck(() => {
+  with_truck(log: "LOAD A/SEAL S7/DEPART S7", () => {
     remove_file("bay/list.txt")
-    write_file("bay/scans.log", lines_of("LOAD A/SEAL S7/DEPART S7"))
     for _ in 0..2 {
       run_once()
       expect is_shown("List: none\n") and orders() == left_unconfirmed
@@ -892,8 +862,7 @@ test "a truck that leaves with no list doesn't get one afterward" with scenarios
 
 test "a list that's saved before the departure comes first, at any point of a run" with scenarios {
   set_time_limit(120s)
-  with_truck(() => {
-    write_file("bay/scans.log", lines_of(sealed_log))
+  with_truck(log: sealed_log, () => {
     run_once()
     operation = each(1..=80)
     (_, pause) = sim.pause_at_file_operation(
@@ -914,7 +883,7 @@ test "a list that's saved before the departure comes first, at any point of a ru
 }
 
 test "what left outlasts the log and the kept copies" with scenarios {
-  with_log("{sealed_log}/DEPART S7", _ => {
+  with_watcher(log: "{sealed_log}/DEPART S7", _ => {
     is_unreadable = each(false, true)
     if is_unreadable {
       main_host().edit_disk(disk => disk.denied.push("bay/scans.log"))
@@ -925,15 +894,15 @@ test "what left outlasts the log and the kept copies" with scenarios {
     }
 
     save_list("LIST 2/A/END 2")
-    expect is_shown("List: revision 1\nLoaded, front first: A B C\n") and do_both_end(left_matching)
+    expect is_shown("List: revision 1\nLoaded, front first: A B C\n")
+      and do_both_end(left_matching(1))
     expect is_shown(log_note) != is_unreadable
   })
 }
 
 test "a record of what left that's damaged or unreadable isn't taken for a missing one"
     with scenarios {
-  with_truck(() => {
-    write_file("bay/scans.log", lines_of("{sealed_log}/DEPART S7"))
+  with_truck(log: "{sealed_log}/DEPART S7", () => {
     run_once()
     if each(false, true) {
       write_file("bay/kept/shipment.json", "")
@@ -948,15 +917,14 @@ test "a record of what left that's damaged or unreadable isn't taken for a missi
 }
 
 const shipped_heading = "List: revision 2\nLoaded, front first: A D C\nSet aside: B\nSeal: S8\n"
-const shipped_verdict = "GONE: the truck left matching revision 2.\n"
 
 const shipped_manifest = shipped_heading
   + "Listed but not loaded: no pallets\nLoaded but not listed: no pallets\n\n"
-  + shipped_verdict
+  + left_matching(2)
 
 // The truck was unsealed for revision 2, and left with it at line 13 of the log.
 fn with_shipment(scene: fn(HostProcess)) {
-  with_log("{sealed_log}/SEAL S7", process => {
+  with_watcher(log: "{sealed_log}/SEAL S7", process => {
     save_list("LIST 2/A/D/C/END 2")
     add_scans("UNSEAL S7/UNSEAL S7")
     add_scans("UNLOAD C/UNLOAD B/LOAD D/LOAD C/SEAL S8/DEPART S8/DEPART S8")
@@ -966,7 +934,7 @@ fn with_shipment(scene: fn(HostProcess)) {
 
 test "the manifest says what left" with scenarios {
   with_shipment(_ => {
-    expect read_file("bay/instructions.txt") == "{shipped_heading}\n{shipped_verdict}"
+    expect read_file("bay/instructions.txt") == "{shipped_heading}\n{left_matching(2)}"
     expect manifest() == shipped_manifest
   })
 }
@@ -1008,26 +976,26 @@ test "after a departure, there's a note just while list.txt isn't the list in fo
   with_shipment(_ => {
     list: Str? = each(none, "LIST 2/A/D", "LIST 2/A/C/D/END 2", "LIST 3/A/D/C/END 3")
     if list is some(text) { save_list(text) } else { io.remove("bay/list.txt") }
-    wait(500ms)
-    expect read_file("bay/instructions.txt") == "{shipped_heading}{list_note}\n{shipped_verdict}"
+    wait(look_time)
+    expect read_file("bay/instructions.txt") == "{shipped_heading}{list_note}\n{left_matching(2)}"
 
     // Nor does an unended scan get one.
     io.open_to_write("bay/scans.log").add("UNLOAD C")
     save_list("# put back/LIST 2/A/D/C/END 2")
-    expect read_file("bay/instructions.txt") == "{shipped_heading}\n{shipped_verdict}"
+    expect read_file("bay/instructions.txt") == "{shipped_heading}\n{left_matching(2)}"
   })
 }
 
 test "a truck that leaves while list.txt is refused is judged by the list in force" with scenarios {
-  with_log(sealed_log, _ => {
+  with_watcher(log: sealed_log, _ => {
     save_list("LIST 2/A/A/END 2")
     add_scans("DEPART S7")
-    expect is_shown("\nSeal: S7\n{list_note}\n") and do_both_end(left_matching)
+    expect is_shown("\nSeal: S7\n{list_note}\n") and do_both_end(left_matching(1))
   })
 }
 
 test "a list that's still open or unreadable when the truck leaves never counts" with scenarios {
-  with_log(sealed_log, _ => {
+  with_watcher(log: sealed_log, _ => {
     file = io.open_to_write("bay/list.txt")
     file.resize(0)
     file.add(lines_of("LIST 2/A/END 2"))
@@ -1039,7 +1007,7 @@ test "a list that's still open or unreadable when the truck leaves never counts"
     file.close()
     main_host().edit_disk(disk => disk.denied.clear())
     wait(3s)
-    expect is_shown("\nSeal: S7\n{list_note}\n") and do_both_end(left_matching)
+    expect is_shown("\nSeal: S7\n{list_note}\n") and do_both_end(left_matching(1))
   })
 }
 
@@ -1048,11 +1016,11 @@ const matching_load = "List: revision 1\nLoaded, front first: A B C\nSet aside: 
   + "Seal: S7\nListed but not loaded: no pallets\nLoaded but not listed: no pallets\n"
 
 fn manifest_noting(reason: Str) -> Text {
-  "{matching_load}Note: list.txt is ignored, as {reason}.\n\n{left_matching}"
+  "{matching_load}Note: list.txt is ignored, as {reason}.\n\n{left_matching(1)}"
 }
 
 test "the manifest says that a change without a new number was ignored" with scenarios {
-  with_log(sealed_log, _ => {
+  with_watcher(log: sealed_log, _ => {
     save_list("LIST 1/A/D/C/END 1")
     add_scans("DEPART S7")
     expect manifest() == """
@@ -1068,12 +1036,12 @@ test "the manifest says that a change without a new number was ignored" with sce
 
       """
 
-    expect is_shown("\nSeal: S7\n{list_note}\n{left_matching}")
+    expect is_shown("\nSeal: S7\n{list_note}\n{left_matching(1)}")
   })
 }
 
 test "the manifest's note goes with a load that doesn't match" with scenarios {
-  with_log("LOAD A/LOAD B/SEAL S7", _ => {
+  with_watcher(log: "LOAD A/LOAD B/SEAL S7", _ => {
     save_list("LIST 2/A/D")
     add_scans("DEPART S7")
     ending = "\nListed but not loaded: C\nLoaded but not listed: no pallets\n"
@@ -1084,7 +1052,7 @@ test "the manifest's note goes with a load that doesn't match" with scenarios {
 }
 
 test "the manifest's note goes with a load that's in doubt" with scenarios {
-  with_log(sealed_log, _ => {
+  with_watcher(log: sealed_log, _ => {
     save_list("LIST 2/A/D/A/END 2")
     add_scans("UNLOAD Z/DEPART S7")
     expect manifest()
@@ -1093,11 +1061,11 @@ test "the manifest's note goes with a load that's in doubt" with scenarios {
 }
 
 test "the manifest says that the list was still being written" with scenarios {
-  with_log(sealed_log, _ => {
+  with_watcher(log: sealed_log, _ => {
     file = io.open_to_write("bay/list.txt")
     file.resize(0)
     file.add(lines_of("LIST 2/A/D/C/END 2"))
-    wait(500ms)
+    wait(look_time)
     add_scans("DEPART S7")
     expect manifest() == manifest_noting("a program is still writing it")
 
@@ -1107,7 +1075,7 @@ test "the manifest says that the list was still being written" with scenarios {
 }
 
 test "a list that's mended before the truck leaves gets no note in the manifest" with scenarios {
-  with_log(sealed_log, _ => {
+  with_watcher(log: sealed_log, _ => {
     save_list("LIST 1/A/D/C/END 1")
     save_list("LIST 2/A/D/C/END 2")
     add_scans("DEPART S7")
@@ -1116,16 +1084,16 @@ test "a list that's mended before the truck leaves gets no note in the manifest"
 }
 
 test "a list that only gains a comment gets no note in the manifest" with scenarios {
-  with_log(sealed_log, _ => {
+  with_watcher(log: sealed_log, _ => {
     save_list("LIST 1/# checked/A/B/C/END 1")
     add_scans("DEPART S7")
-    expect manifest() == "{matching_load}\n{left_matching}"
+    expect manifest() == "{matching_load}\n{left_matching(1)}"
   })
 }
 
 test "the manifest has the note that was shown at the dock, from a watcher or --once"
     with scenarios {
-  with_log(sealed_log, process => {
+  with_watcher(log: sealed_log, process => {
     match each("refused", "saved over a refused one", "missing", "denied") {
       "refused" => save_list(each("", "LIST 2/A B/END 2", `LIST 2/"A\/"A\/END 2`))
       "saved over a refused one" => {
@@ -1148,14 +1116,14 @@ test "the manifest has the note that was shown at the dock, from a watcher or --
       run_once()
     }
 
-    expect manifest() == "{matching_load}{note}\n\n{left_matching}"
+    expect manifest() == "{matching_load}{note}\n\n{left_matching(1)}"
   })
 }
 
 const unnumbered_manifest = manifest_noting("a change needs a revision number above 1")
 
 test "no later save rewords or removes the manifest's note" with scenarios {
-  with_log(sealed_log, _ => {
+  with_watcher(log: sealed_log, _ => {
     save_list("LIST 1/A/D/C/END 1")
     add_scans("DEPART S7")
     for list in ["LIST 2/A/D", "LIST 2/A/D/C/END 2", "LIST 1/A/B/C/END 1"] {
@@ -1169,9 +1137,7 @@ test "no later save rewords or removes the manifest's note" with scenarios {
 }
 
 test "a departure that an older version recorded keeps its manifest" with scenarios {
-  with_truck(() => {
-    save_list("LIST 1/A/D/C/END 1")
-    write_file("bay/scans.log", lines_of("{sealed_log}/DEPART S7"))
+  with_truck(list: "LIST 1/A/D/C/END 1", log: "{sealed_log}/DEPART S7", () => {
     write_file(
       "bay/kept/shipment.json",
       `{"heading":{"revision":1,"loaded":["A","B","C"],"set_aside":[],"seal":"S7"},`
@@ -1179,7 +1145,7 @@ test "a departure that an older version recorded keeps its manifest" with scenar
     )
 
     run_once()
-    expect manifest() == "{matching_load}\n{left_matching}" and is_shown(list_note)
+    expect manifest() == "{matching_load}\n{left_matching(1)}" and is_shown(list_note)
   })
 }
 
@@ -1188,9 +1154,7 @@ test "the manifest says how the load differs from the list" with scenarios {
     ("LOAD Z/LOAD B/LOAD Y", "C A", "Z Y"),
     ("LOAD A/LOAD B/LOAD C", "no pallets", "no pallets"),
   )
-  with_truck(() => {
-    save_list("LIST 1/C/B/A/END 1")
-    write_file("bay/scans.log", lines_of("{loads}/SEAL S7/DEPART S7"))
+  with_truck(list: "LIST 1/C/B/A/END 1", log: "{loads}/SEAL S7/DEPART S7", () => {
     run_once()
     differences = "\nListed but not loaded: {missing}\nLoaded but not listed: {extra}\n\n"
     expect manifest()?.contains(differences) == true and do_both_end(left_without_matching(1))
@@ -1210,7 +1174,7 @@ test "a manifest that's removed, altered or linked is put back" with scenarios {
       }
     }
 
-    expect consistently(3s, () => orders() == shipped_verdict)
+    expect consistently(3s, () => orders() == left_matching(2))
     expect manifest() == shipped_manifest
     expect read_file("bay/list.txt") == lines_of("LIST 2/A/D/C/END 2")
   })
@@ -1225,8 +1189,7 @@ test "a watcher whose truck has left writes nothing more" with scenarios {
 }
 
 test "nobody reads GONE until the manifest can be saved" with scenarios {
-  with_truck(() => {
-    write_file("bay/scans.log", lines_of(sealed_log))
+  with_truck(log: sealed_log, () => {
     run_once()
     add_scans("DEPART S7")
     save_list("LIST 2/A/B/END 2")
@@ -1250,8 +1213,7 @@ test "nobody reads GONE until the manifest can be saved" with scenarios {
 
 // The list has been saved and the truck has left, and no run has seen either.
 fn with_unseen_departure(list: Str, scene: fn()) {
-  with_truck(() => {
-    io.save("bay/scans.log", lines_of(sealed_log))
+  with_truck(log: sealed_log, () => {
     run_once()
     save_list(list)
     add_scans("DEPART S7")
@@ -1323,7 +1285,7 @@ test "whatever fails during a departure, the truck is judged just once" with sce
 const loaded_log = "LOAD A/LOAD B/LOAD C"
 
 test "scanning the wrong label stops the driver until someone has looked inside" with scenarios {
-  with_log(loaded_log, _ => {
+  with_watcher(log: loaded_log, _ => {
     save_list("LIST 2/A/END 2")
     add_scans("UNLOAD B")
     expect read_file("bay/instructions.txt") == """
@@ -1344,8 +1306,7 @@ test "scanning the wrong label stops the driver until someone has looked inside"
 
 test "a wrong label in a kept log leaves the load unconfirmed, unless that's already recorded"
     with scenarios {
-  with_truck(() => {
-    save_list("LIST 2/A/END 2")
+  with_truck(list: "LIST 2/A/END 2", () => {
     log = lines_of("{loaded_log}/UNLOAD B/SEAL S7/DEPART S7")
     for name in ["bay/scans.log", "bay/kept/scans.log"] { write_file(name, log) }
     is_recorded = each(false, true)
@@ -1359,19 +1320,19 @@ test "a wrong label in a kept log leaves the load unconfirmed, unless that's alr
 
     run_once()
     expect manifest()?.contains("\nLoaded, front first: A\nSet aside: B C\n") == true
-    expect do_both_end(if is_recorded { shipped_verdict } else { left_unconfirmed })
+    expect do_both_end(if is_recorded { left_matching(2) } else { left_unconfirmed })
   })
 }
 
 test "half a save that began by lengthening the file sends nobody to unload" with scenarios {
-  with_log(loaded_log, _ => {
+  with_watcher(log: loaded_log, _ => {
     io.save("bay/list.txt", "LIST 2\nA\nB\nC\nEND 3\n# Pat")
-    wait(500ms)
+    wait(look_time)
     file = io.open_to_write("bay/list.txt")
     file.resize(31)
     file.write_at(0, "LIST 3\n# S")
     file.close()
-    wait(500ms)
+    wait(look_time)
     expected = "List: revision 1\nLoaded, front first: A B C\nSet aside: no pallets\n"
       + "Note: list.txt is ignored, as it has a zero byte, so it may be half saved.\n"
       + "\n{held_at(1)}"
@@ -1396,7 +1357,7 @@ const log_note =
   "Note: scans.log is no longer the log of the truck that left. Use a new folder for each load.\n"
 
 test "a folder that's cleared for the next load says that it's the last one's" with scenarios {
-  with_log("{sealed_log}/DEPART S7", process => {
+  with_watcher(log: "{sealed_log}/DEPART S7", process => {
     process.signal(:term)
     expect process.wait_for_exit(1s) == 143
     for name in io.list_names("bay") {
@@ -1416,8 +1377,8 @@ test "a folder that's cleared for the next load says that it's the last one's" w
       run_once()
       expect read_file("bay/instructions.txt")
         == "List: revision 1\nLoaded, front first: A B C\nSet aside: no pallets\nSeal: S7\n"
-          + "{note}\n{left_matching}"
-      expect manifest() == "{matching_load}\n{left_matching}"
+          + "{note}\n{left_matching(1)}"
+      expect manifest() == "{matching_load}\n{left_matching(1)}"
     }
   })
 }
@@ -1428,7 +1389,7 @@ type LogChanges = List<LogChange> where it.size <= 6
 test "whatever becomes of the log after GONE, the manifest stays and a strange log is noted" (
   changes: LogChanges,
 ) with scenarios {
-  with_log("{sealed_log}/DEPART S7", _ => {
+  with_watcher(log: "{sealed_log}/DEPART S7", _ => {
     for change in changes {
       log = io.read("bay/scans.log") catch io.Error { reason: :missing, .. } { [] }
       match change {
@@ -1443,8 +1404,9 @@ test "whatever becomes of the log after GONE, the manifest stays and a strange l
       wait(3s)
       is_strange = not (change is :deny)
         and read_file_bytes("bay/scans.log")?.starts_with(io.read("bay/kept/scans.log")) != true
-      expect is_shown("{log_note}\n{left_matching}") == is_strange and orders() == left_matching
-      expect manifest() == "{matching_load}\n{left_matching}"
+      expect is_shown("{log_note}\n{left_matching(1)}") == is_strange
+        and orders() == left_matching(1)
+      expect manifest() == "{matching_load}\n{left_matching(1)}"
       main_host().edit_disk(disk => disk.denied.clear())
     }
   })
@@ -1587,11 +1549,13 @@ fn list_text(revision: Int, pallets: Pallets) -> Text {
   "LIST {revision}\n{ids(pallets).join("\n")}\nEND {revision}"
 }
 
-// Takes the step on the machine, and in the model. `revision` is one that hasn't been used.
+// Takes the step in the model and on the machine, and gives the watcher time to look. `revision` is
+// one that hasn't been used.
 fn take_step(edit expected: Model, step: Step, revision: Int) {
   match step {
     :save(pallets) => {
       io.save("bay/list.txt", list_text(revision, pallets))
+      wait(look_time)
       if not has_repeat(ids(pallets)) {
         (expected.revision, expected.order) = (revision, ids(pallets))
       }
@@ -1599,70 +1563,76 @@ fn take_step(edit expected: Model, step: Step, revision: Int) {
     :save_half(pallets) => {
       text = list_text(revision, pallets)
       save_partly(text[..text.size - "END {revision}".size])
+      wait(look_time)
     }
-    :save_unnumbered(pallets) => io.save("bay/list.txt", list_text(expected.revision, pallets))
+    :save_unnumbered(pallets) => {
+      io.save("bay/list.txt", list_text(expected.revision, pallets))
+      wait(look_time)
+    }
     :save_after_wrong_end(pallets) => {
       text = list_text(revision, pallets)
       io.save("bay/list.txt", text.replace("END {revision}", "END {revision + 1}"))
-      wait(500ms)
+      wait(look_time)
       take_step(edit expected, :save(pallets), revision)
     }
-    :lose_list => io.remove("bay/list.txt")
+    :lose_list => {
+      io.remove("bay/list.txt")
+      wait(look_time)
+    }
     :load(pallet) => {
-      scan("LOAD {pallet.id}")
+      add_scans("LOAD {pallet.id}")
       expected.load(pallet.id)
     }
     :unload(pallet) => {
-      scan("UNLOAD {pallet.id}")
+      add_scans("UNLOAD {pallet.id}")
       expected.unload(pallet.id)
     }
     :take_stock(pallets) => {
-      scan("TRAILER {ids(pallets).join(" ")}")
+      add_scans("TRAILER {ids(pallets).join(" ")}")
       expected.take_stock(ids(pallets))
     }
     :finish_loading => {
-      scan("TRAILER {expected.order.join(" ")}")
+      add_scans("TRAILER {expected.order.join(" ")}")
       expected.take_stock(expected.order)
     }
     :seal(seal) => {
-      scan("SEAL {seal.name}")
+      add_scans("SEAL {seal.name}")
       expected.put_seal_on(seal.name)
     }
     :unseal(seal) => {
-      scan("UNSEAL {seal.name}")
+      add_scans("UNSEAL {seal.name}")
       expected.take_seal_off(seal.name)
     }
     :depart(seal) => {
       shown = read_file("bay/instructions.txt") else panic("there are always instructions")
-      scan("DEPART {seal.name}")
+      add_scans("DEPART {seal.name}")
       expected.depart(seal.name, shown)
     }
     :garble => {
-      scan("1. UNLOAD A")
+      add_scans("1. UNLOAD A")
       expected.is_stopped = true
     }
-    :comment => scan("# LOAD the rest later")
+    :comment => add_scans("# LOAD the rest later")
     :unload_after_unended_comment(pallet) => {
-      scan("# tea break" + "UNLOAD {pallet.id}")
+      add_scans("# tea break" + "UNLOAD {pallet.id}")
       expected.is_stopped = true
     }
     :cut_power => {
       power_loss()
       main_host().start()
       _ = start_command("bay")
+      wait(look_time)
     }
   }
 }
 
 fn compare_with_model(steps: [Step]) {
-  with_truck(() => {
-    _ = start_watcher()
+  with_watcher(_ => {
     var expected = Model { revision: 1, order: ["A", "B", "C"], line: ["A", "B"] }
     for index, step in steps {
       var next = copy expected
       take_step(edit next, step, index + 2)
       if not expected.has_left { expected = next }
-      wait(500ms)
       text = read_file("bay/instructions.txt") else panic("there are always instructions")
       (top, some(body)) = text.cut_text("\n\n") else panic("a blank line ends the heading")
       heading = top.lines().filter(line => not line.starts_with("Note: ")).join("\n")
