@@ -53,6 +53,28 @@ fn save_list(slashed: Str) {
   wait(look_time)
 }
 
+// Tries the test once for each of the program's file operations during `run`, and calls `interrupt`
+// with the process while it's paused there. `limit` has to be above the number of operations.
+// Returns false in the tries that come after the last one, when nothing was interrupted.
+fn at_each_file_operation(limit: Int, run: concurrent fn(), interrupt: concurrent fn(Int)) -> Bool {
+  operation = each(1..=limit)
+  (_, pause) = sim.pause_at_file_operation(operation, 1m, run, interrupt)
+  if operation == limit { expect pause is none }  // So no operation was left out.
+  pause is not none
+}
+
+// Ends a `--once` at each of its file operations, by a kill and by a power cut.
+fn crash_at_each_file_operation(limit: Int) {
+  is_power_cut = each(false, true)
+  has_crashed = at_each_file_operation(
+    limit,
+    () => { _ = run_command("bay --once") },
+    process => if is_power_cut { power_loss() } else { sim.kill(process) },
+  )
+
+  if is_power_cut and has_crashed { main_host().start() }
+}
+
 const second_list = "LIST 2\nA\nC\nB\nEND 2\n"
 const done = "DONE: the trailer matches the list.\n"
 const first_moves = "1. FETCH C and load it\n"
@@ -547,10 +569,9 @@ test "where Linux can't say who has the list open, its two ends decide" with sce
 test "a save that ends just after it was read doesn't put what was read in force" with scenarios {
   with_truck(() => {
     run_once()
-    operation = each(1..=80)
 
     // The save ends during the run's pause, which comes before each file operation in turn.
-    (_, (_, pause)) = tasks.all(
+    _ = tasks.all(
       () => {
         file = io.open_to_write("bay/list.txt")
         file.write_at(0, "LIST 2\nX\nB\nC\nEND 2\n")
@@ -559,11 +580,10 @@ test "a save that ends just after it was read doesn't put what was read in force
       },
       () => {
         wait(1s)
-        sim.pause_at_file_operation(operation, 1m, () => run_once(), _ => wait(2s))
+        at_each_file_operation(80, () => run_once(), _ => wait(2s))
       },
     )
 
-    if operation == 80 { expect pause is none }  // So no operation was left out.
     expect orders() == first_moves or orders() == second_moves
   })
 }
@@ -657,16 +677,13 @@ test "two trucks that trade names at any point of a run get nothing of each othe
     run_once()
     io.save("bay/list.txt", second_list)
     add_scans("UNLOAD B")
-    operation = each(1..=250)
-    (_, trade) = sim.pause_at_file_operation(
-      operation,
-      1m,
-      () => run_command("bay --once"),
-      _ => io.swap("bay", "next"),
+    has_traded = at_each_file_operation(
+      250,
+      () => { _ = run_command("bay --once") },
+      _ => { expect io.swap("bay", "next") },
     )
 
-    if operation == 250 { expect trade is none }  // So no operation was left out.
-    if trade is not none { expect io.swap("bay", "next") }
+    if has_traded { expect io.swap("bay", "next") }
     expect io.list_names("next/kept") == ["list.txt"]
     expect read_file("next/kept/list.txt") == read_file("next/list.txt")
     expect read_file("next/instructions.txt")?.ends_with("\n\n1. FETCH X and load it\n") == true
@@ -709,19 +726,7 @@ test "a kill or a power cut at any point leaves whole instructions, with all the
     earlier = read_file("bay/instructions.txt")
     io.save("bay/list.txt", second_list)
     add_scans("UNLOAD B")
-    operation = each(1..=150)
-    is_power_cut = each(false, true)
-    (_, stop) = sim.pause_at_file_operation(
-      operation,
-      1m,
-      () => run_command("bay --once"),
-      caller => {
-        if is_power_cut { power_loss() } else { sim.kill(caller) }
-      },
-    )
-
-    if operation == 150 { expect stop is none }  // So no operation was left out.
-    if is_power_cut and stop is not none { main_host().start() }
+    crash_at_each_file_operation(150)
     later = "List: revision 2\nLoaded, front first: A\nSet aside: B\n"
     moves = "1. FETCH C and load it\n2. RELOAD B\n"
     expect read_file("bay/instructions.txt") == earlier
@@ -864,10 +869,8 @@ test "a list that's saved before the departure comes first, at any point of a ru
   set_time_limit(120s)
   with_truck(log: sealed_log, () => {
     run_once()
-    operation = each(1..=80)
-    (_, pause) = sim.pause_at_file_operation(
-      operation,
-      1m,
+    has_left = at_each_file_operation(
+      80,
       () => run_once(),
       _ => {
         save_list("LIST 2/A/B/END 2")
@@ -875,8 +878,7 @@ test "a list that's saved before the departure comes first, at any point of a ru
       },
     )
 
-    if operation == 80 { expect pause is none }  // So no operation was left out.
-    if pause is none { return }
+    if not has_left { return }
     run_once()
     expect do_both_end(left_without_matching(2))
   })
@@ -1246,19 +1248,7 @@ test "a kill or a power cut at any point of a departure can't change what was re
   (list, expected) =
     each((unseen_list, unseen_manifest), ("LIST 1/A/D/C/END 1", unnumbered_manifest))
   with_unseen_departure(list, () => {
-    operation = each(1..=250)
-    is_power_cut = each(false, true)
-    (_, stop) = sim.pause_at_file_operation(
-      operation,
-      1m,
-      () => run_command("bay --once"),
-      caller => {
-        if is_power_cut { power_loss() } else { sim.kill(caller) }
-      },
-    )
-
-    if operation == 250 { expect stop is none }  // So no operation was left out.
-    if is_power_cut and stop is not none { main_host().start() }
+    crash_at_each_file_operation(250)
     expect lasting_manifest() == expected
   })
 }
