@@ -82,19 +82,32 @@ const second_moves = "1. UNLOAD B and SET ASIDE to reload\n2. FETCH C and load i
 
 fn run_once() { expect run_command("bay --once") == CommandResult {} }
 
+fn stop(process: HostProcess) {
+  process.signal(:term)
+  expect process.wait_for_exit(1s) == 143
+}
+
+fn cut_power_and_reboot() {
+  power_loss()
+  main_host().start()
+}
+
+fn deny(path: Str) { main_host().edit_disk(disk => disk.denied.push(path)) }
+fn allow_all() { main_host().edit_disk(disk => disk.denied.clear()) }
+
+fn instructions() -> Text? { read_file("bay/instructions.txt") }
+
 // The part of the instruction file that's below its heading.
 fn orders() -> Text? {
-  text = try read_file("bay/instructions.txt")
+  text = try instructions()
   copy (try text.cut_text("\n\n").1)
 }
 
-fn is_shown(words: Str) -> Bool { read_file("bay/instructions.txt")?.contains(words) == true }
+fn is_shown(words: Str) -> Bool { instructions()?.contains(words) == true }
 
 const notice = "STOP: loadwatch isn't following this truck.\n"
 
-fn is_withdrawn() -> Bool {
-  (read_file("bay/instructions.txt") else return true) == notice
-}
+fn is_withdrawn() -> Bool { (instructions() else return true) == notice }
 
 test "a revised list gets the moves that catch up with it" with scenarios {
   with_truck(() => {
@@ -121,7 +134,7 @@ test "neither file has to exist yet" with scenarios {
 
 test "a log that can't be read isn't taken for an empty trailer" with scenarios {
   with_truck(() => {
-    main_host().edit_disk(disk => disk.denied.push("bay/scans.log"))
+    deny("bay/scans.log")
     run_once()
     expect orders() == log_unreadable("access is denied")
   })
@@ -139,7 +152,7 @@ test "a file in place of the folder, and a wrong command line, have their exit c
   with_truck(() => {
     expect run_command("bay/list.txt").exit_code == 1
     expect run_command(each("", "bay --twice")).exit_code == 2
-    expect read_file("bay/instructions.txt") is none
+    expect instructions() is none
   })
 }
 
@@ -150,9 +163,9 @@ test "a kept copy that can't be read isn't taken for a missing one" with scenari
     run_once()
     write_file("bay/list.txt", "LIST 2\nB\nA\nEND 2\n")
     name = each("list.txt", "refused.txt", "scans.log")
-    main_host().edit_disk(disk => disk.denied.push("bay/kept/{name}"))
+    deny("bay/kept/{name}")
     expect run_command("bay --once").exit_code == 1
-    expect read_file("bay/instructions.txt") == notice
+    expect instructions() == notice
   })
 }
 
@@ -189,8 +202,7 @@ test "half a save over a refused or half-saved list sends nobody to unload" with
     save_partly(first)
     run_once()
     io.sync("bay/list.txt")
-    power_loss()
-    main_host().start()
+    cut_power_and_reboot()
     save_partly(second)
     run_once()
     expect orders() == first_moves
@@ -327,7 +339,7 @@ test "a damaged copy of the list is reported" with scenarios {
     write_file("bay/kept/list.txt", "LIST 7\n")
     run = run_command("bay --once")
     expect run.exit_code == 1 and run.stderr.contains("kept/list.txt is damaged")
-    expect read_file("bay/instructions.txt") == notice
+    expect instructions() == notice
   })
 }
 
@@ -353,8 +365,7 @@ test "whatever fails, what the driver was told is whole, and isn't forgotten" wi
 
     if orders() != moves { run_once() }
 
-    power_loss()
-    main_host().start()
+    cut_power_and_reboot()
     write_file("bay/list.txt", "LIST 3\n")
     write_file("bay/scans.log", "")
     run_once()
@@ -394,7 +405,7 @@ const short_list = "LIST 1/A/B/END 1"
 test "a truck isn't sent off while a change that lacks a new number is ignored" with scenarios {
   with_watcher(list: short_list, _ => {
     save_list("LIST 1/A/C/END 1")
-    expect read_file("bay/instructions.txt") == """
+    expect instructions() == """
       List: revision 1
       Loaded, front first: A B
       Set aside: no pallets
@@ -508,7 +519,7 @@ test "a driver catches up while a planner keeps saving and the watcher restarts"
     // may have come after the driver's last turn. At most a look inside and six moves are left.
     wait(1m)
     for _ in 0..7 { make_next_move(move_time) }
-    expect read_file("bay/instructions.txt")
+    expect instructions()
       == "List: revision 4\nLoaded, front first: A D B C\nSet aside: no pallets\n\n{done}"
   })
 }
@@ -596,7 +607,7 @@ test "a watcher that's stopped leaves no moves to go stale" with scenarios {
       each((unix.SignalKind.term, 143), (:int, 130), (:hup, 129), (:quit, 131), (:xcpu, 152))
     process.signal(signal)
     expect process.wait_for_exit(1s) == exit_code and process.stderr() == ""
-    expect read_file("bay/instructions.txt") == notice
+    expect instructions() == notice
     expect not (io.list_names("bay") + io.list_names("bay/kept")).any(name => name.starts_with("."))
   })
 }
@@ -606,7 +617,7 @@ test "a full disk leaves no stale moves, and the watcher recovers" with scenario
     io.save("bay/list.txt", second_list)
     set_disk_fault(:full)
     wait(10s)
-    expect read_file("bay/instructions.txt") is none
+    expect instructions() is none
     expect process.stderr().count("trying again") == 1
 
     set_disk_fault(:ok)
@@ -623,7 +634,7 @@ test "moves that couldn't be withdrawn at first are withdrawn once they can be" 
     expect process.stderr().count("may be out of date") == 1
     main_host().edit_disk(disk => { disk.denied = ["bay/kept/scans.log"] })
     wait(3s)
-    expect read_file("bay/instructions.txt") == notice
+    expect instructions() == notice
   })
 }
 
@@ -664,7 +675,7 @@ test "a watcher ends when a link to its folder is pointed at the next truck" wit
     expect_orders(first_moves)
     io.rename("upcoming", "current")
     expect process.wait_for_exit(3s) == 1
-    expect read_file("bay/instructions.txt") == notice and io.list_names("next") == ["list.txt"]
+    expect instructions() == notice and io.list_names("next") == ["list.txt"]
   })
 }
 
@@ -723,20 +734,18 @@ test "a kill or a power cut at any point leaves whole instructions, with all the
   set_time_limit(120s)
   with_truck(() => {
     run_once()
-    earlier = read_file("bay/instructions.txt")
+    earlier = instructions()
     io.save("bay/list.txt", second_list)
     add_scans("UNLOAD B")
     crash_at_each_file_operation(150)
     later = "List: revision 2\nLoaded, front first: A\nSet aside: B\n"
     moves = "1. FETCH C and load it\n2. RELOAD B\n"
-    expect read_file("bay/instructions.txt") == earlier
-      or read_file("bay/instructions.txt") == "{later}\n{moves}"
+    expect instructions() == earlier or instructions() == "{later}\n{moves}"
 
     // The next run tells the driver, and nothing that they were told depends on the inputs lasting.
     run_once()
-    power_loss()
-    main_host().start()
-    expect read_file("bay/instructions.txt") == "{later}\n{moves}"
+    cut_power_and_reboot()
+    expect instructions() == "{later}\n{moves}"
     write_file("bay/list.txt", "")
     write_file("bay/scans.log", "")
     run_once()
@@ -766,7 +775,7 @@ test "a new list gets no moves until the seal comes off" with scenarios {
   with_watcher(log: "{sealed_log}/SEAL S7", _ => {
     expect is_shown("\nSeal: S7\n\n") and orders() == done and manifest() is none
     save_list("LIST 2/A/D/C/END 2")
-    expect read_file("bay/instructions.txt") == """
+    expect instructions() == """
       List: revision 2
       Loaded, front first: A B C
       Set aside: no pallets
@@ -888,7 +897,7 @@ test "what left outlasts the log and the kept copies" with scenarios {
   with_watcher(log: "{sealed_log}/DEPART S7", _ => {
     is_unreadable = each(false, true)
     if is_unreadable {
-      main_host().edit_disk(disk => disk.denied.push("bay/scans.log"))
+      deny("bay/scans.log")
     } else {
       io.remove("bay/scans.log")
       io.remove("bay/kept/scans.log")
@@ -909,12 +918,12 @@ test "a record of what left that's damaged or unreadable isn't taken for a missi
     if each(false, true) {
       write_file("bay/kept/shipment.json", "")
     } else {
-      main_host().edit_disk(disk => disk.denied.push("bay/kept/shipment.json"))
+      deny("bay/kept/shipment.json")
     }
 
     run = run_command("bay --once")
     expect run.exit_code == 1 and run.stderr.contains("kept/shipment.json")
-    expect read_file("bay/instructions.txt") == notice
+    expect instructions() == notice
   })
 }
 
@@ -936,7 +945,7 @@ fn with_shipment(scene: fn(HostProcess)) {
 
 test "the manifest says what left" with scenarios {
   with_shipment(_ => {
-    expect read_file("bay/instructions.txt") == "{shipped_heading}\n{left_matching(2)}"
+    expect instructions() == "{shipped_heading}\n{left_matching(2)}"
     expect manifest() == shipped_manifest
   })
 }
@@ -959,16 +968,15 @@ test "a later list and scan only get notes, which outlast the watcher and the lo
 
       """
 
-    expect read_file("bay/instructions.txt") == noted and manifest() == shipped_manifest
+    expect instructions() == noted and manifest() == shipped_manifest
 
-    process.signal(:term)
-    expect process.wait_for_exit(1s) == 143
-    expect read_file("bay/instructions.txt") == notice and manifest() == shipped_manifest
+    stop(process)
+    expect instructions() == notice and manifest() == shipped_manifest
 
     remove_file("bay/manifest.txt")
     write_file("bay/scans.log", "")
     run_once()
-    expect read_file("bay/instructions.txt") == noted.replace("\nGONE", "{log_note}\nGONE")
+    expect instructions() == noted.replace("\nGONE", "{log_note}\nGONE")
     expect manifest() == shipped_manifest
   })
 }
@@ -979,12 +987,12 @@ test "after a departure, there's a note just while list.txt isn't the list in fo
     list: Str? = each(none, "LIST 2/A/D", "LIST 2/A/C/D/END 2", "LIST 3/A/D/C/END 3")
     if list is some(text) { save_list(text) } else { io.remove("bay/list.txt") }
     wait(look_time)
-    expect read_file("bay/instructions.txt") == "{shipped_heading}{list_note}\n{left_matching(2)}"
+    expect instructions() == "{shipped_heading}{list_note}\n{left_matching(2)}"
 
     // Nor does an unended scan get one.
     io.open_to_write("bay/scans.log").add("UNLOAD C")
     save_list("# put back/LIST 2/A/D/C/END 2")
-    expect read_file("bay/instructions.txt") == "{shipped_heading}\n{left_matching(2)}"
+    expect instructions() == "{shipped_heading}\n{left_matching(2)}"
   })
 }
 
@@ -1001,13 +1009,11 @@ test "a list that's still open or unreadable when the truck leaves never counts"
     file = io.open_to_write("bay/list.txt")
     file.resize(0)
     file.add(lines_of("LIST 2/A/END 2"))
-    if each(false, true) {
-      main_host().edit_disk(disk => disk.denied.push("bay/list.txt"))
-    }
+    if each(false, true) { deny("bay/list.txt") }
 
     add_scans("DEPART S7")
     file.close()
-    main_host().edit_disk(disk => disk.denied.clear())
+    allow_all()
     wait(3s)
     expect is_shown("\nSeal: S7\n{list_note}\n") and do_both_end(left_matching(1))
   })
@@ -1103,17 +1109,16 @@ test "the manifest has the note that was shown at the dock, from a watcher or --
         save_list("LIST 2/A/D/END 2")
       }
       "missing" => io.remove("bay/list.txt")
-      else => main_host().edit_disk(disk => disk.denied.push("bay/list.txt"))
+      else => deny("bay/list.txt")
     }
 
     wait(3s)
-    shown = read_file("bay/instructions.txt") else panic("there are always instructions")
+    shown = instructions() else panic("there are always instructions")
     note = shown.lines().first_where(line => line.starts_with("Note")) else panic("it's ignored")
     if each(false, true) {
       add_scans("DEPART S7")
     } else {
-      process.signal(:term)
-      expect process.wait_for_exit(1s) == 143
+      stop(process)
       add_scans("DEPART S7")
       run_once()
     }
@@ -1202,7 +1207,7 @@ test "nobody reads GONE until the manifest can be saved" with scenarios {
 
     _ = start_command("bay")
     expect consistently(3s, () => not is_shown("GONE"))
-    expect read_file("bay/instructions.txt") == notice
+    expect instructions() == notice
 
     if each(false, true) { save_list("LIST 3/A/B/C/END 3") }  // The departure was already found.
     io.remove("bay/manifest.txt")
@@ -1234,8 +1239,7 @@ fn lasting_manifest() -> Text {
   if manifest() is none and not is_shown("GONE") { run_once() }
   first = manifest() else panic("the manifest comes before GONE")
 
-  power_loss()
-  main_host().start()
+  cut_power_and_reboot()
   save_list("LIST 3/A/B/C/END 3")
   write_file("bay/scans.log", "")
   run_once()
@@ -1278,7 +1282,7 @@ test "scanning the wrong label stops the driver until someone has looked inside"
   with_watcher(log: loaded_log, _ => {
     save_list("LIST 2/A/END 2")
     add_scans("UNLOAD B")
-    expect read_file("bay/instructions.txt") == """
+    expect instructions() == """
       List: revision 2
       Loaded, front first: A
       Set aside: B C
@@ -1326,8 +1330,8 @@ test "half a save that began by lengthening the file sends nobody to unload" wit
     expected = "List: revision 1\nLoaded, front first: A B C\nSet aside: no pallets\n"
       + "Note: list.txt is ignored, as it has a zero byte, so it may be half saved.\n"
       + "\n{held_at(1)}"
-    expect read_file("bay/instructions.txt") == expected
-    expect consistently(5s, () => read_file("bay/instructions.txt") == expected)
+    expect instructions() == expected
+    expect consistently(5s, () => instructions() == expected)
 
     save_list("LIST 4/A/B/C/D/END 4")
     expect not is_shown("Note") and orders() == "1. FETCH D and load it\n"
@@ -1348,8 +1352,7 @@ const log_note =
 
 test "a folder that's cleared for the next load says that it's the last one's" with scenarios {
   with_watcher(log: "{sealed_log}/DEPART S7", process => {
-    process.signal(:term)
-    expect process.wait_for_exit(1s) == 143
+    stop(process)
     for name in io.list_names("bay") {
       if name != "kept" { io.remove("bay/{name}") }
     }
@@ -1365,7 +1368,7 @@ test "a folder that's cleared for the next load says that it's the last one's" w
     for (log, note) in logs {
       if log is some(text) { write_file("bay/scans.log", text) }
       run_once()
-      expect read_file("bay/instructions.txt")
+      expect instructions()
         == "List: revision 1\nLoaded, front first: A B C\nSet aside: no pallets\nSeal: S7\n"
           + "{note}\n{left_matching(1)}"
       expect manifest() == "{matching_load}\n{left_matching(1)}"
@@ -1388,7 +1391,7 @@ test "whatever becomes of the log after GONE, the manifest stays and a strange l
         :cut(size) => io.save("bay/scans.log", log.first_items(size))
         :add(more) => io.save("bay/scans.log", log + more)
         :prepend(more) => io.save("bay/scans.log", more + log)
-        :deny => main_host().edit_disk(disk => disk.denied.push("bay/scans.log"))
+        :deny => deny("bay/scans.log")
       }
 
       wait(3s)
@@ -1397,7 +1400,7 @@ test "whatever becomes of the log after GONE, the manifest stays and a strange l
       expect is_shown("{log_note}\n{left_matching(1)}") == is_strange
         and orders() == left_matching(1)
       expect manifest() == "{matching_load}\n{left_matching(1)}"
-      main_host().edit_disk(disk => disk.denied.clear())
+      allow_all()
     }
   })
 }
@@ -1594,7 +1597,7 @@ fn take_step(edit expected: Model, step: Step, revision: Int) {
       expected.take_seal_off(seal.name)
     }
     :depart(seal) => {
-      shown = read_file("bay/instructions.txt") else panic("there are always instructions")
+      shown = instructions() else panic("there are always instructions")
       add_scans("DEPART {seal.name}")
       expected.depart(seal.name, shown)
     }
@@ -1608,8 +1611,7 @@ fn take_step(edit expected: Model, step: Step, revision: Int) {
       expected.is_stopped = true
     }
     :cut_power => {
-      power_loss()
-      main_host().start()
+      cut_power_and_reboot()
       _ = start_command("bay")
       wait(look_time)
     }
@@ -1623,7 +1625,7 @@ fn compare_with_model(steps: [Step]) {
       var next = copy expected
       take_step(edit next, step, index + 2)
       if not expected.has_left { expected = next }
-      text = read_file("bay/instructions.txt") else panic("there are always instructions")
+      text = instructions() else panic("there are always instructions")
       (top, some(body)) = text.cut_text("\n\n") else panic("a blank line ends the heading")
       heading = top.lines().filter(line => not line.starts_with("Note: ")).join("\n")
       expect "{heading}\n" == expected.heading()
