@@ -1,113 +1,31 @@
 // These tests run the real main on a simulated machine.
 import file_details
 import io
-import sim
 import system { FsError }
 import tasks
 import unix
 import server/scenarios {
-  CommandResult, HostProcess, becomes_true, check_concurrent, consistently, main_host, power_loss,
-  read_file, read_file_bytes, remove_file, run_command, set_disk_fault, start_command, wait,
-  write_file,
+  CommandResult, HostProcess, becomes_true, check_concurrent, consistently, main_host, read_file,
+  read_file_bytes, remove_file, run_command, set_disk_fault, start_command, wait, write_file,
 }
 import ./model { Model, has_repeat }
 import ./scans
-
-// Ends each line of a file that's written as "LOAD A/LOAD B".
-fn lines_of(slashed: Str) -> Text { "{slashed.replace("/", "\n")}\n" }
-
-const first_list = "LIST 1/A/B/C/END 1"
-const first_log = "LOAD A/LOAD B"
-
-// This is below the interval between rechecks, so only an event can make a watcher look in time.
-const look_time = 500ms
-
-// The folder bay has this list and this log, and loadwatch hasn't run yet.
-fn with_truck(list: Str = first_list, log: Str = first_log, scene: fn()) {
-  scenarios.run(
-    main,
-    autostart: false,
-    files: [("bay/list.txt", lines_of(list)), ("bay/scans.log", lines_of(log))],
-    scene,
-  )
+import ./scenes/answers {
+  done, doubted, first_moves, held_at, left_matching, left_unconfirmed, left_without_matching,
+  list_note, log_note, log_unreadable, manifest_noting, matching_load, notice, second_moves,
+  unnumbered_manifest,
+}
+import ./scenes/bay {
+  add_scans, allow_all, at_each_file_operation, crash_at_each_file_operation, cut_power_and_reboot,
+  deny, do_both_end, expect_orders, instructions, is_shown, is_withdrawn, lines_of, loaded_log,
+  look_time, manifest, orders, run_once, save_list, save_partly, sealed_log, second_list, stop,
+  with_truck, with_watcher,
 }
 
-// The same, once a watcher has written its first instructions.
-fn with_watcher(list: Str = first_list, log: Str = first_log, scene: fn(HostProcess)) {
-  with_truck(list, log, () => {
-    process = start_command("bay")
-    expect becomes_true(look_time, () => is_shown("List: revision 1\n"))
-    scene(process)
-  })
+// Plays a scene on a simulated machine that has these files, and whose command is the real main.
+pub fn with_machine(files: [(Str, [u8])], scene: fn()) {
+  scenarios.run(main, autostart: false, files: files, scene)
 }
-
-// Gives a watcher time to look, unless `pause` says otherwise.
-fn add_scans(slashed: Str, pause: Duration = look_time) {
-  io.append_lines("bay/scans.log", lines_of(slashed))
-  wait(pause)
-}
-
-// Saves by a rename, and gives a watcher time to look.
-fn save_list(slashed: Str) {
-  io.save("bay/list.txt", lines_of(slashed))
-  wait(look_time)
-}
-
-// Tries the test once for each of the program's file operations during `run`, and calls `interrupt`
-// with the process while it's paused there. `limit` has to be above the number of operations.
-// Returns false in the tries that come after the last one, when nothing was interrupted.
-fn at_each_file_operation(limit: Int, run: concurrent fn(), interrupt: concurrent fn(Int)) -> Bool {
-  operation = each(1..=limit)
-  (_, pause) = sim.pause_at_file_operation(operation, 1m, run, interrupt)
-  if operation == limit { expect pause is none }  // So no operation was left out.
-  pause is not none
-}
-
-// Ends a `--once` at each of its file operations, by a kill and by a power cut.
-fn crash_at_each_file_operation(limit: Int) {
-  is_power_cut = each(false, true)
-  has_crashed = at_each_file_operation(
-    limit,
-    () => { _ = run_command("bay --once") },
-    process => if is_power_cut { power_loss() } else { sim.kill(process) },
-  )
-
-  if is_power_cut and has_crashed { main_host().start() }
-}
-
-const second_list = "LIST 2\nA\nC\nB\nEND 2\n"
-const done = "DONE: the trailer matches the list.\n"
-const first_moves = "1. FETCH C and load it\n"
-const second_moves = "1. UNLOAD B and SET ASIDE to reload\n2. FETCH C and load it\n3. RELOAD B\n"
-
-fn run_once() { expect run_command("bay --once") == CommandResult {} }
-
-fn stop(process: HostProcess) {
-  process.signal(:term)
-  expect process.wait_for_exit(1s) == 143
-}
-
-fn cut_power_and_reboot() {
-  power_loss()
-  main_host().start()
-}
-
-fn deny(path: Str) { main_host().edit_disk(disk => disk.denied.push(path)) }
-fn allow_all() { main_host().edit_disk(disk => disk.denied.clear()) }
-
-fn instructions() -> Text? { read_file("bay/instructions.txt") }
-
-// The part of the instruction file that's below its heading.
-fn orders() -> Text? {
-  text = try instructions()
-  copy (try text.cut_text("\n\n").1)
-}
-
-fn is_shown(words: Str) -> Bool { instructions()?.contains(words) == true }
-
-const notice = "STOP: loadwatch isn't following this truck.\n"
-
-fn is_withdrawn() -> Bool { (instructions() else return true) == notice }
 
 test "a revised list gets the moves that catch up with it" with scenarios {
   with_truck(() => {
@@ -184,9 +102,6 @@ test "the last valid list stays in force while the next is half saved or missing
     expect orders() == held_at(1) and is_shown("Note: list.txt is ignored")
   })
 }
-
-// Writes over the start of the list, as a save does that dies without having emptied the file.
-fn save_partly(start: Str) { io.open_to_write("bay/list.txt").write_at(0, start) }
 
 test "half a save over a refused or half-saved list sends nobody to unload" with scenarios {
   with_truck(() => {
@@ -377,8 +292,6 @@ test "two runs at once act as if one ran after the other" with scenarios {
   with_truck(() => check_concurrent("bay --once", "bay --once", busy: ["another loadwatch"]))
 }
 
-fn expect_orders(expected: Str) { expect becomes_true(look_time, () => orders() == expected) }
-
 test "a scan that was made under the old instructions counts" with scenarios {
   with_watcher(_ => {
     expect orders() == first_moves
@@ -393,11 +306,6 @@ test "a scan that was made under the old instructions counts" with scenarios {
 
       """
   })
-}
-
-fn held_at(revision: Int) -> Text {
-  "STOP: the trailer matches revision {revision}, but list.txt is ignored. "
-    + "Ask the planner before the truck leaves.\n"
 }
 
 const short_list = "LIST 1/A/B/END 1"
@@ -753,22 +661,9 @@ test "a kill or a power cut at any point leaves whole instructions, with all the
   })
 }
 
-fn manifest() -> Text? { read_file("bay/manifest.txt") }
-
-fn do_both_end(last_line: Str) -> Bool {
-  orders() == last_line and manifest()?.ends_with("\n\n{last_line}") == true
-}
-
-const sealed_log = "LOAD A/LOAD B/LOAD C/SEAL S7"
-
 fn sealed_against(revision: Int) -> Text {
   "STOP: seal S7 is on, but the trailer doesn't match revision {revision}. "
     + "Ask the planner, or break it and log UNSEAL S7.\n"
-}
-
-fn doubted(line_number: Int, reason: Str) -> Text {
-  "STOP: line {line_number} of the scan log {reason}. "
-    + "Look inside, and log TRAILER and its pallets, front first.\n"
 }
 
 test "a new list gets no moves until the seal comes off" with scenarios {
@@ -832,14 +727,6 @@ test "an ignored list still holds a sealed truck, and its note follows the seal"
     save_list("LIST 2/A")
     expect is_shown("\nSeal: S7\nNote: list.txt is ignored") and orders() == held_at(1)
   })
-}
-
-const left_unconfirmed = "GONE: the truck left, and its load wasn't confirmed.\n"
-
-fn left_matching(revision: Int) -> Text { "GONE: the truck left matching revision {revision}.\n" }
-
-fn left_without_matching(revision: Int) -> Text {
-  "GONE: the truck left without matching revision {revision}.\n"
 }
 
 test "a truck can't leave under a seal that has come off" with scenarios {
@@ -950,8 +837,6 @@ test "the manifest says what left" with scenarios {
   })
 }
 
-const list_note = "Note: list.txt is ignored, as the truck has left.\n"
-
 test "a later list and scan only get notes, which outlast the watcher and the log" with scenarios {
   with_shipment(process => {
     save_list("LIST 3/A/END 3")
@@ -1017,14 +902,6 @@ test "a list that's still open or unreadable when the truck leaves never counts"
     wait(3s)
     expect is_shown("\nSeal: S7\n{list_note}\n") and do_both_end(left_matching(1))
   })
-}
-
-// The manifest of a truck that left matching revision 1, down to where a note would go.
-const matching_load = "List: revision 1\nLoaded, front first: A B C\nSet aside: no pallets\n"
-  + "Seal: S7\nListed but not loaded: no pallets\nLoaded but not listed: no pallets\n"
-
-fn manifest_noting(reason: Str) -> Text {
-  "{matching_load}Note: list.txt is ignored, as {reason}.\n\n{left_matching(1)}"
 }
 
 test "the manifest says that a change without a new number was ignored" with scenarios {
@@ -1126,8 +1003,6 @@ test "the manifest has the note that was shown at the dock, from a watcher or --
     expect manifest() == "{matching_load}{note}\n\n{left_matching(1)}"
   })
 }
-
-const unnumbered_manifest = manifest_noting("a change needs a revision number above 1")
 
 test "no later save rewords or removes the manifest's note" with scenarios {
   with_watcher(log: sealed_log, _ => {
@@ -1276,8 +1151,6 @@ test "whatever fails during a departure, the truck is judged just once" with sce
   })
 }
 
-const loaded_log = "LOAD A/LOAD B/LOAD C"
-
 test "scanning the wrong label stops the driver until someone has looked inside" with scenarios {
   with_watcher(log: loaded_log, _ => {
     save_list("LIST 2/A/END 2")
@@ -1347,9 +1220,6 @@ test "a list with a zero byte stays in force if it already was" with scenarios {
   })
 }
 
-const log_note =
-  "Note: scans.log is no longer the log of the truck that left. Use a new folder for each load.\n"
-
 test "a folder that's cleared for the next load says that it's the last one's" with scenarios {
   with_watcher(log: "{sealed_log}/DEPART S7", process => {
     stop(process)
@@ -1407,8 +1277,6 @@ test "whatever becomes of the log after GONE, the manifest stays and a strange l
 
 const leaves_folder = "its link's path leaves the folder"
 
-fn log_unreadable(reason: Str) -> Text { "STOP: the scan log can't be read ({reason}).\n" }
-
 // A, B and C are loaded, going by today.log.
 fn with_linked_log(target: Str, scene: fn()) {
   with_truck(() => {
@@ -1450,6 +1318,7 @@ test "a list's link that leaves the folder is ignored, at the dock and in the ma
 
 // `inward` is a link to sub, `outward` one to the folder above, and `broken` one to nothing.
 type PathStep = up | sub | inward | outward | broken
+
 type PathSteps = List<PathStep> where it.size <= 4
 
 // What the driver is told if the log is the today.log that these steps lead to from the folder.
