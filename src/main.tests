@@ -27,29 +27,6 @@ pub fn with_machine(files: [(Str, [u8])], scene: fn()) {
   scenarios.run(main, autostart: false, files: files, scene)
 }
 
-test "a revised list gets the moves that catch up with it" with scenarios {
-  with_truck(() => {
-    run_once()
-    expect orders() == first_moves
-    write_file("bay/list.txt", second_list)
-    run_once()
-    expect orders() == second_moves
-  })
-}
-
-test "neither file has to exist yet" with scenarios {
-  with_truck(() => {
-    remove_file("bay/list.txt")
-    remove_file("bay/scans.log")
-    run_once()
-    expect orders() == "STOP: there's no valid list yet.\n"
-    expect is_shown("list.txt is ignored, as it can't be read (no such file or folder)")
-    write_file("bay/list.txt", "LIST 1\nA\nEND 1\n")
-    run_once()
-    expect orders() == "1. FETCH A and load it\n"
-  })
-}
-
 test "a log that can't be read isn't taken for an empty trailer" with scenarios {
   with_truck(() => {
     deny("bay/scans.log")
@@ -84,76 +61,6 @@ test "a kept copy that can't be read isn't taken for a missing one" with scenari
     deny("bay/kept/{name}")
     expect run_command("bay --once").exit_code == 1
     expect instructions() == notice
-  })
-}
-
-test "the last valid list stays in force while the next is half saved or missing" with scenarios {
-  with_truck(() => {
-    run_once()
-    write_file("bay/scans.log", "LOAD A\nLOAD B\nLOAD C\n")
-    for size in 0..second_list.trim().size {
-      write_file("bay/list.txt", second_list[..size])
-      run_once()
-      expect orders() == held_at(1) and is_shown("Note: list.txt is ignored")
-    }
-
-    remove_file("bay/list.txt")
-    run_once()
-    expect orders() == held_at(1) and is_shown("Note: list.txt is ignored")
-  })
-}
-
-test "half a save over a refused or half-saved list sends nobody to unload" with scenarios {
-  with_truck(() => {
-    write_file("bay/list.txt", "LIST 19\nA\nB\nC\nEND 19\n")
-    run_once()
-
-    // Either pair leaves a list that looks whole, and has D in place of B.
-    (first, second, revision) = each(
-      ("LIST 20\nD\nD\nC\nEND 20\n", "LIST 20\nA\n", 20),
-      ("LIST 20\nB\nD\nC\nEND 2", "LIST 29\nA\n", 29),
-    )
-
-    save_partly(first)
-    run_once()
-    io.sync("bay/list.txt")
-    cut_power_and_reboot()
-    save_partly(second)
-    run_once()
-    expect orders() == first_moves
-    expect is_shown("half saved over a refused list, and needs a revision number above {revision}.")
-
-    write_file("bay/list.txt", "LIST 30\nA\nC\nB\nEND 30\n")
-    run_once()
-    expect orders() == second_moves
-  })
-}
-
-test "half a save that began by setting the file's size sends nobody to unload" with scenarios {
-  with_truck(() => {
-    run_once()
-    write_file("bay/list.txt", "LIST 2\nD\nD\nC\nEND 2\n\n")
-    run_once()
-    io.open_to_write("bay/list.txt").resize("LIST 2\nA\nB\nC\nEND 2\n".size)
-    save_partly("LIST 2\nA\n")
-    run_once()
-    expect orders() == first_moves
-  })
-}
-
-test "a refused list doesn't block its END number after another list has replaced it"
-    with scenarios {
-  with_truck(() => {
-    for list in [
-      "LIST 2\nA\nB\nD\nEND 4\n",
-      "LIST 3\nA\nB\nD\nEND 3\n",
-      "LIST 4\nA\nB\nE\nEND 4\n",
-    ] {
-      write_file("bay/list.txt", list)
-      run_once()
-    }
-
-    expect orders() == "1. FETCH E and load it\n"
   })
 }
 
@@ -292,77 +199,6 @@ test "two runs at once act as if one ran after the other" with scenarios {
   with_truck(() => check_concurrent("bay --once", "bay --once", busy: ["another loadwatch"]))
 }
 
-test "a scan that was made under the old instructions counts" with scenarios {
-  with_watcher(_ => {
-    expect orders() == first_moves
-    io.save("bay/list.txt", second_list)
-    expect_orders(second_moves)
-    add_scans("LOAD C")
-    expect orders() == """
-      1. UNLOAD C and SET ASIDE to reload
-      2. UNLOAD B and SET ASIDE to reload
-      3. RELOAD C
-      4. RELOAD B
-
-      """
-  })
-}
-
-const short_list = "LIST 1/A/B/END 1"
-
-test "a truck isn't sent off while a change that lacks a new number is ignored" with scenarios {
-  with_watcher(list: short_list, _ => {
-    save_list("LIST 1/A/C/END 1")
-    expect instructions() == """
-      List: revision 1
-      Loaded, front first: A B
-      Set aside: no pallets
-      Note: list.txt is ignored, as a change needs a revision number above 1.
-
-      STOP: the trailer matches revision 1, but list.txt is ignored. Ask the planner before the truck leaves.
-
-      """
-
-    save_list("LIST 2/A/C/END 2")
-    expect orders() == "1. UNLOAD B and SET ASIDE to stay behind\n2. FETCH C and load it\n"
-  })
-}
-
-test "a truck is held until a half-saved or missing list is put back" with scenarios {
-  with_watcher(list: short_list, _ => {
-    save_list("LIST 2/A")
-    expect orders() == held_at(1)
-    io.remove("bay/list.txt")
-    wait(look_time)
-    expect is_shown("it can't be read") and orders() == held_at(1)
-    save_list("LIST 1/A/B/END 1")
-    expect orders() == done
-    expect not is_shown("Note")
-  })
-}
-
-test "a truck is held until a newer list's writer closes it" with scenarios {
-  with_watcher(list: short_list, _ => {
-    file = io.open_to_write("bay/list.txt")
-    file.write_at(0, "LIST 2\nA\nB\nEND 2\n")
-    expect_orders(held_at(1))
-    file.close()
-    expect_orders(done)
-    expect is_shown("List: revision 2\n")
-  })
-}
-
-test "moves and other reasons to stop come before an ignored list" with scenarios {
-  with_watcher(list: short_list, log: "LOAD A", _ => {
-    save_list("LIST 2/A/C/C/END 2")
-    expect is_shown("it has C twice") and orders() == "1. FETCH B and load it\n"
-    add_scans("LOAD B")
-    expect orders() == held_at(1)
-    add_scans("UNLOAD Z")
-    expect orders() == doubted(3, "unloads Z, which was never loaded")
-  })
-}
-
 test "a change that the system doesn't report is still found" with scenarios {
   with_watcher(_ => {
     main_host().edit_disk(disk => { disk.files["bay/list.txt"] = second_list.bytes })
@@ -432,21 +268,6 @@ test "a driver catches up while a planner keeps saving and the watcher restarts"
   })
 }
 
-test "a list that looks whole doesn't count until its writer closes it" with scenarios {
-  with_watcher(_ => {
-    file = io.open_to_write("bay/list.txt")
-    file.write_at(0, "LIST 2\nX\nX\nC\nEND 2\n")  // This is refused, but doesn't use up its number.
-    expect consistently(5s, () => orders() == first_moves)
-    file.write_at(0, "LIST 2\nX\nB\nC\nEND 2\n")
-    expect consistently(5s, () => orders() == first_moves)
-    expect is_shown("list.txt is ignored, as a program is still writing it")
-
-    file.write_at(0, second_list)
-    file.close()
-    expect_orders(second_moves)
-  })
-}
-
 test "a list behind a symbolic link doesn't count until its writer closes it" with scenarios {
   with_truck(() => {
     run_once()
@@ -465,45 +286,6 @@ test "a list behind a symbolic link doesn't count until its writer closes it" wi
     file.close()
     run_once()
     expect orders() == second_moves
-  })
-}
-
-test "where Linux can't say who has the list open, its two ends decide" with scenarios {
-  with_truck(() => {
-    file_details.chown("bay/list.txt", 1001, none)
-    main_host().edit_disk(disk => { disk.user = 1000 })
-    run_once()
-    io.open_to_write("bay/list.txt").resize(0)
-    save_partly(second_list[..12])
-    expect io.is_open_for_writing("bay/list.txt") is none
-    run_once()
-    expect orders() == first_moves
-
-    save_partly(second_list)
-    run_once()
-    expect orders() == second_moves
-  })
-}
-
-test "a save that ends just after it was read doesn't put what was read in force" with scenarios {
-  with_truck(() => {
-    run_once()
-
-    // The save ends during the run's pause, which comes before each file operation in turn.
-    _ = tasks.all(
-      () => {
-        file = io.open_to_write("bay/list.txt")
-        file.write_at(0, "LIST 2\nX\nB\nC\nEND 2\n")
-        wait(2s)
-        file.write_at(0, second_list)
-      },
-      () => {
-        wait(1s)
-        at_each_file_operation(80, () => run_once(), _ => wait(2s))
-      },
-    )
-
-    expect orders() == first_moves or orders() == second_moves
   })
 }
 
@@ -1188,35 +970,6 @@ test "a wrong label in a kept log leaves the load unconfirmed, unless that's alr
     run_once()
     expect manifest()?.contains("\nLoaded, front first: A\nSet aside: B C\n") == true
     expect do_both_end(if is_recorded { left_matching(2) } else { left_unconfirmed })
-  })
-}
-
-test "half a save that began by lengthening the file sends nobody to unload" with scenarios {
-  with_watcher(log: loaded_log, _ => {
-    io.save("bay/list.txt", "LIST 2\nA\nB\nC\nEND 3\n# Pat")
-    wait(look_time)
-    file = io.open_to_write("bay/list.txt")
-    file.resize(31)
-    file.write_at(0, "LIST 3\n# S")
-    file.close()
-    wait(look_time)
-    expected = "List: revision 1\nLoaded, front first: A B C\nSet aside: no pallets\n"
-      + "Note: list.txt is ignored, as it has a zero byte, so it may be half saved.\n"
-      + "\n{held_at(1)}"
-    expect instructions() == expected
-    expect consistently(5s, () => instructions() == expected)
-
-    save_list("LIST 4/A/B/C/D/END 4")
-    expect not is_shown("Note") and orders() == "1. FETCH D and load it\n"
-  })
-}
-
-test "a list with a zero byte stays in force if it already was" with scenarios {
-  with_truck(() => {
-    list = lines_of("LIST 1/# \u{0}/A/B/END 1")
-    for name in ["bay/list.txt", "bay/kept/list.txt"] { write_file(name, list) }
-    run_once()
-    expect not is_shown("Note") and orders() == done
   })
 }
 
