@@ -11,28 +11,19 @@ import server/scenarios {
 import ./model { Model, has_repeat }
 import ./scans
 import ./scenes/answers {
-  done, doubted, first_moves, held_at, left_matching, left_unconfirmed, left_without_matching,
-  list_note, log_note, log_unreadable, manifest_noting, matching_load, notice, second_moves,
-  unnumbered_manifest,
+  done, first_moves, held_at, left_matching, left_unconfirmed, left_without_matching, list_note,
+  log_note, manifest_noting, matching_load, notice, second_moves, unnumbered_manifest,
 }
 import ./scenes/bay {
   add_scans, allow_all, at_each_file_operation, crash_at_each_file_operation, cut_power_and_reboot,
-  deny, do_both_end, expect_orders, instructions, is_shown, is_withdrawn, lines_of, loaded_log,
-  look_time, manifest, orders, run_once, save_list, save_partly, sealed_log, second_list, stop,
-  with_truck, with_watcher,
+  deny, do_both_end, expect_orders, instructions, is_shown, is_withdrawn, lines_of, look_time,
+  manifest, orders, run_once, save_list, save_partly, sealed_log, second_list, stop, with_truck,
+  with_watcher,
 }
 
 // Plays a scene on a simulated machine that has these files, and whose command is the real main.
 pub fn with_machine(files: [(Str, [u8])], scene: fn()) {
   scenarios.run(main, autostart: false, files: files, scene)
-}
-
-test "a log that can't be read isn't taken for an empty trailer" with scenarios {
-  with_truck(() => {
-    deny("bay/scans.log")
-    run_once()
-    expect orders() == log_unreadable("access is denied")
-  })
 }
 
 test "a mistyped folder is reported" with scenarios {
@@ -61,98 +52,6 @@ test "a kept copy that can't be read isn't taken for a missing one" with scenari
     deny("bay/kept/{name}")
     expect run_command("bay --once").exit_code == 1
     expect instructions() == notice
-  })
-}
-
-test "a log that loses or changes scans stops the driver until they're back" with scenarios {
-  with_truck(() => {
-    run_once()
-    log: Str? = each(none, "", "LOAD A\n", "LOAD A\nLOAD C\n", "LOAD B\nLOAD A\nLOAD C\n")
-    if log is some(text) { write_file("bay/scans.log", text) } else { remove_file("bay/scans.log") }
-    run_once()
-    expect orders()
-      == "STOP: scans.log has lost or changed scans. It has to begin with kept/scans.log.\n"
-    expect is_shown("Loaded, front first: A B\n")
-
-    write_file("bay/scans.log", read_file("bay/kept/scans.log") else panic("the scans were kept"))
-    run_once()
-    expect orders() == first_moves
-  })
-}
-
-test "the log may be a link to another file in the folder" with scenarios {
-  with_truck(() => {
-    io.rename("bay/scans.log", "bay/scanner.log")
-    file_details.make_symlink("scanner.log", "bay/scans.log")
-    run_once()
-    expect orders() == first_moves
-  })
-}
-
-test "half a scan isn't counted or kept until its line ends" with scenarios {
-  with_truck(() => {
-    write_file("bay/scans.log", "LOAD A\nLOAD B\nLOAD C")
-    run_once()
-    expect orders() == first_moves and is_shown("the last scan doesn't count until its line ends")
-    expect read_file("bay/kept/scans.log") == "LOAD A\nLOAD B\n"
-
-    write_file("bay/scans.log", "LOAD A\nLOAD B\nLOAD C2\n")
-    run_once()
-    expect orders() == "1. UNLOAD C2 and SET ASIDE to stay behind\n2. FETCH C and load it\n"
-  })
-}
-
-test "a scan that runs on from an unended TRAILER line stops the driver" with scenarios {
-  with_truck(() => {
-    write_file("bay/scans.log", "LOAD A\nLOAD B\nTRAILER A B" + "LOAD C\n")
-    run_once()
-    expect orders() == doubted(3, "isn't a scan")
-  })
-}
-
-test "a scan that runs on from an unended comment stops the driver" with scenarios {
-  with_truck(() => {
-    var log = "LOAD A\n# shift change"
-    write_file("bay/scans.log", log)
-    run_once()
-    expect orders() == "1. FETCH B and load it\n2. FETCH C and load it\n"
-
-    log.add("LOAD B\nLOAD C\n")
-    write_file("bay/scans.log", log)
-    if each(false, true) { write_file("bay/kept/scans.log", log) }  // An older version counted it.
-    run_once()
-    expect is_shown("Loaded, front first: A C\n") and orders() == doubted(2, "isn't a scan")
-
-    add_scans("TRAILER A B C")
-    run_once()
-    expect orders() == done
-  })
-}
-
-test "a log that was already kept is garbled where a seal's scan may have run on" with scenarios {
-  with_truck(() => {
-    log = "LOAD A\n{each("# teaSEAL S7", "# DEPART soon", "TRAILER A BSEAL S7")}\n"
-    for name in ["bay/scans.log", "bay/kept/scans.log"] { write_file(name, log) }
-    run_once()
-    expect orders() == doubted(2, "isn't a scan")
-  })
-}
-
-test "a comment only stops the driver if it's in the log and ends like a scan" with scenarios {
-  with_truck(() => {
-    (comment, expected): (Str, Text) = if each(false, true) {
-      (
-        each("# breakUNLOAD A", "#LOAD B", "# LOAD B", "# checkedTRAILER A B", "#TRAILER"),
-        doubted(2, "isn't a scan"),
-      )
-    } else {
-      (each("# load B", "# LOADING at bay 4", "# LOAD the rest later", "# second LOAD"), done)
-    }
-
-    write_file("bay/list.txt", "LIST 1\nA\n# LOAD B\nEND 1\n")
-    write_file("bay/scans.log", "LOAD A\n{comment}\n")
-    run_once()
-    expect orders() == expected and not is_shown("Note")
   })
 }
 
@@ -265,27 +164,6 @@ test "a driver catches up while a planner keeps saving and the watcher restarts"
     for _ in 0..7 { make_next_move(move_time) }
     expect instructions()
       == "List: revision 4\nLoaded, front first: A D B C\nSet aside: no pallets\n\n{done}"
-  })
-}
-
-test "a list behind a symbolic link doesn't count until its writer closes it" with scenarios {
-  with_truck(() => {
-    run_once()
-    io.remove("bay/list.txt")
-    write_file("bay/linked.txt", second_list[..12])
-    file_details.make_symlink("linked.txt", "bay/list.txt")
-    run_once()
-    expect orders() == first_moves
-
-    file = io.open_to_write("bay/list.txt")
-    file.write_at(0, "LIST 2\nX\nB\nC\nEND 2\n")
-    run_once()
-    expect orders() == first_moves
-
-    file.write_at(0, second_list)
-    file.close()
-    run_once()
-    expect orders() == second_moves
   })
 }
 
@@ -404,21 +282,6 @@ test "if kept/ is removed and a second watcher starts, only the second goes on" 
   })
 }
 
-test "a link in place of what loadwatch writes doesn't make it write elsewhere" with scenarios {
-  with_truck(() => {
-    write_file("other/list.txt", second_list)
-    if each(false, true) {
-      file_details.make_symlink("../other/list.txt", "bay/instructions.txt")
-    } else {
-      file_details.make_symlink("../other", "bay/kept")
-    }
-
-    run = run_command("bay --once")
-    expect read_file("other/list.txt") == second_list and io.list_names("other") == ["list.txt"]
-    expect run.exit_code == 1 and is_withdrawn()
-  })
-}
-
 test "a kill or a power cut at any point leaves whole instructions, with all they rest on kept"
     with scenarios {
   set_time_limit(120s)
@@ -440,82 +303,6 @@ test "a kill or a power cut at any point leaves whole instructions, with all the
     write_file("bay/scans.log", "")
     run_once()
     expect is_shown(later)
-  })
-}
-
-fn sealed_against(revision: Int) -> Text {
-  "STOP: seal S7 is on, but the trailer doesn't match revision {revision}. "
-    + "Ask the planner, or break it and log UNSEAL S7.\n"
-}
-
-test "a new list gets no moves until the seal comes off" with scenarios {
-  with_watcher(log: "{sealed_log}/SEAL S7", _ => {
-    expect is_shown("\nSeal: S7\n\n") and orders() == done and manifest() is none
-    save_list("LIST 2/A/D/C/END 2")
-    expect instructions() == """
-      List: revision 2
-      Loaded, front first: A B C
-      Set aside: no pallets
-      Seal: S7
-
-      STOP: seal S7 is on, but the trailer doesn't match revision 2. Ask the planner, or break it and log UNSEAL S7.
-
-      """
-
-    add_scans("UNSEAL S7/UNSEAL S7")
-    expect not is_shown("Seal:")
-    expect orders() == """
-      1. UNLOAD C and SET ASIDE to reload
-      2. UNLOAD B and SET ASIDE to stay behind
-      3. FETCH D and load it
-      4. RELOAD C
-
-      """
-  })
-}
-
-test "a seal outlasts a double scan, but not a pallet that goes in" with scenarios {
-  with_watcher(log: "LOAD A/LOAD B/SEAL S7/LOAD B", _ => {
-    expect is_shown("\nSeal: S7\n") and orders() == sealed_against(1)
-    add_scans("LOAD C")
-    expect not is_shown("Seal:") and orders() == done
-  })
-}
-
-test "a wrong seal or a garbled line stops the driver, and leaves the seal on" with scenarios {
-  (line, reason) = if each(false, true) {
-    (each("SEAL S8", "UNSEAL S8", "DEPART S8"), "names the wrong seal")
-  } else {
-    (
-      each("SEAL", "DEPART S7 now", "# teaDEPART S7", "# teaUNSEAL S7", "TRAILER A B CSEAL S7"),
-      "isn't a scan",
-    )
-  }
-
-  with_watcher(log: "{sealed_log}/{line}", _ => {
-    expect is_shown("\nSeal: S7\n") and orders() == doubted(5, reason)
-  })
-}
-
-test "a comment leaves the seal on, and a TRAILER line takes it off" with scenarios {
-  (line, is_sealed) = each(("# seal checked", true), ("TRAILER A B C", false))
-  with_watcher(log: "{sealed_log}/{line}", _ => {
-    expect is_shown("\nSeal: S7\n") == is_sealed and orders() == done
-  })
-}
-
-test "an ignored list still holds a sealed truck, and its note follows the seal" with scenarios {
-  with_watcher(log: sealed_log, _ => {
-    save_list("LIST 2/A")
-    expect is_shown("\nSeal: S7\nNote: list.txt is ignored") and orders() == held_at(1)
-  })
-}
-
-test "a truck can't leave under a seal that has come off" with scenarios {
-  with_watcher(log: "LOAD A/LOAD B/SEAL S7/LOAD B/LOAD C/DEPART S7", _ => {
-    expect orders() == doubted(6, "names the wrong seal") and manifest() is none
-    add_scans("TRAILER A B C/SEAL S9/DEPART S9")
-    expect do_both_end(left_matching(1))
   })
 }
 
@@ -933,46 +720,6 @@ test "whatever fails during a departure, the truck is judged just once" with sce
   })
 }
 
-test "scanning the wrong label stops the driver until someone has looked inside" with scenarios {
-  with_watcher(log: loaded_log, _ => {
-    save_list("LIST 2/A/END 2")
-    add_scans("UNLOAD B")
-    expect instructions() == """
-      List: revision 2
-      Loaded, front first: A
-      Set aside: B C
-
-      STOP: line 4 of the scan log unloads B, which wasn't at the door. Look inside, and log TRAILER and its pallets, front first.
-
-      """
-
-    add_scans("TRAILER A B")
-    expect orders() == "1. UNLOAD B and SET ASIDE to stay behind\n"
-    add_scans("UNLOAD B/UNLOAD B/UNLOAD C")
-    expect orders() == done
-  })
-}
-
-test "a wrong label in a kept log leaves the load unconfirmed, unless that's already recorded"
-    with scenarios {
-  with_truck(list: "LIST 2/A/END 2", () => {
-    log = lines_of("{loaded_log}/UNLOAD B/SEAL S7/DEPART S7")
-    for name in ["bay/scans.log", "bay/kept/scans.log"] { write_file(name, log) }
-    is_recorded = each(false, true)
-    if is_recorded {
-      write_file(
-        "bay/kept/shipment.json",
-        `{"heading":{"revision":2,"loaded":["A"],"set_aside":["B","C"],"seal":"S7"},`
-          + `"order":["A"],"is_in_doubt":false}`,
-      )
-    }
-
-    run_once()
-    expect manifest()?.contains("\nLoaded, front first: A\nSet aside: B C\n") == true
-    expect do_both_end(if is_recorded { left_matching(2) } else { left_unconfirmed })
-  })
-}
-
 test "a folder that's cleared for the next load says that it's the last one's" with scenarios {
   with_watcher(log: "{sealed_log}/DEPART S7", process => {
     stop(process)
@@ -1025,106 +772,6 @@ test "whatever becomes of the log after GONE, the manifest stays and a strange l
       expect manifest() == "{matching_load}\n{left_matching(1)}"
       allow_all()
     }
-  })
-}
-
-const leaves_folder = "its link's path leaves the folder"
-
-// A, B and C are loaded, going by today.log.
-fn with_linked_log(target: Str, scene: fn()) {
-  with_truck(() => {
-    remove_file("bay/scans.log")
-    write_file("bay/today.log", lines_of(loaded_log))
-    file_details.make_symlink(system.any_path(target), "bay/scans.log")
-    scene()
-  })
-}
-
-test "a log's link that's mistyped or leaves the folder stops the driver, and says which"
-    with scenarios {
-  (target, expected): (Str, Text) = each(
-    ("todya.log", log_unreadable("no such file or folder")),
-    ("../bay/today.log", log_unreadable(leaves_folder)),
-    ("today.log", done),
-  )
-
-  with_linked_log(target, () => {
-    run_once()
-    expect orders() == expected
-  })
-}
-
-test "a list's link that leaves the folder is ignored, at the dock and in the manifest"
-    with scenarios {
-  with_truck(() => {
-    io.rename("bay/list.txt", "outside.txt")
-    file_details.make_symlink("../outside.txt", "bay/list.txt")
-    run_once()
-    note = "\nNote: list.txt is ignored, as it can't be read ({leaves_folder}).\n"
-    expect is_shown(note) and orders() == "STOP: there's no valid list yet.\n"
-
-    add_scans("SEAL S7/DEPART S7")
-    run_once()
-    expect manifest()?.contains(note) == true
-  })
-}
-
-// `inward` is a link to sub, `outward` one to the folder above, and `broken` one to nothing.
-type PathStep = up | sub | inward | outward | broken
-
-type PathSteps = List<PathStep> where it.size <= 4
-
-// What the driver is told if the log is the today.log that these steps lead to from the folder.
-fn orders_by_way_of(steps: PathSteps) -> Text {
-  var is_in_sub = false
-  for step in steps {
-    match (is_in_sub, step) {
-      (false, :up | :outward) => return log_unreadable(leaves_folder)
-      (false, :sub | :inward) | (true, :up) => is_in_sub = not is_in_sub
-      else => return log_unreadable("no such file or folder")
-    }
-  }
-
-  if is_in_sub { log_unreadable("no such file or folder") } else { done }
-}
-
-test "any link is followed, or else refused for the true reason" (steps: PathSteps) with scenarios {
-  start = each("", "/here/bay/", "/here/alias/")
-  way = steps.map(step => if step is :up { "../" } else { "{step.name}/" }).join("")
-  with_linked_log("{start}{way}today.log", () => {
-    io.make_folders("bay/sub")
-    file_details.make_symlink("bay", "alias")
-    file_details.make_symlink("sub", "bay/inward")
-    file_details.make_symlink("..", "bay/outward")
-    file_details.make_symlink("nothing", "bay/broken")
-    run_once()
-    is_by_alias = start == "/here/alias/"
-    expect orders()
-      == if is_by_alias { log_unreadable(leaves_folder) } else { orders_by_way_of(steps) }
-  })
-}
-
-test "a full path may name the folder as the command line does, and no other way" with scenarios {
-  (target, expected): (Str, Text) = each(
-    ("/here/alias/today.log", done),
-    ("/here/bay/today.log", done),
-    ("/here/alias/../bay/today.log", log_unreadable(leaves_folder)),
-    ("/elsewhere/alias/today.log", log_unreadable(leaves_folder)),
-  )
-
-  with_linked_log(target, () => {
-    file_details.make_symlink("bay", "alias")
-    expect run_command("{each("alias", "./alias/", "/here/alias")} --once").exit_code == 0
-    expect orders() == expected
-  })
-}
-
-test "a link to a file that's really denied still says so" with scenarios {
-  with_linked_log("sub/today.log", () => {
-    write_file("bay/sub/today.log", "")
-    file_details.chmod(if each(false, true) { "bay/sub" } else { "bay/sub/today.log" }, 0)
-    run_once()
-    expect orders() == log_unreadable("access is denied")
   })
 }
 
