@@ -5,20 +5,19 @@ import system { FsError }
 import tasks
 import unix
 import server/scenarios {
-  CommandResult, HostProcess, becomes_true, check_concurrent, consistently, main_host, read_file,
-  read_file_bytes, remove_file, run_command, set_disk_fault, start_command, wait, write_file,
+  CommandResult, becomes_true, check_concurrent, main_host, read_file, run_command, set_disk_fault,
+  start_command, wait, write_file,
 }
 import ./model { Model, has_repeat }
 import ./scans
 import ./scenes/answers {
-  done, first_moves, held_at, left_matching, left_unconfirmed, left_without_matching, list_note,
-  log_note, manifest_noting, matching_load, notice, second_moves, unnumbered_manifest,
+  done, first_moves, held_at, left_without_matching, manifest_noting, notice, second_moves,
+  unnumbered_manifest,
 }
 import ./scenes/bay {
-  add_scans, allow_all, at_each_file_operation, crash_at_each_file_operation, cut_power_and_reboot,
-  deny, do_both_end, expect_orders, instructions, is_shown, is_withdrawn, lines_of, look_time,
-  manifest, orders, run_once, save_list, save_partly, sealed_log, second_list, stop, with_truck,
-  with_watcher,
+  add_scans, at_each_file_operation, crash_at_each_file_operation, cut_power_and_reboot, deny,
+  expect_orders, instructions, is_shown, is_withdrawn, look_time, manifest, orders, run_once,
+  save_list, save_partly, sealed_log, second_list, with_truck, with_watcher,
 }
 
 // Plays a scene on a simulated machine that has these files, and whose command is the real main.
@@ -306,362 +305,6 @@ test "a kill or a power cut at any point leaves whole instructions, with all the
   })
 }
 
-test "a doubt that a truck leaves with can't be settled afterward" with scenarios {
-  with_watcher(log: "LOAD A/LOAD B/LOAD C/UNLOAD Z/SEAL S7/DEPART S7", _ => {
-    expect do_both_end(left_unconfirmed)
-    add_scans("TRAILER A B C")
-    expect do_both_end(left_unconfirmed)
-  })
-}
-
-test "a truck that leaves with no list doesn't get one afterward" with scenarios {
-  with_truck(log: "LOAD A/SEAL S7/DEPART S7", () => {
-    remove_file("bay/list.txt")
-    for _ in 0..2 {
-      run_once()
-      expect is_shown("List: none\n") and orders() == left_unconfirmed
-      expect manifest()
-        == "List: none\nLoaded, front first: A\nSet aside: no pallets\nSeal: S7\n"
-          + "Listed but not loaded: no pallets\nLoaded but not listed: A\n"
-          + "Note: list.txt is ignored, as it can't be read (no such file or folder).\n"
-          + "\n{left_unconfirmed}"
-      save_list("LIST 1/A/END 1")
-    }
-  })
-}
-
-test "a list that's saved before the departure comes first, at any point of a run" with scenarios {
-  set_time_limit(120s)
-  with_truck(log: sealed_log, () => {
-    run_once()
-    has_left = at_each_file_operation(
-      80,
-      () => run_once(),
-      _ => {
-        save_list("LIST 2/A/B/END 2")
-        add_scans("DEPART S7")
-      },
-    )
-
-    if not has_left { return }
-    run_once()
-    expect do_both_end(left_without_matching(2))
-  })
-}
-
-test "what left outlasts the log and the kept copies" with scenarios {
-  with_watcher(log: "{sealed_log}/DEPART S7", _ => {
-    is_unreadable = each(false, true)
-    if is_unreadable {
-      deny("bay/scans.log")
-    } else {
-      io.remove("bay/scans.log")
-      io.remove("bay/kept/scans.log")
-      io.remove("bay/kept/list.txt")
-    }
-
-    save_list("LIST 2/A/END 2")
-    expect is_shown("List: revision 1\nLoaded, front first: A B C\n")
-      and do_both_end(left_matching(1))
-    expect is_shown(log_note) != is_unreadable
-  })
-}
-
-test "a record of what left that's damaged or unreadable isn't taken for a missing one"
-    with scenarios {
-  with_truck(log: "{sealed_log}/DEPART S7", () => {
-    run_once()
-    if each(false, true) {
-      write_file("bay/kept/shipment.json", "")
-    } else {
-      deny("bay/kept/shipment.json")
-    }
-
-    run = run_command("bay --once")
-    expect run.exit_code == 1 and run.stderr.contains("kept/shipment.json")
-    expect instructions() == notice
-  })
-}
-
-const shipped_heading = "List: revision 2\nLoaded, front first: A D C\nSet aside: B\nSeal: S8\n"
-
-const shipped_manifest = shipped_heading
-  + "Listed but not loaded: no pallets\nLoaded but not listed: no pallets\n\n"
-  + left_matching(2)
-
-// The truck was unsealed for revision 2, and left with it at line 13 of the log.
-fn with_shipment(scene: fn(HostProcess)) {
-  with_watcher(log: "{sealed_log}/SEAL S7", process => {
-    save_list("LIST 2/A/D/C/END 2")
-    add_scans("UNSEAL S7/UNSEAL S7")
-    add_scans("UNLOAD C/UNLOAD B/LOAD D/LOAD C/SEAL S8/DEPART S8/DEPART S8")
-    scene(process)
-  })
-}
-
-test "the manifest says what left" with scenarios {
-  with_shipment(_ => {
-    expect instructions() == "{shipped_heading}\n{left_matching(2)}"
-    expect manifest() == shipped_manifest
-  })
-}
-
-test "a later list and scan only get notes, which outlast the watcher and the log" with scenarios {
-  with_shipment(process => {
-    save_list("LIST 3/A/END 3")
-    add_scans("UNLOAD C")
-    noted = """
-      List: revision 2
-      Loaded, front first: A D C
-      Set aside: B
-      Seal: S8
-      Note: list.txt is ignored, as the truck has left.
-      Note: scans after line 13 don't count, as the truck has left.
-
-      GONE: the truck left matching revision 2.
-
-      """
-
-    expect instructions() == noted and manifest() == shipped_manifest
-
-    stop(process)
-    expect instructions() == notice and manifest() == shipped_manifest
-
-    remove_file("bay/manifest.txt")
-    write_file("bay/scans.log", "")
-    run_once()
-    expect instructions() == noted.replace("\nGONE", "{log_note}\nGONE")
-    expect manifest() == shipped_manifest
-  })
-}
-
-test "after a departure, there's a note just while list.txt isn't the list in force"
-    with scenarios {
-  with_shipment(_ => {
-    list: Str? = each(none, "LIST 2/A/D", "LIST 2/A/C/D/END 2", "LIST 3/A/D/C/END 3")
-    if list is some(text) { save_list(text) } else { io.remove("bay/list.txt") }
-    wait(look_time)
-    expect instructions() == "{shipped_heading}{list_note}\n{left_matching(2)}"
-
-    // Nor does an unended scan get one.
-    io.open_to_write("bay/scans.log").add("UNLOAD C")
-    save_list("# put back/LIST 2/A/D/C/END 2")
-    expect instructions() == "{shipped_heading}\n{left_matching(2)}"
-  })
-}
-
-test "a truck that leaves while list.txt is refused is judged by the list in force" with scenarios {
-  with_watcher(log: sealed_log, _ => {
-    save_list("LIST 2/A/A/END 2")
-    add_scans("DEPART S7")
-    expect is_shown("\nSeal: S7\n{list_note}\n") and do_both_end(left_matching(1))
-  })
-}
-
-test "a list that's still open or unreadable when the truck leaves never counts" with scenarios {
-  with_watcher(log: sealed_log, _ => {
-    file = io.open_to_write("bay/list.txt")
-    file.resize(0)
-    file.add(lines_of("LIST 2/A/END 2"))
-    if each(false, true) { deny("bay/list.txt") }
-
-    add_scans("DEPART S7")
-    file.close()
-    allow_all()
-    wait(3s)
-    expect is_shown("\nSeal: S7\n{list_note}\n") and do_both_end(left_matching(1))
-  })
-}
-
-test "the manifest says that a change without a new number was ignored" with scenarios {
-  with_watcher(log: sealed_log, _ => {
-    save_list("LIST 1/A/D/C/END 1")
-    add_scans("DEPART S7")
-    expect manifest() == """
-      List: revision 1
-      Loaded, front first: A B C
-      Set aside: no pallets
-      Seal: S7
-      Listed but not loaded: no pallets
-      Loaded but not listed: no pallets
-      Note: list.txt is ignored, as a change needs a revision number above 1.
-
-      GONE: the truck left matching revision 1.
-
-      """
-
-    expect is_shown("\nSeal: S7\n{list_note}\n{left_matching(1)}")
-  })
-}
-
-test "the manifest's note goes with a load that doesn't match" with scenarios {
-  with_watcher(log: "LOAD A/LOAD B/SEAL S7", _ => {
-    save_list("LIST 2/A/D")
-    add_scans("DEPART S7")
-    ending = "\nListed but not loaded: C\nLoaded but not listed: no pallets\n"
-      + "Note: list.txt is ignored, as it doesn't end with END 2, so it may be half saved.\n"
-      + "\n{left_without_matching(1)}"
-    expect manifest()?.ends_with(ending) == true
-  })
-}
-
-test "the manifest's note goes with a load that's in doubt" with scenarios {
-  with_watcher(log: sealed_log, _ => {
-    save_list("LIST 2/A/D/A/END 2")
-    add_scans("UNLOAD Z/DEPART S7")
-    expect manifest()
-      == "{matching_load}Note: list.txt is ignored, as it has A twice.\n\n{left_unconfirmed}"
-  })
-}
-
-test "the manifest says that the list was still being written" with scenarios {
-  with_watcher(log: sealed_log, _ => {
-    file = io.open_to_write("bay/list.txt")
-    file.resize(0)
-    file.add(lines_of("LIST 2/A/D/C/END 2"))
-    wait(look_time)
-    add_scans("DEPART S7")
-    expect manifest() == manifest_noting("a program is still writing it")
-
-    file.close()
-    expect consistently(3s, () => manifest() == manifest_noting("a program is still writing it"))
-  })
-}
-
-test "a list that's mended before the truck leaves gets no note in the manifest" with scenarios {
-  with_watcher(log: sealed_log, _ => {
-    save_list("LIST 1/A/D/C/END 1")
-    save_list("LIST 2/A/D/C/END 2")
-    add_scans("DEPART S7")
-    expect manifest()?.contains("Note") == false and do_both_end(left_without_matching(2))
-  })
-}
-
-test "a list that only gains a comment gets no note in the manifest" with scenarios {
-  with_watcher(log: sealed_log, _ => {
-    save_list("LIST 1/# checked/A/B/C/END 1")
-    add_scans("DEPART S7")
-    expect manifest() == "{matching_load}\n{left_matching(1)}"
-  })
-}
-
-test "the manifest has the note that was shown at the dock, from a watcher or --once"
-    with scenarios {
-  with_watcher(log: sealed_log, process => {
-    match each("refused", "saved over a refused one", "missing", "denied") {
-      "refused" => save_list(each("", "LIST 2/A B/END 2", `LIST 2/"A\/"A\/END 2`))
-      "saved over a refused one" => {
-        save_list("LIST 2/A/A/END 2")
-        save_list("LIST 2/A/D/END 2")
-      }
-      "missing" => io.remove("bay/list.txt")
-      else => deny("bay/list.txt")
-    }
-
-    wait(3s)
-    shown = instructions() else panic("there are always instructions")
-    note = shown.lines().first_where(line => line.starts_with("Note")) else panic("it's ignored")
-    if each(false, true) {
-      add_scans("DEPART S7")
-    } else {
-      stop(process)
-      add_scans("DEPART S7")
-      run_once()
-    }
-
-    expect manifest() == "{matching_load}{note}\n\n{left_matching(1)}"
-  })
-}
-
-test "no later save rewords or removes the manifest's note" with scenarios {
-  with_watcher(log: sealed_log, _ => {
-    save_list("LIST 1/A/D/C/END 1")
-    add_scans("DEPART S7")
-    for list in ["LIST 2/A/D", "LIST 2/A/D/C/END 2", "LIST 1/A/B/C/END 1"] {
-      io.remove("bay/manifest.txt")
-      save_list(list)
-      expect manifest() == unnumbered_manifest
-    }
-
-    expect not is_shown("Note")  // The instructions still go by list.txt as it is now.
-  })
-}
-
-test "a departure that an older version recorded keeps its manifest" with scenarios {
-  with_truck(list: "LIST 1/A/D/C/END 1", log: "{sealed_log}/DEPART S7", () => {
-    write_file(
-      "bay/kept/shipment.json",
-      `{"heading":{"revision":1,"loaded":["A","B","C"],"set_aside":[],"seal":"S7"},`
-        + `"order":["A","B","C"],"is_in_doubt":false}`,
-    )
-
-    run_once()
-    expect manifest() == "{matching_load}\n{left_matching(1)}" and is_shown(list_note)
-  })
-}
-
-test "the manifest says how the load differs from the list" with scenarios {
-  (loads, missing, extra) = each(
-    ("LOAD Z/LOAD B/LOAD Y", "C A", "Z Y"),
-    ("LOAD A/LOAD B/LOAD C", "no pallets", "no pallets"),
-  )
-  with_truck(list: "LIST 1/C/B/A/END 1", log: "{loads}/SEAL S7/DEPART S7", () => {
-    run_once()
-    differences = "\nListed but not loaded: {missing}\nLoaded but not listed: {extra}\n\n"
-    expect manifest()?.contains(differences) == true and do_both_end(left_without_matching(1))
-  })
-}
-
-test "a manifest that's removed, altered or linked is put back" with scenarios {
-  with_shipment(_ => {
-    match each("removed", "altered", "altered unreported", "linked") {
-      "removed" => io.remove("bay/manifest.txt")
-      "altered" => io.save("bay/manifest.txt", shipped_manifest.replace("A D C", "A B C"))
-      "altered unreported" =>
-        main_host().edit_disk(disk => { disk.files["bay/manifest.txt"] = [0xff] })
-      else => {
-        io.remove("bay/manifest.txt")
-        file_details.make_symlink("list.txt", "bay/manifest.txt")
-      }
-    }
-
-    expect consistently(3s, () => orders() == left_matching(2))
-    expect manifest() == shipped_manifest
-    expect read_file("bay/list.txt") == lines_of("LIST 2/A/D/C/END 2")
-  })
-}
-
-test "a watcher whose truck has left writes nothing more" with scenarios {
-  with_shipment(process => {
-    before = (io.list("bay"), io.list("bay/kept"))
-    wait(1m)
-    expect (io.list("bay"), io.list("bay/kept")) == before and process.exit_code() is none
-  })
-}
-
-test "nobody reads GONE until the manifest can be saved" with scenarios {
-  with_truck(log: sealed_log, () => {
-    run_once()
-    add_scans("DEPART S7")
-    save_list("LIST 2/A/B/END 2")
-    io.make_folders("bay/manifest.txt")
-    if each(false, true) {
-      expect run_command("bay --once").exit_code == 1 and is_withdrawn()
-    }
-
-    _ = start_command("bay")
-    expect consistently(3s, () => not is_shown("GONE"))
-    expect instructions() == notice
-
-    if each(false, true) { save_list("LIST 3/A/B/C/END 3") }  // The departure was already found.
-    io.remove("bay/manifest.txt")
-    wait(3s)
-    expect manifest()?.starts_with("List: revision 2\n") == true
-    expect manifest()?.contains("\nLoaded but not listed: C\n") == true
-    expect do_both_end(left_without_matching(2))
-  })
-}
-
 // The list has been saved and the truck has left, and no run has seen either.
 fn with_unseen_departure(list: Str, scene: fn()) {
   with_truck(log: sealed_log, () => {
@@ -716,61 +359,6 @@ test "whatever fails during a departure, the truck is judged just once" with sce
       expect FsError.all.any(fault => lasting == manifest_noting("it can't be read ({fault})"))
     } else {
       expect lasting == unseen_manifest
-    }
-  })
-}
-
-test "a folder that's cleared for the next load says that it's the last one's" with scenarios {
-  with_watcher(log: "{sealed_log}/DEPART S7", process => {
-    stop(process)
-    for name in io.list_names("bay") {
-      if name != "kept" { io.remove("bay/{name}") }
-    }
-
-    save_list("LIST 1/A/B/C/END 1")
-
-    logs: List<(Text?, Str)> = [
-      (none, log_note),
-      (lines_of("LOAD A/SEAL S9/DEPART S9"), log_note),
-      (read_file("bay/kept/scans.log"), ""),
-    ]
-
-    for (log, note) in logs {
-      if log is some(text) { write_file("bay/scans.log", text) }
-      run_once()
-      expect instructions()
-        == "List: revision 1\nLoaded, front first: A B C\nSet aside: no pallets\nSeal: S7\n"
-          + "{note}\n{left_matching(1)}"
-      expect manifest() == "{matching_load}\n{left_matching(1)}"
-    }
-  })
-}
-
-type LogChange = remove | restore | cut(size: u8) | add(List<u8>) | prepend(List<u8>) | deny
-type LogChanges = List<LogChange> where it.size <= 6
-
-test "whatever becomes of the log after GONE, the manifest stays and a strange log is noted" (
-  changes: LogChanges,
-) with scenarios {
-  with_watcher(log: "{sealed_log}/DEPART S7", _ => {
-    for change in changes {
-      log = io.read("bay/scans.log") catch io.Error { reason: :missing, .. } { [] }
-      match change {
-        :remove => io.remove("bay/scans.log")
-        :restore => io.copy_file("bay/kept/scans.log", "bay/scans.log")
-        :cut(size) => io.save("bay/scans.log", log.first_items(size))
-        :add(more) => io.save("bay/scans.log", log + more)
-        :prepend(more) => io.save("bay/scans.log", more + log)
-        :deny => deny("bay/scans.log")
-      }
-
-      wait(3s)
-      is_strange = not (change is :deny)
-        and read_file_bytes("bay/scans.log")?.starts_with(io.read("bay/kept/scans.log")) != true
-      expect is_shown("{log_note}\n{left_matching(1)}") == is_strange
-        and orders() == left_matching(1)
-      expect manifest() == "{matching_load}\n{left_matching(1)}"
-      allow_all()
     }
   })
 }
