@@ -3,7 +3,6 @@
 // Follows FOLDER/list.txt and FOLDER/scans.log, and keeps the moves that are left in
 // FOLDER/instructions.txt. What left in the truck goes in FOLDER/manifest.txt.
 import cli
-import io
 import sockets
 import tasks
 import unix
