@@ -5,10 +5,13 @@ import server/scenarios {
   HostProcess, consistently, main_host, read_file, read_file_bytes, remove_file, run_command, wait,
   write_file,
 }
-import ./answers { left_matching, list_note, log_note, matching_load, notice, unnumbered_manifest }
+import ./answers {
+  left_matching, left_without_matching, list_note, log_note, matching_load, notice,
+  unnumbered_manifest,
+}
 import ./bay {
-  add_scans, allow_all, deny, do_both_end, instructions, is_shown, lines_of, look_time, manifest,
-  orders, run_once, save_list, sealed_log, stop, with_truck, with_watcher,
+  add_scans, allow_all, deny, do_both_end, instructions, is_shown, lines_of, loaded_log, look_time,
+  manifest, orders, run_once, save_list, sealed_log, stop, with_truck, with_watcher,
 }
 
 const shipped_heading = "List: revision 2\nLoaded, front first: A D C\nSet aside: B\nSeal: S8\n"
@@ -189,6 +192,19 @@ test "whatever becomes of the log after GONE, the manifest stays and a strange l
       expect manifest() == "{matching_load}\n{left_matching(1)}"
       allow_all()
     }
+  })
+}
+
+test "a departure whose record is removed is judged afresh, by the latest list" with scenarios {
+  with_watcher(log: loaded_log, _ => {
+    add_scans("SEAL S7/DEPART S7")
+    save_list("LIST 2/A/B/END 2")
+    expect do_both_end(left_matching(1))
+
+    io.remove("bay/kept/shipment.json")
+    wait(3s)
+    expect manifest()?.contains("\nLoaded but not listed: C\n") == true
+    expect manifest()?.contains("Note") == false and do_both_end(left_without_matching(2))
   })
 }
 

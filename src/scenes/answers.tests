@@ -8,6 +8,9 @@ pub const second_moves =
 pub const done = "DONE: the trailer matches the list.\n"
 pub const notice = "STOP: loadwatch isn't following this truck.\n"
 
+pub const scans_lost =
+  "STOP: scans.log has lost or changed scans. It has to begin with kept/scans.log.\n"
+
 pub fn held_at(revision: Int) -> Text {
   "STOP: the trailer matches revision {revision}, but list.txt is ignored. "
     + "Ask the planner before the truck leaves.\n"

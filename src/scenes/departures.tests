@@ -2,13 +2,13 @@
 import io
 import server/scenarios { consistently, remove_file, run_command, start_command, wait }
 import ./answers {
-  left_matching, left_unconfirmed, left_without_matching, list_note, manifest_noting, matching_load,
-  notice,
+  done, left_matching, left_unconfirmed, left_without_matching, list_note, manifest_noting,
+  matching_load, notice, scans_lost,
 }
 import ./bay {
   add_scans, allow_all, at_each_file_operation, deny, do_both_end, instructions, is_shown,
-  is_withdrawn, lines_of, look_time, manifest, orders, run_once, save_list, sealed_log, stop,
-  with_truck, with_watcher,
+  is_withdrawn, lines_of, loaded_log, look_time, manifest, orders, run_once, save_list, sealed_log,
+  stop, with_truck, with_watcher,
 }
 
 test "the manifest says how the load differs from the list" with scenarios {
@@ -20,6 +20,57 @@ test "the manifest says how the load differs from the list" with scenarios {
     run_once()
     differences = "\nListed but not loaded: {missing}\nLoaded but not listed: {extra}\n\n"
     expect manifest()?.contains(differences) == true and do_both_end(left_without_matching(1))
+  })
+}
+
+test "a list with no pallets empties the trailer, which can then leave" with scenarios {
+  with_watcher(log: loaded_log, _ => {
+    save_list("LIST 2/END 2")
+    expect orders() == """
+      1. UNLOAD C and SET ASIDE to stay behind
+      2. UNLOAD B and SET ASIDE to stay behind
+      3. UNLOAD A and SET ASIDE to stay behind
+
+      """
+
+    add_scans("UNLOAD C/UNLOAD B/UNLOAD A")
+    expect orders() == done
+    add_scans("SEAL S7/DEPART S7")
+    expect manifest() == """
+      List: revision 2
+      Loaded, front first: no pallets
+      Set aside: A B C
+      Seal: S7
+      Listed but not loaded: no pallets
+      Loaded but not listed: no pallets
+
+      GONE: the truck left matching revision 2.
+
+      """
+  })
+}
+
+test "a departure in a log that has lost scans doesn't count until they're back" with scenarios {
+  with_watcher(log: loaded_log, _ => {
+    io.save("bay/scans.log", lines_of("SEAL S7/DEPART S7"))
+    wait(look_time)
+    expect manifest() is none and not is_shown("Seal:") and orders() == scans_lost
+
+    io.save("bay/scans.log", lines_of("{sealed_log}/DEPART S7"))
+    wait(look_time)
+    expect do_both_end(left_matching(1))
+    expect not is_shown("Note") and manifest()?.contains("Note") == false
+  })
+}
+
+test "a manifest.txt that's already there is left alone until the truck leaves" with scenarios {
+  with_watcher(log: loaded_log, _ => {
+    io.save("bay/manifest.txt", "old\n")
+    wait(look_time)
+    add_scans("SEAL S7")
+    expect orders() == done and manifest() == "old\n"
+    add_scans("DEPART S7")
+    expect manifest() == "{matching_load}\n{left_matching(1)}"
   })
 }
 

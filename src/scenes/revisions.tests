@@ -3,8 +3,8 @@ import io
 import server/scenarios { remove_file, wait, write_file }
 import ./answers { done, doubted, first_moves, held_at, second_moves }
 import ./bay {
-  add_scans, expect_orders, instructions, is_shown, look_time, orders, run_once, save_list,
-  second_list, with_truck, with_watcher,
+  add_scans, expect_orders, instructions, is_shown, loaded_log, look_time, orders, run_once,
+  save_list, second_list, with_truck, with_watcher,
 }
 
 const short_list = "LIST 1/A/B/END 1"
@@ -98,5 +98,19 @@ test "moves and other reasons to stop come before an ignored list" with scenario
     expect orders() == held_at(1)
     add_scans("UNLOAD Z")
     expect orders() == doubted(3, "unloads Z, which was never loaded")
+  })
+}
+
+test "removing the kept list lets a lower number come into force" with scenarios {
+  with_watcher(log: loaded_log, _ => {
+    save_list("LIST 20/A/B/END 20")
+    save_list("LIST 3/A/B/C/D/END 3")
+    expect is_shown("\nNote: list.txt is ignored, as a change needs a revision number above 20.\n")
+    expect orders() == "1. UNLOAD C and SET ASIDE to stay behind\n"
+
+    io.remove("bay/kept/list.txt")
+    wait(3s)
+    expect instructions()?.starts_with("List: revision 3\n") == true and not is_shown("Note")
+    expect orders() == "1. FETCH D and load it\n"
   })
 }

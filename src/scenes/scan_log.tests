@@ -1,6 +1,8 @@
 // Which lines of the log count, and which stop the driver.
 import server/scenarios { read_file, remove_file, write_file }
-import ./answers { done, doubted, first_moves, left_matching, left_unconfirmed, log_unreadable }
+import ./answers {
+  done, doubted, first_moves, left_matching, left_unconfirmed, log_unreadable, scans_lost,
+}
 import ./bay {
   add_scans, deny, do_both_end, instructions, is_shown, lines_of, loaded_log, manifest, orders,
   run_once, save_list, with_truck, with_watcher,
@@ -33,8 +35,7 @@ test "a log that loses or changes scans stops the driver until they're back" wit
     log: Str? = each(none, "", "LOAD A\n", "LOAD A\nLOAD C\n", "LOAD B\nLOAD A\nLOAD C\n")
     if log is some(text) { write_file("bay/scans.log", text) } else { remove_file("bay/scans.log") }
     run_once()
-    expect orders()
-      == "STOP: scans.log has lost or changed scans. It has to begin with kept/scans.log.\n"
+    expect orders() == scans_lost
     expect is_shown("Loaded, front first: A B\n")
 
     write_file("bay/scans.log", read_file("bay/kept/scans.log") else panic("the scans were kept"))
@@ -113,6 +114,23 @@ test "scanning the wrong label stops the driver until someone has looked inside"
     add_scans("TRAILER A B")
     expect orders() == "1. UNLOAD B and SET ASIDE to stay behind\n"
     add_scans("UNLOAD B/UNLOAD B/UNLOAD C")
+    expect orders() == done
+  })
+}
+
+test "the latest doubt is the one shown, even once the scans match the list" with scenarios {
+  with_watcher(log: loaded_log, _ => {
+    add_scans("UNLOAD B/UNLOAD Z/LOAD B/LOAD C")
+    expect instructions() == """
+      List: revision 1
+      Loaded, front first: A B C
+      Set aside: no pallets
+
+      STOP: line 5 of the scan log unloads Z, which was never loaded. Look inside, and log TRAILER and its pallets, front first.
+
+      """
+
+    add_scans("TRAILER A B C")
     expect orders() == done
   })
 }

@@ -2,11 +2,11 @@
 import file_details
 import io
 import system
-import server/scenarios { read_file, remove_file, run_command, write_file }
-import ./answers { done, first_moves, log_unreadable, second_moves }
+import server/scenarios { read_file, remove_file, run_command, wait, write_file }
+import ./answers { done, first_moves, left_matching, log_note, log_unreadable, second_moves }
 import ./bay {
-  add_scans, is_shown, is_withdrawn, lines_of, loaded_log, manifest, orders, run_once, second_list,
-  with_truck,
+  add_scans, is_shown, is_withdrawn, lines_of, loaded_log, look_time, manifest, orders, run_once,
+  second_list, with_truck, with_watcher,
 }
 
 const leaves_folder = "its link's path leaves the folder"
@@ -41,6 +41,20 @@ test "a log's link that's mistyped or leaves the folder stops the driver, and sa
   with_linked_log(target, () => {
     run_once()
     expect orders() == expected
+  })
+}
+
+test "after GONE, a log's link to nothing isn't taken for a missing log" with scenarios {
+  with_watcher(log: loaded_log, _ => {
+    add_scans("SEAL S7/DEPART S7")
+    file_details.make_symlink("todya.log", "bay/link")
+    io.rename("bay/link", "bay/scans.log")
+    wait(look_time)
+    expect not is_shown("Note") and orders() == left_matching(1)
+
+    io.remove("bay/scans.log")
+    wait(look_time)
+    expect is_shown(log_note) and orders() == left_matching(1)
   })
 }
 

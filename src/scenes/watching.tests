@@ -10,8 +10,8 @@ import server/scenarios {
 import ../scans
 import ./answers { done, first_moves, held_at, notice, second_moves }
 import ./bay {
-  add_scans, at_each_file_operation, expect_orders, instructions, orders, run_once, second_list,
-  with_truck, with_watcher,
+  add_scans, at_each_file_operation, expect_orders, instructions, loaded_log, orders, run_once,
+  second_list, with_truck, with_watcher,
 }
 
 test "a change that the system doesn't report is still found" with scenarios {
@@ -28,6 +28,15 @@ test "a watcher with nothing new to say writes nothing" with scenarios {
     before = (io.list("bay"), io.list("bay/kept"))
     wait(1m)
     expect (io.list("bay"), io.list("bay/kept")) == before
+  })
+}
+
+test "new instructions keep the old file's mode" with scenarios {
+  with_watcher(log: loaded_log, _ => {
+    file_details.chmod("bay/instructions.txt", 0o640)
+    add_scans("UNLOAD C")
+    expect orders() == "1. RELOAD C\n"
+    expect file_details.metadata("bay/instructions.txt", follow: false)?.mode == 0o640
   })
 }
 
