@@ -1,19 +1,7 @@
 #!/bin/sh
 # Runs $PROGRAM with a standard error that nobody reads, which the simulator can't do.
 set -eu
-
-fail() {
-  echo "$(basename "$PWD"): $1"
-  exit 1
-}
-
-wait_for() {
-  for _ in $(seq 100); do
-    grep -qsF -- "$1" "${2:-bay/instructions.txt}" && return
-    sleep 0.1
-  done
-  fail "expected '$1', but got: $(tail -n 1 "${2:-bay/instructions.txt}")"
-}
+. "$(dirname "$0")/helpers.sh"
 
 # Starts a watcher in a new folder, with a named pipe for its standard error.
 start_watcher() {
@@ -35,13 +23,6 @@ fill_pipe() { dd if=/dev/zero of=pipe bs=1 oflag=nonblock 2> /dev/null || true; 
 read_pipe() {
   timeout 60 stdbuf -o0 tr -d '\0' <&3 > messages &
   reader=$!
-}
-
-expect_exit() {
-  code=0
-  wait "$watcher" || code=$?
-  watcher=
-  [ "$code" = "$1" ] || fail "expected exit code $1, but got $code"
 }
 
 # Not even root can save over a folder that has something in it, or remove it.

@@ -1,28 +1,13 @@
 #!/bin/sh
 # Runs the built program, $PROGRAM, with real files, events and signals, in an empty folder.
 set -eu
+. "$(dirname "$0")/helpers.sh"
 cd -P .
-
-wait_for() {
-  for _ in $(seq 200); do
-    grep -qsF -- "$1" bay/instructions.txt && return
-    sleep 0.1
-  done
-  echo "expected '$1', but got: $(cat bay/instructions.txt)"
-  exit 1
-}
 
 start_watcher() {
   timeout --foreground 120 "$PROGRAM" bay &
   watcher=$!
-  trap 'kill "$watcher"' EXIT
-}
-
-expect_exit() {
-  code=0
-  wait "$watcher" || code=$?
-  trap - EXIT
-  [ "$code" = "$1" ] || { echo "expected exit code $1, but got $code"; exit 1; }
+  trap '[ -z "$watcher" ] || kill "$watcher"' EXIT
 }
 
 mkdir bay
