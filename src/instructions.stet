@@ -156,7 +156,10 @@ fn Situation.heading(self) -> Text {
 
 pub fn ignored_list_note(reason: Str) -> Text { "Note: list.txt is ignored, as {reason}.\n" }
 
-// The lines that begin the instructions, before any notes.
+// The lines that begin the instructions and the manifest, before any notes.
+//
+// Careful: this is saved in kept/shipment.json, as part of a Shipment. Its fields' names and types
+// are that file's format, and records that are already there have to stay readable.
 pub data Heading { revision: u64?, loaded: List<Text>, set_aside: List<Text>, seal: Text? }
 
 pub fn Heading.new(list: LoadingList?, progress: Progress) -> Heading {

@@ -4,7 +4,7 @@
 // that stops partway through overwriting an older list leaves the older number there. A file that
 // was refused may have a newer END number, so a list that could have inherited that end is refused.
 // A save that first lengthens the file leaves zeros where it hasn't written yet.
-import ./syntax { Line, is_pallet_id, is_valid_id }
+import ./syntax { Line, is_id, is_valid_id }
 import ./trailer { has_no_repeats }
 
 // `order` runs from the front of the trailer to its door.
@@ -164,7 +164,7 @@ fn from_lines(lines: [Line]) -> LoadingList {
   var pallets = Set<Text>()
   for line in lines[1..last] {
     [pallet] = line.words else fail Refusal.not_a_pallet(line.number)
-    if not is_pallet_id(pallet) { fail Refusal.not_a_pallet(line.number) }
+    if not is_id(pallet) { fail Refusal.not_a_pallet(line.number) }
     if not pallets.add(pallet) { fail Refusal.repeated(pallet) }
   }
 

@@ -1,5 +1,5 @@
 // Replays the scan log, to find what's in the trailer, and whether it's sealed or has left.
-import ./syntax { Line, hides_a_scan, is_pallet_id, is_valid_id }
+import ./syntax { Line, hides_a_scan, is_id, is_valid_id }
 import ./trailer { Trailer, has_no_repeats }
 
 // In a stocktake, someone has looked in the trailer and listed its pallets, front first.
@@ -65,21 +65,21 @@ pub spec fn after_scan(bay: Bay, words: [Text]) -> Bay {
   if bay.has_left { return bay }
   doubted = Bay { ..bay, is_in_doubt: true }
   keyword = words.first() else return doubted
-  pallets = words[1..]
-  if any pallet in pallets { not is_valid_id(pallet) } { return doubted }
-  if keyword == "TRAILER" and has_no_repeats(pallets) and not hides_a_scan(pallets) {
-    return Bay { line: pallets, fetched: bay.fetched + pallets, is_in_doubt: false }
+  ids = words[1..]
+  if any id in ids { not is_valid_id(id) } { return doubted }
+  if keyword == "TRAILER" and has_no_repeats(ids) and not hides_a_scan(ids) {
+    return Bay { line: ids, fetched: bay.fetched + ids, is_in_doubt: false }
   }
 
-  if pallets.size != 1 { return doubted }
+  if ids.size != 1 { return doubted }
   if keyword == "SEAL" or keyword == "UNSEAL" {
-    if bay.seal is some(seal) and seal != words[1] { return doubted }
-    return Bay { ..bay, seal: if keyword == "SEAL" { words[1] } else { none } }
+    if bay.seal is some(seal) and seal != ids[0] { return doubted }
+    return Bay { ..bay, seal: if keyword == "SEAL" { ids[0] } else { none } }
   }
 
-  if keyword == "DEPART" and bay.seal == words[1] { return Bay { ..bay, has_left: true } }
+  if keyword == "DEPART" and bay.seal == ids[0] { return Bay { ..bay, has_left: true } }
 
-  pallet = pallets[0]
+  pallet = ids[0]
   if keyword == "LOAD" and bay.line.last() == pallet { return bay }
   if keyword == "LOAD" and not bay.line.has(pallet) {
     return Bay { ..bay, line: bay.line + [pallet], fetched: bay.fetched + [pallet], seal: none }
@@ -168,7 +168,7 @@ fn Progress.count(edit self, line: Line) {
 fn parse(words: [Text]) -> Scan? {
   keyword = try words.first()
   ids = words[1..]
-  if not ids.all(id => is_pallet_id(id)) { return none }
+  if not ids.all(id => is_id(id)) { return none }
   match keyword {
     "LOAD" if ids.size == 1 => :load(ids[0])
     "UNLOAD" if ids.size == 1 => :unload(ids[0])

@@ -1,4 +1,4 @@
-// What the loading list and the scan log have in common: lines of words, comments and pallet IDs.
+// What the loading list and the scan log have in common: lines of words, comments and IDs.
 
 pub data Line { number: Int, words: List<Text> }
 
@@ -46,8 +46,8 @@ fn ends_like_a_keyword(word: Str) -> Bool {
   word.ends_with("LOAD") or word.ends_with("SEAL") or word.ends_with("DEPART")
 }
 
-// An ID is visible ASCII, so that two which look the same are the same.
-pub fn is_pallet_id(word: Str) -> Bool {
+// A pallet's or a seal's ID is visible ASCII, so that two which look the same are the same.
+pub fn is_id(word: Str) -> Bool {
   claim result == is_valid_id(word)
 
   not word.starts_with("#") and word.bytes.all(byte => byte is '!'..='~')

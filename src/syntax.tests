@@ -16,5 +16,5 @@ test "no bytes that come before a line can hide it, or be changed by it" (start:
 
 test "a byte that isn't UTF-8 spoils its word, and isn't dropped from it" {
   byte: List<u8> = [each(0x80, 0xc3, 0xe9, 0xff)]
-  expect lines(concat(["A", byte, "\nB"])).map(line => is_pallet_id(line.words[0])) == [false, true]
+  expect lines(concat(["A", byte, "\nB"])).map(line => is_id(line.words[0])) == [false, true]
 }

@@ -54,8 +54,9 @@ pub fn Trailer.load(edit self, pallet: Text) -> Bool {
   true
 }
 
-// Sets a pallet aside. There's only one door, so any that were behind it are out too, scanned or
-// not. Returns false for a pallet that was never loaded.
+// Sets a pallet aside, with any that were behind it. That those are out is only a guess, since the
+// wrong label may have been scanned, so the caller raises a doubt if `is_further_in` held. Returns
+// false for a pallet that was never loaded.
 pub fn Trailer.unload(edit self, pallet: Text) -> Bool {
   claim result == (old self).was_fetched(pallet)
   claim @line == (old @line)[..(old @line).find(pallet) else (old @line).size]

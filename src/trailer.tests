@@ -19,7 +19,7 @@ test "a double scan counts once" {
   expect trailer.line == ["A"]
 }
 
-test "a pallet can only have come out after those behind it" {
+test "unloading a pallet from further in also sets aside those behind it" {
   var trailer = loaded(["A", "B", "C", "D"])
   expect trailer.unload("B")
   expect trailer.line == ["A"] and trailer.set_aside.keys().sorted() == ["B", "C", "D"]
