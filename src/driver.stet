@@ -14,7 +14,7 @@ pub proof fn lines_lead_to_the_list(situation: Situation, log: [u8], list: Loadi
   spec moves = catch_up(situation.progress.trailer, list.order)
 
   require identical(situation.progress, scans.replay(log)), situation.list == list
-  require not bay.is_in_doubt, situation.log_state is :not_begun | :whole | :mid_line
+  require not bay.is_in_doubt, situation.log_state.is_intact()
 
   claim line_after(bay.line, moves) == list.order
   claim bay.line == list.order

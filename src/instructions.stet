@@ -25,8 +25,18 @@ fn why_unreadable(reason: FsError) -> LogLine {
   if reason == links.leaves_folder { "its link's path leaves the folder" } else { "{reason}" }
 }
 
-// A missing log is `not_begun` if no scans were kept, and otherwise `rewritten`.
-pub type LogState = not_begun | whole | mid_line | rewritten | unreadable(FsError)
+// How scans.log compares with the scans that were kept from it.
+pub type LogState =
+  | whole      // It begins with them, and has no unended line.
+  | mid_line   // It begins with them, and its last line hasn't ended.
+  | rewritten  // It doesn't begin with them.
+  | missing(had_scans: Bool)
+  | unreadable(FsError)
+
+// Whether there's no sign that a scan has been lost, changed or left unread.
+pub spec fn LogState.is_intact(self) -> Bool {
+  self is :whole | :mid_line | :missing(had_scans: false)
+}
 
 pub data Situation {
   list: LoadingList?,
@@ -48,7 +58,7 @@ fn Situation.advice(self) -> Advice {
   claim (result is :go(_))
     == (@list is some(in_force)
       and @progress.doubt is none
-      and @log_state is :not_begun | :whole | :mid_line
+      and @log_state.is_intact()
       and if @progress.trailer.line == in_force.order {
         @list_problem is none
       } else {
@@ -63,9 +73,9 @@ fn Situation.advice(self) -> Advice {
 
   match @log_state {
     :unreadable(reason) => return :stop("the scan log can't be read ({why_unreadable(reason)})")
-    :rewritten =>
+    :rewritten | :missing(had_scans: true) =>
       return :stop("scans.log has lost or changed scans. It has to begin with kept/scans.log")
-    :not_begun | :whole | :mid_line => {}
+    :whole | :mid_line | :missing(had_scans: false) => {}
   }
 
   if @progress.doubt is some(doubt) {
@@ -102,9 +112,7 @@ pub spec fn words_for(move: Move) -> [u8] {
 pub fn Situation.instructions(self) -> Text {
   // Below the heading are exactly the planned moves, DONE if the truck may leave, or else STOP.
   spec top = @heading() + "\n"
-  claim if @list is some(list)
-      and @progress.doubt is none
-      and @log_state is :not_begun | :whole | :mid_line {
+  claim if @list is some(list) and @progress.doubt is none and @log_state.is_intact() {
     if @progress.trailer.line != list.order and @progress.seal is none {
       result == top + lines_for(plan.catch_up(@progress.trailer, list.order))
     } else if @progress.trailer.line == list.order and @list_problem is none {
@@ -126,7 +134,7 @@ pub fn Situation.instructions(self) -> Text {
     @list?.order == @progress.trailer.line
       and @list_problem is none
       and @progress.doubt is none
-      and @log_state is :not_begun | :whole | :mid_line
+      and @log_state.is_intact()
   }
 
   body: Text = match @advice() {

@@ -86,7 +86,7 @@ fn notes(is_list_ignored: Bool, logged: Departure?, log_state: LogState) -> Text
     text.add("Note: scans after line {line_number} don't count, as the truck has left.\n")
   }
 
-  if log_state is :not_begun | :rewritten {
+  if log_state is :missing(_) | :rewritten {
     text.add("Note: scans.log is no longer the log of the truck that left. ")
     text.add("Use a new folder for each load.\n")
   }

@@ -461,7 +461,9 @@ fn Truck.follow_log(self) -> (List<u8>, LogState) {
             result.0 == scans.whole_lines(log)
               and result.1 == if result.0 == log { :whole } else { :mid_line }
           } else {
-            result.0 == kept and result.1 == if kept.is_empty() { :not_begun } else { :rewritten }
+            result.0 == kept
+              and result.1
+                == if found is none { :missing(had_scans: not kept.is_empty()) } else { :rewritten }
           }
         }
     }
@@ -482,7 +484,7 @@ fn Truck.follow_log(self) -> (List<u8>, LogState) {
 
   counted = @kept_log()
   found = @read_log() catch e { return (counted, :unreadable(unless_held_up(e))) }
-  log = found else return (counted, if counted.is_empty() { :not_begun } else { :rewritten })
+  log = found else return (counted, :missing(had_scans: not counted.is_empty()))
   whole = scans.whole_lines(log)
   if not whole.starts_with(counted) { return (counted, :rewritten) }
   if whole.size > counted.size { @save(kept_log_name, whole) }
