@@ -1,7 +1,6 @@
 // Decides what to tell the driver, and words it.
-import system { FsError }
-import ./links
 import ./lists { LoadingList }
+import ./obstacles { Unreadable }
 import ./plan { Move, line_after }
 import ./scans { Progress }
 
@@ -9,20 +8,16 @@ import ./scans { Progress }
 pub const withdrawn = "STOP: loadwatch isn't following this truck.\n"
 
 // Why the planners' file isn't the list in force.
-pub type ListProblem = being_saved | unreadable(FsError) | refused(lists.Refusal)
+pub type ListProblem = being_saved | unreadable(Unreadable) | refused(lists.Refusal)
 
 pub ListProblem is Shown {
   fn text(self) -> LogLine {
     match self {
       :being_saved => "a program is still writing it"
-      :unreadable(reason) => "it can't be read ({why_unreadable(reason)})"
+      :unreadable(reason) => "it can't be read ({reason})"
       :refused(refusal) => "{refusal}"
     }
   }
-}
-
-fn why_unreadable(reason: FsError) -> LogLine {
-  if reason == links.leaves_folder { "its link's path leaves the folder" } else { "{reason}" }
 }
 
 // How scans.log compares with the scans that were kept from it.
@@ -31,7 +26,7 @@ pub type LogState =
   | mid_line   // It begins with them, and its last line hasn't ended.
   | rewritten  // It doesn't begin with them.
   | missing(had_scans: Bool)
-  | unreadable(FsError)
+  | unreadable(Unreadable)
 
 // Whether there's no sign that a scan has been lost, changed or left unread.
 pub spec fn LogState.is_intact(self) -> Bool {
@@ -72,7 +67,7 @@ fn Situation.advice(self) -> Advice {
   }
 
   match @log_state {
-    :unreadable(reason) => return :stop("the scan log can't be read ({why_unreadable(reason)})")
+    :unreadable(reason) => return :stop("the scan log can't be read ({reason})")
     :rewritten | :missing(had_scans: true) =>
       return :stop("scans.log has lost or changed scans. It has to begin with kept/scans.log")
     :whole | :mid_line | :missing(had_scans: false) => {}

@@ -1,11 +1,9 @@
 // Follows a symbolic link, as long as its path stays in the truck's folder.
 import file_details
 import io { Folder }
-import system { FsError }
+import system
 import unix { FileInfo }
-
-// This is Linux's own error for a path that escapes from a folder. Reading a file never gives it.
-pub const leaves_folder = FsError.cross_device
+import ./obstacles { Unreadable }
 
 const max_links = 40  // Linux takes any more for a loop.
 
@@ -16,13 +14,14 @@ pub fn follow(folder: Folder, path: Path, link: Str) -> Text {
   }
 
   // The library would refuse it too, but with advice for a programmer on standard error.
-  if surely_leaves(folder, path, link) { fail folder.error(link, leaves_folder) }
+  if surely_leaves(folder, path, link) { fail Unreadable.leaves_folder }
 
   FileInfo.forget_causes()
   file_details.resolve_inside_text(path, link, :follow) catch e {
     // Only a denial that came from Linux is about permissions.
     has_left = e.reason is :denied and FileInfo.take_cause(:denied) is none
-    fail if has_left { folder.error(link, leaves_folder) } else { e }
+    if has_left { fail Unreadable.leaves_folder }
+    fail e
   }
 }
 

@@ -6,11 +6,12 @@
 import file_changes { PendingFile, SaveOptions }
 import io { Folder }
 import json
-import system { Disk, FsError }
+import system { Disk }
 import tasks
 import ./instructions { ListProblem, LogState, Situation }
 import ./links
 import ./lists { LoadingList }
+import ./obstacles { Unreadable, is_hold_up, reading }
 import ./scans { Departure }
 import ./shipment { Shipment }
 import ./syntax
@@ -87,14 +88,12 @@ pub fn Truck.check_in_place(self) {
 }
 
 // Refreshes, and starts over while another program holds that up, so that nothing is published from
-// what was read before the wait. Fails with :busy if it's still held up after `patience`.
+// what was read before the wait. Fails if it's still held up after `patience`.
 pub fn Truck.refresh_when_free(self, patience: Duration) {
   deadline = Clock.monotonic() + patience
   loop {
     return @refresh() catch io.Error(e) {
-      if e.reason is :busy and Clock.monotonic() < deadline and tasks.sleep(1ms) is :woke {
-        continue
-      }
+      if is_hold_up(e) and Clock.monotonic() < deadline and tasks.sleep(1ms) is :woke { continue }
 
       fail e
     }
@@ -216,11 +215,7 @@ fn Truck.announce(self, shipment: Shipment, logged: Departure?, log_state: LogSt
   if @is_link(manifest_name) { @folder.remove(manifest_name) }
   @publish(manifest_name, shipment.manifest())
 
-  is_list_ignored = (not shipment.is_list(@read_list())) catch e {
-    _ = unless_held_up(e)
-    true
-  }
-
+  is_list_ignored = (not shipment.is_list(@read_list())) catch Unreadable(_) { true }
   @publish(instructions_name, shipment.instructions(is_list_ignored, logged, log_state))
 }
 
@@ -236,7 +231,8 @@ pub fn Truck.withdraw(self) {
   claim never uses files except [Truck.publish, Folder.remove]
 
   @publish_notice(notice_wait) catch e {
-    if e.reason is not :busy | :canceled { return @folder.remove(instructions_name) }
+    is_out_of_time = is_hold_up(e) or e.reason is :canceled
+    if not is_out_of_time { return @folder.remove(instructions_name) }
 
     // The driver is safe once it's gone. The second try makes that durable, if there's time.
     @folder.remove(instructions_name, durable: false)
@@ -307,12 +303,12 @@ fn Truck.follow_list(self) -> (LoadingList?, ListProblem?) {
   }
 
   // Only a hold-up or trouble with kept/ makes this fail, and nothing that a planner saves.
-  claim if succeeds { result.1 is not some(:unreadable(:busy)) }
+  claim if succeeds { result.1 is not some(:unreadable(:failed(:busy))) }
   claim if fails {
     Truck.kept_list failed _
       or Truck.kept_refused failed _
       or Truck.save failed _
-      or unless_held_up failed _
+      or fails io.Error { reason: :busy, .. }
   }
 
   claim never uses files except [files.read, Truck.keep_list, Truck.keep_refused]
@@ -332,12 +328,12 @@ fn Truck.follow_list(self) -> (LoadingList?, ListProblem?) {
 
   in_force = @kept_list()
   refused = @kept_refused()
-  contents = @read_list() catch e { return (in_force, :unreadable(unless_held_up(e))) }
+  contents = @read_list() catch Unreadable(reason) { return (in_force, :unreadable(reason)) }
   successor = lists.successor(in_force, refused, contents) catch refusal {
     if contents != refused and lists.has_newer_end(in_force, contents) {
       // A writer that's still at work may yet fill in the middle, and that list has to count.
-      finished = @is_finished(contents) catch e {
-        return (in_force, :unreadable(unless_held_up(e)))
+      finished = @is_finished(contents) catch Unreadable(reason) {
+        return (in_force, :unreadable(reason))
       }
 
       if finished { @keep_refused(contents) }
@@ -347,18 +343,15 @@ fn Truck.follow_list(self) -> (LoadingList?, ListProblem?) {
   }
 
   if successor is none and refused.is_empty() { return (in_force, none) }
-  finished = @is_finished(contents) catch e { return (in_force, :unreadable(unless_held_up(e))) }
+  finished = @is_finished(contents) catch Unreadable(reason) {
+    return (in_force, :unreadable(reason))
+  }
+
   if not finished { return (in_force, :being_saved) }
 
   if successor is not none { @keep_list(contents) }
   if not refused.is_empty() { @keep_refused([]) }
   (successor else in_force, none)
-}
-
-// A file that's only held up may have a change in it, so a refresh can't go on without it.
-fn unless_held_up(failure: io.Error) -> FsError {
-  if failure.reason is :busy { fail failure }
-  failure.reason
 }
 
 spec fn would_take_over(contents: [u8]) -> Bool {
@@ -372,10 +365,10 @@ spec fn is_unconfirmed(contents: [u8]) -> Bool {
 }
 
 fn Truck.read_list(self) -> List<u8> {
-  claim if succeeds { Truck.read(_, list_name) returned result }
-  claim if fails { Truck.read failed _ }
+  claim if succeeds { Truck.read_following_link(_, list_name) returned result }
+  claim if fails { Truck.read_following_link failed _ }
 
-  @read(list_name)
+  reading(() => @read_following_link(list_name))
 }
 
 // A writer that fills in a list's ends before its middle can make it look whole too soon. If one
@@ -387,7 +380,9 @@ fn Truck.is_finished(self, contents: [u8]) -> Bool {
       if is_open == true {
         not result
       } else {
-        any Truck.read(_, from) returned now { from == list_name and result == (now == contents) }
+        any Truck.read_following_link(_, from) returned now {
+          from == list_name and result == (now == contents)
+        }
       }
     }
   }
@@ -400,12 +395,16 @@ fn Truck.is_finished(self, contents: [u8]) -> Bool {
   // In the other order, a writer could change the file and close it between the two.
   claim before Truck.read(_) { Folder.is_open_for_writing returned _ }
   claim if fails {
-    Truck.resolve failed _ or Folder.is_open_for_writing failed _ or Truck.read failed _
+    Truck.resolve failed _
+      or Folder.is_open_for_writing failed _
+      or Truck.read_following_link failed _
   }
 
-  target = @resolve(list_name)
-  is_open = tasks.limit_waits(lease_wait, () => @folder.is_open_for_writing(target))
-  is_open != true and @read(list_name) == contents
+  reading(() => {
+    target = @resolve(list_name)
+    is_open = tasks.limit_waits(lease_wait, () => @folder.is_open_for_writing(target))
+    is_open != true and @read_following_link(list_name) == contents
+  })
 }
 
 fn Truck.kept_list(self) -> LoadingList? {
@@ -476,14 +475,14 @@ fn Truck.follow_log(self) -> (List<u8>, LogState) {
   }
 
   claim if fails {
-    Truck.kept_log failed _ or Truck.save failed _ or unless_held_up failed _
+    Truck.kept_log failed _ or Truck.save failed _ or fails io.Error { reason: :busy, .. }
   }
 
   claim before Truck.save(_, path) { path == kept_log_name }
   claim never uses files except [files.read, Truck.save]
 
   counted = @kept_log()
-  found = @read_log() catch e { return (counted, :unreadable(unless_held_up(e))) }
+  found = @read_log() catch Unreadable(reason) { return (counted, :unreadable(reason)) }
   log = found else return (counted, :missing(had_scans: not counted.is_empty()))
   whole = scans.whole_lines(log)
   if not whole.starts_with(counted) { return (counted, :rewritten) }
@@ -495,15 +494,18 @@ fn Truck.read_log(self) -> List<u8>? {
   // A link to nothing isn't taken for a missing log, since the scans may be under another name.
   claim if succeeds {
     match result {
-      some(log) => Truck.read(_, log_name) returned log
+      some(log) => Truck.read_following_link(_, log_name) returned log
       none => Truck.is_link(_, log_name) returned false
-        and Truck.read_if_present(_, log_name) returned none
+        and Truck.read_following_link(_, log_name) failed io.Error { reason: :missing, .. }
     }
   }
 
-  claim if fails { Truck.is_link failed _ or Truck.read failed _ }
+  claim if fails { Truck.is_link failed _ or Truck.read_following_link failed _ }
 
-  if @is_link(log_name) { @read(log_name) } else { @read_if_present(log_name) }
+  reading(() => {
+    if @is_link(log_name) { return some(@read_following_link(log_name)) }
+    @read_following_link(log_name) catch io.Error { reason: :missing, .. } { none }
+  })
 }
 
 fn Truck.kept_log(self) -> List<u8> {
@@ -578,10 +580,7 @@ fn Truck.save(self, name: Str, contents: [u8]) {
   ]
 
   // Making the draft opens the old file, on which nobody can take a write lease while this is open.
-  _replaced: io.File? = @open_file(name) catch e {
-    _ = unless_held_up(e)
-    none
-  }
+  _replaced: io.File? = reading(() => @open_file(name)) catch Unreadable(_) { none }
 
   file_changes.with_uncommitted_file_in(@folder, name, SaveOptions { mode: 0o666 }, draft => {
     if Disk.write_at(draft.file, 0, contents) is :failed(reason) {
@@ -615,33 +614,36 @@ fn Truck.read_if_present(self, name: Str) -> List<u8>? {
   @read(name) catch io.Error { reason: :missing, .. } { none }
 }
 
-// This refuses a named pipe, which could hold up the instructions forever.
+// The list or the log may be a link to another file in the folder.
+fn Truck.read_following_link(self, name: Str) -> List<u8> {
+  claim before Truck.read(_, from) { Truck.resolve(_, name) returned from }
+  claim if succeeds { Truck.read returned result }
+
+  @read(@resolve(name))
+}
+
+// This refuses a link, and a named pipe, which could hold up the instructions forever.
 fn Truck.read(self, name: Str) -> List<u8> {
-  claim before Folder.open(_, opened) { Truck.resolve(_, name) returned opened }
+  claim before Folder.open(_, opened) { opened == name }
   claim if succeeds {
     any io.File.read_all(file, _) returned contents {
       result == contents and any Folder.open(_, _) returned opened { opened.name == file.name }
     }
   }
 
-  @open_file(@resolve(name)).read_all()
+  @open_file(name).read_all()
 }
 
 fn Truck.open_file(self, name: Str) -> io.File {
   tasks.limit_waits(lease_wait, () => @folder.open(name))
 }
 
-// The list or the log may be a link to another file in the folder.
 fn Truck.resolve(self, name: Str) -> Text {
   claim if succeeds {
     result == name or links.follow(_, @path, name) returned result
   }
 
-  if (name == list_name or name == log_name) and @is_link(name) {
-    links.follow(@folder, @path, name)
-  } else {
-    name
-  }
+  if @is_link(name) { links.follow(@folder, @path, name) } else { name }
 }
 
 fn Truck.is_link(self, name: Str) -> Bool { @folder.stat(name)?.kind == :link }
