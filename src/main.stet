@@ -7,6 +7,7 @@ import sockets
 import tasks
 import unix
 import ./outbox { Outbox }
+import ./timing
 import ./truck { Truck }
 import ./watcher
 
@@ -19,8 +20,6 @@ data Options {
 Options is cli.Cli { folder as "FOLDER" }
 
 const stop_signals: List<unix.SignalKind> = [:int, :term, :hup, :quit, :xcpu]
-const shutdown_grace = 5s
-const once_patience = 1m  // By default, Linux ends a lease 45 seconds after asking for it back.
 
 // No other code can get round the claims in truck.stet. Every file is written by Truck.save.
 claim never uses files except [files.read, Truck.open, Truck.refresh, Truck.withdraw]
@@ -53,7 +52,7 @@ fn run(options: Options, edit messages: Outbox) -> Ending {
 
   {
     if options.once {
-      opened.refresh_when_free(once_patience)
+      opened.refresh_when_free(timing.once_patience)
     } else {
       watcher.run(opened, edit messages)
     }
@@ -85,7 +84,7 @@ fn main() -> u8 {
   options = cli.read<Options>("loadwatch") catch e { return cli.report(e) }
   var messages = Outbox.open()
   (ending, received) =
-    sockets.until_signal(stop_signals, shutdown_grace, () => run(options, edit messages))
+    sockets.until_signal(stop_signals, timing.shutdown_grace, () => run(options, edit messages))
 
   // Only another run can replace instructions that this one leaves, so no message may delay it.
   if ending.leaves_instructions or received is not none {

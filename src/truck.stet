@@ -15,6 +15,7 @@ import ./obstacles { Unreadable, is_hold_up, reading }
 import ./scans { Departure }
 import ./shipment { Shipment }
 import ./syntax
+import ./timing
 
 pub const list_name = "list.txt"
 pub const log_name = "scans.log"
@@ -25,14 +26,6 @@ const kept_list_name = "kept/list.txt"
 const refused_name = "kept/refused.txt"
 const kept_log_name = "kept/scans.log"
 const shipment_name = "kept/shipment.json"
-
-// Opening a file that another program has a lease on blocks the whole process, signals and all. So
-// it fails with :busy after this long, which is short enough to pay for every file of a refresh.
-const lease_wait = 50ms
-
-// The limits on two tries at saving the notice. Together they're within a signal's grace period.
-const notice_wait = 500ms
-const second_notice_wait = 4s
 
 // What's in kept/ isn't a list that this program could have put there.
 pub data DamagedCopy { refusal: lists.Refusal }
@@ -93,7 +86,11 @@ pub fn Truck.refresh_when_free(self, patience: Duration) {
   deadline = Clock.monotonic() + patience
   loop {
     return @refresh() catch io.Error(e) {
-      if is_hold_up(e) and Clock.monotonic() < deadline and tasks.sleep(1ms) is :woke { continue }
+      if is_hold_up(e)
+          and Clock.monotonic() < deadline
+          and tasks.sleep(timing.retry_pause) is :woke {
+        continue
+      }
 
       fail e
     }
@@ -230,13 +227,13 @@ pub fn Truck.withdraw(self) {
   claim if succeeds { Truck.publish returned _ or Folder.remove returned _ }
   claim never uses files except [Truck.publish, Folder.remove]
 
-  @publish_notice(notice_wait) catch e {
+  @publish_notice(timing.notice_wait) catch e {
     is_out_of_time = is_hold_up(e) or e.reason is :canceled
     if not is_out_of_time { return @folder.remove(instructions_name) }
 
     // The driver is safe once it's gone. The second try makes that durable, if there's time.
     @folder.remove(instructions_name, durable: false)
-    @publish_notice(second_notice_wait) catch _ {}
+    @publish_notice(timing.second_notice_wait) catch _ {}
   }
 }
 
@@ -402,7 +399,7 @@ fn Truck.is_finished(self, contents: [u8]) -> Bool {
 
   reading(() => {
     target = @resolve(list_name)
-    is_open = tasks.limit_waits(lease_wait, () => @folder.is_open_for_writing(target))
+    is_open = tasks.limit_waits(timing.lease_wait, () => @folder.is_open_for_writing(target))
     is_open != true and @read_following_link(list_name) == contents
   })
 }
@@ -635,7 +632,7 @@ fn Truck.read(self, name: Str) -> List<u8> {
 }
 
 fn Truck.open_file(self, name: Str) -> io.File {
-  tasks.limit_waits(lease_wait, () => @folder.open(name))
+  tasks.limit_waits(timing.lease_wait, () => @folder.open(name))
 }
 
 fn Truck.resolve(self, name: Str) -> Text {

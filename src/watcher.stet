@@ -4,18 +4,8 @@ import io
 import tasks
 import unix
 import ./outbox { Outbox }
+import ./timing
 import ./truck { Truck }
-
-// One save makes a burst of events, and a pause keeps its middle from flashing up as a note.
-// Nothing relies on the save being over by then.
-const settle_time = 50ms
-
-// Linux doesn't report every change, such as one that another machine makes on a network share.
-const recheck_interval = 2s
-
-// How long another program may hold up a refresh before the instructions are withdrawn. With the
-// interval above, that has to come within five seconds of a change.
-const patience = 1s
 
 // Runs until the task is canceled.
 pub fn run(watched: Truck, edit messages: Outbox) {
@@ -25,8 +15,8 @@ pub fn run(watched: Truck, edit messages: Outbox) {
   while not tasks.is_canceled() {
     refresh_or_withdraw(watched, edit reported, edit messages)
     messages.send_what_fits()
-    tasks.limit_waits(recheck_interval, () => wait_for_change(edit watch, watched.path))
-    _ = tasks.sleep(settle_time)
+    tasks.limit_waits(timing.recheck_interval, () => wait_for_change(edit watch, watched.path))
+    _ = tasks.sleep(timing.settle_time)
   }
 }
 
@@ -36,7 +26,7 @@ fn refresh_or_withdraw(watched: Truck, edit reported: io.Error?, edit messages: 
   {
     // Linux doesn't report that a folder above was moved, or that a link now leads elsewhere.
     watched.check_in_place()
-    watched.refresh_when_free(patience)
+    watched.refresh_when_free(timing.watcher_patience)
   } catch io.Error(failure) {
     if failure.reason is :missing or tasks.is_canceled() { fail failure }
     is_new = reported != failure
