@@ -3,9 +3,11 @@
 // Follows FOLDER/list.txt and FOLDER/scans.log, and keeps the moves that are left in
 // FOLDER/instructions.txt. What left in the truck goes in FOLDER/manifest.txt.
 import cli
+import io
 import sockets
 import tasks
 import unix
+import ./lock { InUse }
 import ./outbox { Outbox }
 import ./timing
 import ./truck { Truck }
@@ -41,10 +43,9 @@ fn run(options: Options, edit messages: Outbox) -> Ending {
   claim Truck.open failed _ or Truck.withdraw called or (options.once and Truck.refresh returned _)
 
   opened = Truck.open(options.folder.path()) catch e {
-    if e.reason is :busy {
-      messages.add("another loadwatch is using {options.folder}")
-    } else {
-      report_failure("{e}", edit messages)
+    match e {
+      InUse(_) => messages.add("another loadwatch is using {options.folder}")
+      io.Error(failure) => report_failure("{failure}", edit messages)
     }
 
     return Ending { exit_code: 1 }

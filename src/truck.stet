@@ -11,6 +11,7 @@ import tasks
 import ./instructions { ListProblem, LogState, Situation }
 import ./links
 import ./lists { LoadingList }
+import ./lock { Lock, open_locked }
 import ./obstacles { Unreadable, is_hold_up, reading }
 import ./scans { Departure }
 import ./shipment { Shipment }
@@ -21,7 +22,7 @@ pub const list_name = "list.txt"
 pub const log_name = "scans.log"
 pub const manifest_name = "manifest.txt"
 const instructions_name = "instructions.txt"
-const kept_name = "kept"
+pub const kept_name = "kept"
 const kept_list_name = "kept/list.txt"
 const refused_name = "kept/refused.txt"
 const kept_log_name = "kept/scans.log"
@@ -44,40 +45,20 @@ pub DamagedShipment is Shown {
 
 // Every file is reached through `folder`, since `path` may come to lead to another truck. That also
 // keeps a save from following a link, which anyone who saves a list could have put there.
-pub type Truck { pub readonly path: Path, folder: Folder, locked: io.Stat, _lock: io.Lock }
+pub type Truck { pub readonly path: Path, folder: Folder, lock: Lock }
 
-// Fails with :busy if another run has the folder.
+// Fails with InUse if another run has the folder.
 pub fn Truck.open(path: Path) -> Truck {
-  claim if succeeds { Folder.lock(shared: false) returned _ }
-  claim never uses files except [
-    files.read,
-    Folder.open_to_edit,
-    Folder.lock,
-    Folder.make_folders,
-    Folder.sync,
-  ]
+  claim if succeeds { open_locked returned _ }
+  claim never uses files except [open_locked]
 
-  folder = Folder.open_to_edit(path)
-  folder.make_folders(kept_name, durable: false)
-
-  // A signal can interrupt this, and the run then needs the lock, to withdraw the instructions.
-  folder.sync() catch e {
-    if not tasks.is_canceled() { fail e }
-  }
-
-  kept = folder.subfolder(kept_name)
-  Truck {
-    path,
-    folder,
-    locked: kept.stat() else fail folder.error(kept_name, :missing),
-    _lock: kept.lock(0s),
-  }
+  (folder, lock) = open_locked(path)
+  Truck { path, folder, lock }
 }
 
 // Fails with :missing if `path` no longer leads to the kept/ that this run has locked.
 pub fn Truck.check_in_place(self) {
-  found = io.stat("{@path}/{kept_name}")
-  if found?.is_same_file(@locked) != true { fail @folder.error(kept_name, :missing) }
+  if not @lock.is_at(@path) { fail @folder.error(kept_name, :missing) }
 }
 
 // Refreshes, and starts over while another program holds that up, so that nothing is published from
