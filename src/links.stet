@@ -59,10 +59,14 @@ fn Walk.advance(edit self, folder: Folder) -> Reached {
       continue
     }
 
-    at = (@entered + [name]).join("/")
+    @entered.push(name)
+    at = @entered.join("/")
     match folder.stat(at)?.kind {
-      some(:folder) => @entered.push(name)
-      some(:link) => return :link(at)
+      some(:folder) => {}
+      some(:link) => {
+        _ = @entered.pop()
+        return :link(at)
+      }
       else => return :end
     }
   }
