@@ -1,7 +1,7 @@
 // Keeps a truck's folder to one run at a time, by a lock on its kept/.
 import io { Folder }
 import tasks
-import ./truck { kept_name }
+import ./layout { kept_folder }
 
 // Another loadwatch has the folder.
 pub data InUse {}
@@ -22,15 +22,15 @@ pub fn open_locked(path: Path) -> (Folder, Lock) {
 
   {
     folder = Folder.open_to_edit(path)
-    folder.make_folders(kept_name, durable: false)
+    folder.make_folders(kept_folder, durable: false)
 
     // A signal can interrupt this, and the run then needs the lock, to withdraw the instructions.
     folder.sync() catch e {
       if not tasks.is_canceled() { fail e }
     }
 
-    kept = folder.subfolder(kept_name)
-    locked = kept.stat() else fail folder.error(kept_name, :missing)
+    kept = folder.subfolder(kept_folder)
+    locked = kept.stat() else fail folder.error(kept_folder, :missing)
     (folder, Lock { locked, _held: kept.lock(0s) })
   } catch io.Error { reason: :busy, .. } {
     fail InUse {}  // This isn't a hold-up, since nobody can have a lease on a folder.
@@ -39,5 +39,5 @@ pub fn open_locked(path: Path) -> (Folder, Lock) {
 
 // Whether `path` still leads to the folder whose kept/ is locked.
 pub fn Lock.is_at(self, path: Path) -> Bool {
-  io.stat("{path}/{kept_name}")?.is_same_file(@locked) == true
+  io.stat("{path}/{kept_folder}")?.is_same_file(@locked) == true
 }

@@ -9,6 +9,7 @@ import json
 import system { Disk }
 import tasks
 import ./instructions { ListProblem, LogState, Situation }
+import ./layout { TruckFile, kept_folder, top_folder }
 import ./links
 import ./lists { LoadingList }
 import ./lock { Lock, open_locked }
@@ -17,16 +18,6 @@ import ./scans { Departure }
 import ./shipment { Shipment }
 import ./syntax
 import ./timing
-
-pub const list_name = "list.txt"
-pub const log_name = "scans.log"
-pub const manifest_name = "manifest.txt"
-const instructions_name = "instructions.txt"
-pub const kept_name = "kept"
-const kept_list_name = "kept/list.txt"
-const refused_name = "kept/refused.txt"
-const kept_log_name = "kept/scans.log"
-const shipment_name = "kept/shipment.json"
 
 // What's in kept/ isn't a list that this program could have put there.
 pub data DamagedCopy { refusal: lists.Refusal }
@@ -58,7 +49,7 @@ pub fn Truck.open(path: Path) -> Truck {
 
 // Fails with :missing if `path` no longer leads to the kept/ that this run has locked.
 pub fn Truck.check_in_place(self) {
-  if not @lock.is_at(@path) { fail @folder.error(kept_name, :missing) }
+  if not @lock.is_at(@path) { fail @folder.error(kept_folder, :missing) }
 }
 
 // Refreshes, and starts over while another program holds that up, so that nothing is published from
@@ -83,9 +74,9 @@ pub fn Truck.refresh_when_free(self, patience: Duration) {
 pub fn Truck.refresh(self) {
   // Until the truck leaves, the driver is told just what follows from the list in force and the
   // scans that count, and only after both have been kept. There's no manifest.
-  claim before Truck.publish(_, name, text) {
-    is_about_shipment(name, text)
-      or (name == instructions_name
+  claim before Truck.publish(_, file, text) {
+    is_about_shipment(file, text)
+      or (file == :instructions
         and Truck.kept_shipment returned none
         and any Truck.follow_list(_) returned (in_force, problem) {
           any Truck.follow_log(_) returned (log, state) {
@@ -104,7 +95,7 @@ pub fn Truck.refresh(self) {
 
   // What left is recorded once, from that list and those scans, and no list counts after it.
   claim before Truck.follow_list(_) { Truck.kept_shipment returned none }
-  claim before Truck.save(_, to) { to != shipment_name or Truck.kept_shipment returned none }
+  claim before Truck.save(_, to) { to != :kept_shipment or Truck.kept_shipment returned none }
   claim before Truck.keep_shipment(_, shipped) {
     Truck.kept_shipment returned none
       and any Truck.follow_list(_) returned (in_force, problem) {
@@ -131,7 +122,7 @@ pub fn Truck.refresh(self) {
   // A list that was saved before the departure was logged is there to be found.
   claim before Truck.follow_list(_) { Truck.follow_log returned _ }
 
-  claim if succeeds { Truck.publish(_, instructions_name, _) returned _ }
+  claim if succeeds { Truck.publish(_, :instructions, _) returned _ }
   claim if fails {
     Truck.follow_list failed _
       or Truck.follow_log failed _
@@ -160,7 +151,7 @@ pub fn Truck.refresh(self) {
   (list, list_problem) = @follow_list()
   if progress.departure is none {
     situation = Situation { list, list_problem, progress, log_state }
-    return @publish(instructions_name, situation.instructions())
+    return @publish(:instructions, situation.instructions())
   }
 
   shipment = Shipment.new(list, list_problem, progress)
@@ -169,57 +160,57 @@ pub fn Truck.refresh(self) {
 }
 
 // The text is the recorded shipment's manifest, or its instructions once the manifest is there.
-spec fn is_about_shipment(name: Str, text: Str) -> Bool {
-  any Truck.keep_shipment(_, shipped) returned _ { tells_of(shipped, name, text) }
-    or any Truck.kept_shipment(_) returned some(shipped) { tells_of(shipped, name, text) }
+spec fn is_about_shipment(file: TruckFile, text: Str) -> Bool {
+  any Truck.keep_shipment(_, shipped) returned _ { tells_of(shipped, file, text) }
+    or any Truck.kept_shipment(_) returned some(shipped) { tells_of(shipped, file, text) }
 }
 
-spec fn tells_of(shipment: Shipment, name: Str, text: Str) -> Bool {
-  if name == manifest_name {
+spec fn tells_of(shipment: Shipment, file: TruckFile, text: Str) -> Bool {
+  if file == :manifest {
     any Shipment.manifest(of) returned manifest { of == shipment and text == manifest }
   } else {
-    name == instructions_name
-      and Truck.publish(_, manifest_name, _) returned _
+    file == :instructions
+      and Truck.publish(_, :manifest, _) returned _
       and any Shipment.instructions(of, _, _) returned told { of == shipment and text == told }
   }
 }
 
 // Says that the truck has left, once the manifest is there to say with what.
 fn Truck.announce(self, shipment: Shipment, logged: Departure?, log_state: LogState) {
-  claim before Folder.remove(_, path) { path == manifest_name }
+  claim before Folder.remove(_, path) { path == TruckFile.manifest.path }
   claim never uses files except [files.read, Folder.remove, Truck.publish]
 
   // A link can't be the record, and nothing is written through one.
-  if @is_link(manifest_name) { @folder.remove(manifest_name) }
-  @publish(manifest_name, shipment.manifest())
+  if @is_link(:manifest) { @folder.remove(TruckFile.manifest.path) }
+  @publish(:manifest, shipment.manifest())
 
   is_list_ignored = (not shipment.is_list(@read_list())) catch Unreadable(_) { true }
-  @publish(instructions_name, shipment.instructions(is_list_ignored, logged, log_state))
+  @publish(:instructions, shipment.instructions(is_list_ignored, logged, log_state))
 }
 
 // Takes back instructions that can't be kept up to date. A full disk has no room for the notice,
 // and a slow one or a lease holds it up, but they all let the file be removed at once.
 pub fn Truck.withdraw(self) {
-  claim before Truck.publish(_, name, text) {
-    name == instructions_name and text == instructions.withdrawn
+  claim before Truck.publish(_, file, text) {
+    file == :instructions and text == instructions.withdrawn
   }
 
-  claim before Folder.remove(_, path) { path == instructions_name }
+  claim before Folder.remove(_, path) { path == TruckFile.instructions.path }
   claim if succeeds { Truck.publish returned _ or Folder.remove returned _ }
   claim never uses files except [Truck.publish, Folder.remove]
 
   @publish_notice(timing.notice_wait) catch e {
     is_out_of_time = is_hold_up(e) or e.reason is :canceled
-    if not is_out_of_time { return @folder.remove(instructions_name) }
+    if not is_out_of_time { return @folder.remove(TruckFile.instructions.path) }
 
     // The driver is safe once it's gone. The second try makes that durable, if there's time.
-    @folder.remove(instructions_name, durable: false)
+    @folder.remove(TruckFile.instructions.path, durable: false)
     @publish_notice(timing.second_notice_wait) catch _ {}
   }
 }
 
 fn Truck.publish_notice(self, limit: Duration) {
-  tasks.limit_waits(limit, () => @publish(instructions_name, instructions.withdrawn))
+  tasks.limit_waits(limit, () => @publish(:instructions, instructions.withdrawn))
 }
 
 // Returns the list in force, and what's wrong with the planners' file if it isn't that list.
@@ -292,7 +283,7 @@ fn Truck.follow_list(self) -> (LoadingList?, ListProblem?) {
   claim never uses files except [files.read, Truck.keep_list, Truck.keep_refused]
   claim never uses files except [files.read, Truck.save]
   claim before Truck.save(_, to, saved) {
-    to == refused_name or (to == kept_list_name and would_take_over(saved))
+    to == :kept_refused or (to == :kept_list and would_take_over(saved))
   }
 
   // The list in force is the kept one, or else its successor, which has then been saved.
@@ -343,10 +334,10 @@ spec fn is_unconfirmed(contents: [u8]) -> Bool {
 }
 
 fn Truck.read_list(self) -> List<u8> {
-  claim if succeeds { Truck.read_following_link(_, list_name) returned result }
+  claim if succeeds { Truck.read_following_link(_, :list) returned result }
   claim if fails { Truck.read_following_link failed _ }
 
-  reading(() => @read_following_link(list_name))
+  reading(() => @read_following_link(:list))
 }
 
 // A writer that fills in a list's ends before its middle can make it look whole too soon. If one
@@ -359,7 +350,7 @@ fn Truck.is_finished(self, contents: [u8]) -> Bool {
         not result
       } else {
         any Truck.read_following_link(_, from) returned now {
-          from == list_name and result == (now == contents)
+          from == :list and result == (now == contents)
         }
       }
     }
@@ -367,7 +358,7 @@ fn Truck.is_finished(self, contents: [u8]) -> Bool {
 
   // The question is about the list itself, since there's no answer for a link to it.
   claim before Folder.is_open_for_writing(_, asked) {
-    any Truck.resolve(_, name) returned target { name == list_name and target == asked }
+    any Truck.resolve(_, file) returned target { file == :list and target == asked }
   }
 
   // In the other order, a writer could change the file and close it between the two.
@@ -379,16 +370,16 @@ fn Truck.is_finished(self, contents: [u8]) -> Bool {
   }
 
   reading(() => {
-    target = @resolve(list_name)
+    target = @resolve(:list)
     is_open = tasks.limit_waits(timing.lease_wait, () => @folder.is_open_for_writing(target))
-    is_open != true and @read_following_link(list_name) == contents
+    is_open != true and @read_following_link(:list) == contents
   })
 }
 
 fn Truck.kept_list(self) -> LoadingList? {
   claim if succeeds {
-    any Truck.read_if_present(_, path) returned contents {
-      path == kept_list_name
+    any Truck.read_if_present(_, from) returned contents {
+      from == :kept_list
         and (contents is none) == (result is none)
         and (if contents is some(kept) and result is some(list) {
           lists.spell_out(syntax.lines(kept), list)
@@ -396,26 +387,26 @@ fn Truck.kept_list(self) -> LoadingList? {
     }
   }
 
-  contents = try @read_if_present(kept_list_name)
+  contents = try @read_if_present(:kept_list)
   lists.parse(contents) catch refusal { fail DamagedCopy { refusal } }
 }
 
 fn Truck.keep_list(self, contents: [u8]) {
-  claim if succeeds { Truck.save(_, kept_list_name, contents) returned _ }
+  claim if succeeds { Truck.save(_, :kept_list, contents) returned _ }
 
-  @save(kept_list_name, contents)
+  @save(:kept_list, contents)
 }
 
 fn Truck.kept_refused(self) -> List<u8> {
-  claim if succeeds { was_read(refused_name, result) }
+  claim if succeeds { was_read(:kept_refused, result) }
 
-  @read_if_present(refused_name) else []
+  @read_if_present(:kept_refused) else []
 }
 
 fn Truck.keep_refused(self, contents: [u8]) {
-  claim if succeeds { Truck.save(_, refused_name, contents) returned _ }
+  claim if succeeds { Truck.save(_, :kept_refused, contents) returned _ }
 
-  @save(refused_name, contents)
+  @save(:kept_refused, contents)
 }
 
 // Returns the lines that count. If the log has lost any, that doesn't mean that pallets came out.
@@ -449,14 +440,14 @@ fn Truck.follow_log(self) -> (List<u8>, LogState) {
   // What counts has been kept.
   claim if succeeds {
     counting = result.0
-    Truck.kept_log returned counting or Truck.save(_, kept_log_name, counting) returned _
+    Truck.kept_log returned counting or Truck.save(_, :kept_log, counting) returned _
   }
 
   claim if fails {
     Truck.kept_log failed _ or Truck.save failed _ or fails io.Error { reason: :busy, .. }
   }
 
-  claim before Truck.save(_, path) { path == kept_log_name }
+  claim before Truck.save(_, to) { to == :kept_log }
   claim never uses files except [files.read, Truck.save]
 
   counted = @kept_log()
@@ -464,7 +455,7 @@ fn Truck.follow_log(self) -> (List<u8>, LogState) {
   log = found else return (counted, :missing(had_scans: not counted.is_empty()))
   whole = scans.whole_lines(log)
   if not whole.starts_with(counted) { return (counted, :rewritten) }
-  if whole.size > counted.size { @save(kept_log_name, whole) }
+  if whole.size > counted.size { @save(:kept_log, whole) }
   (copy whole, if whole.size < log.size { :mid_line } else { :whole })
 }
 
@@ -472,30 +463,30 @@ fn Truck.read_log(self) -> List<u8>? {
   // A link to nothing isn't taken for a missing log, since the scans may be under another name.
   claim if succeeds {
     match result {
-      some(log) => Truck.read_following_link(_, log_name) returned log
-      none => Truck.is_link(_, log_name) returned false
-        and Truck.read_following_link(_, log_name) failed io.Error { reason: :missing, .. }
+      some(log) => Truck.read_following_link(_, :log) returned log
+      none => Truck.is_link(_, :log) returned false
+        and Truck.read_following_link(_, :log) failed io.Error { reason: :missing, .. }
     }
   }
 
   claim if fails { Truck.is_link failed _ or Truck.read_following_link failed _ }
 
   reading(() => {
-    if @is_link(log_name) { return some(@read_following_link(log_name)) }
-    @read_following_link(log_name) catch io.Error { reason: :missing, .. } { none }
+    if @is_link(:log) { return some(@read_following_link(:log)) }
+    @read_following_link(:log) catch io.Error { reason: :missing, .. } { none }
   })
 }
 
 fn Truck.kept_log(self) -> List<u8> {
-  claim if succeeds { was_read(kept_log_name, result) }
+  claim if succeeds { was_read(:kept_log, result) }
 
-  @read_if_present(kept_log_name) else []
+  @read_if_present(:kept_log) else []
 }
 
 fn Truck.kept_shipment(self) -> Shipment? {
   claim if succeeds {
-    any Truck.read_if_present(_, path) returned contents {
-      path == shipment_name
+    any Truck.read_if_present(_, from) returned contents {
+      from == :kept_shipment
         and (contents is none) == (result is none)
         and (if contents is some(kept) and result is some(shipment) {
           json.decode_saved<Shipment>(kept) returned shipment
@@ -503,51 +494,57 @@ fn Truck.kept_shipment(self) -> Shipment? {
     }
   }
 
-  contents = try @read_if_present(shipment_name)
+  contents = try @read_if_present(:kept_shipment)
   json.decode_saved<Shipment>(contents) catch error { fail DamagedShipment { error } }
 }
 
 fn Truck.keep_shipment(self, shipment: Shipment) {
   claim if succeeds {
-    Truck.save(_, shipment_name, json.encode(shipment).bytes) returned _
+    Truck.save(_, :kept_shipment, json.encode(shipment).bytes) returned _
   }
 
-  @save(shipment_name, json.encode(shipment))
+  @save(:kept_shipment, json.encode(shipment))
 }
 
 // The file is only replaced if it would change, so that the driver's screen can alert on that.
-fn Truck.publish(self, name: Str, text: Str) {
+fn Truck.publish(self, file: TruckFile, text: Str) {
   claim if succeeds {
-    Truck.save(_, name, text.bytes) returned _
-      or any Truck.read_if_present(_, from) returned shown { from == name and shown == text.bytes }
+    Truck.save(_, file, text.bytes) returned _
+      or any Truck.read_if_present(_, from) returned shown { from == file and shown == text.bytes }
   }
 
   claim before Truck.save(_, to, saved) {
-    to == name
+    to == file
       and saved == text.bytes
-      and Folder.sync(_, kept_name) returned _
-      and Folder.sync(_, "") returned _
+      and Folder.sync(_, kept_folder) returned _
+      and Folder.sync(_, top_folder) returned _
   }
 
   claim never uses files except [files.read, Folder.sync, Truck.save]
 
-  if @read_if_present(name) == text.bytes { return }
+  if @read_if_present(file) == text.bytes { return }
 
   // A save that was interrupted may have left a copy or a manifest that can be read, but isn't
   // durable yet.
-  @folder.sync(kept_name)
-  @folder.sync()
-  @save(name, text)
+  @folder.sync(kept_folder)
+  @folder.sync(top_folder)
+  @save(file, text)
 }
 
 // This is `Folder.save` in steps, since a signal can't interrupt that call's sync of the folder.
-fn Truck.save(self, name: Str, contents: [u8]) {
-  // The file is replaced whole, and durably.
-  claim before file_changes.with_uncommitted_file_in(_, to) { to == name }
+fn Truck.save(self, file: TruckFile, contents: [u8]) {
+  // The file is replaced whole, by a draft that has been written and synced.
+  claim before file_changes.with_uncommitted_file_in(_, to) { to == file.path }
   claim before Disk.sync_yielding(_) { Disk.write_at(_, 0, contents) returned :done }
   claim before PendingFile.commit_unsynced(_) { Disk.sync_yielding returned :done }
+
+  // Every save is durable, since the file's own folder is synced after that.
   claim before Folder.sync(_) { PendingFile.commit_unsynced returned _ }
-  claim if succeeds { Folder.sync returned _ }
+  claim if succeeds {
+    any Folder.sync(_, synced) returned _ { synced == folder_of(file.path) }
+  }
+
+  // Those steps are all that it does to the disk.
   claim never uses files except [
     files.read,
     file_changes.with_uncommitted_file_in,
@@ -558,70 +555,72 @@ fn Truck.save(self, name: Str, contents: [u8]) {
   ]
 
   // Making the draft opens the old file, on which nobody can take a write lease while this is open.
-  _replaced: io.File? = reading(() => @open_file(name)) catch Unreadable(_) { none }
+  _replaced: io.File? = reading(() => @open_file(file.path)) catch Unreadable(_) { none }
 
-  file_changes.with_uncommitted_file_in(@folder, name, SaveOptions { mode: 0o666 }, draft => {
+  file_changes.with_uncommitted_file_in(@folder, file.path, SaveOptions { mode: 0o666 }, draft => {
     if Disk.write_at(draft.file, 0, contents) is :failed(reason) {
-      fail @folder.error(name, reason)
+      fail @folder.error(file.path, reason)
     }
 
     match Disk.sync_yielding(draft.file, true) {
       :done => draft.commit_unsynced()
-      :failed(reason) => fail @folder.error(name, reason)
-      else => fail @folder.error(name, :canceled)
+      :failed(reason) => fail @folder.error(file.path, reason)
+      else => fail @folder.error(file.path, :canceled)
     }
   })
 
-  @folder.sync(if name.has('/') { kept_name } else { "" })
+  @folder.sync(file.folder)
 }
+
+spec fn folder_of(path: [u8]) -> [u8] { path[..path.find_last('/') else 0] }
 
 // A missing file counts as empty.
-spec fn was_read(name: Str, contents: [u8]) -> Bool {
-  any Truck.read_if_present(_, from) returned found { from == name and contents == (found else []) }
+spec fn was_read(file: TruckFile, contents: [u8]) -> Bool {
+  any Truck.read_if_present(_, from) returned found { from == file and contents == (found else []) }
 }
 
-fn Truck.read_if_present(self, name: Str) -> List<u8>? {
+fn Truck.read_if_present(self, file: TruckFile) -> List<u8>? {
   // A file that's there but can't be read is never taken for a missing one.
   claim if succeeds {
     match result {
-      some(contents) => Truck.read(_, name) returned contents
-      none => any Truck.read(_, from) failed e { from == name and e.reason is :missing }
+      some(contents) => Truck.read(_, file.path) returned contents
+      none => any Truck.read(_, from) failed e { from == file.path and e.reason is :missing }
     }
   }
 
-  @read(name) catch io.Error { reason: :missing, .. } { none }
+  @read(file.path) catch io.Error { reason: :missing, .. } { none }
 }
 
 // The list or the log may be a link to another file in the folder.
-fn Truck.read_following_link(self, name: Str) -> List<u8> {
-  claim before Truck.read(_, from) { Truck.resolve(_, name) returned from }
+fn Truck.read_following_link(self, file: TruckFile) -> List<u8> {
+  claim before Truck.read(_, from) { Truck.resolve(_, file) returned from }
   claim if succeeds { Truck.read returned result }
 
-  @read(@resolve(name))
+  @read(@resolve(file))
 }
 
 // This refuses a link, and a named pipe, which could hold up the instructions forever.
-fn Truck.read(self, name: Str) -> List<u8> {
-  claim before Folder.open(_, opened) { opened == name }
+fn Truck.read(self, path: Str) -> List<u8> {
+  claim before Folder.open(_, opened) { opened == path }
   claim if succeeds {
     any io.File.read_all(file, _) returned contents {
       result == contents and any Folder.open(_, _) returned opened { opened.name == file.name }
     }
   }
 
-  @open_file(name).read_all()
+  @open_file(path).read_all()
 }
 
-fn Truck.open_file(self, name: Str) -> io.File {
-  tasks.limit_waits(timing.lease_wait, () => @folder.open(name))
+fn Truck.open_file(self, path: Str) -> io.File {
+  tasks.limit_waits(timing.lease_wait, () => @folder.open(path))
 }
 
-fn Truck.resolve(self, name: Str) -> Text {
+fn Truck.resolve(self, file: TruckFile) -> Text {
   claim if succeeds {
-    result == name or links.follow(_, @path, name) returned result
+    result == file.path or links.follow(_, @path, file.path) returned result
   }
 
-  if @is_link(name) { links.follow(@folder, @path, name) } else { name }
+  if @is_link(file) { links.follow(@folder, @path, file.path) } else { file.path }
 }
 
-fn Truck.is_link(self, name: Str) -> Bool { @folder.stat(name)?.kind == :link }
+fn Truck.is_link(self, file: TruckFile) -> Bool { @folder.stat(file.path)?.kind == :link }

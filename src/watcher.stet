@@ -3,6 +3,7 @@ import file_watch { TreeWatch }
 import io
 import tasks
 import unix
+import ./layout { TruckFile }
 import ./outbox { Outbox }
 import ./timing
 import ./truck { Truck }
@@ -51,7 +52,7 @@ fn wait_for_change(edit watch: TreeWatch, folder: Path) {
 
 fn needs_refresh(change: unix.Change) -> Bool {
   change.kind is :events_lost
-    or change.name == truck.list_name.bytes
-    or change.name == truck.log_name.bytes
-    or change.name == truck.manifest_name.bytes
+    or change.name == TruckFile.list.path.bytes
+    or change.name == TruckFile.log.path.bytes
+    or change.name == TruckFile.manifest.path.bytes
 }
