@@ -5,10 +5,10 @@
 // on them.
 import file_changes { PendingFile, SaveOptions }
 import io { Folder }
-import json
 import system { Disk }
 import tasks
 import ./instructions { ListProblem, LogState, Situation }
+import ./kept
 import ./layout { TruckFile, kept_folder, top_folder }
 import ./links
 import ./lists { LoadingList }
@@ -18,21 +18,6 @@ import ./scans { Departure }
 import ./shipment { Shipment }
 import ./syntax
 import ./timing
-
-// What's in kept/ isn't a list that this program could have put there.
-pub data DamagedCopy { refusal: lists.Refusal }
-
-pub DamagedCopy is Shown {
-  fn text(self) -> LogLine {
-    "kept/list.txt is damaged, as {@refusal}. Remove it to start again from list.txt"
-  }
-}
-
-pub data DamagedShipment { error: json.Error }
-
-pub DamagedShipment is Shown {
-  fn text(self) -> LogLine { "kept/shipment.json is damaged: {@error}" }
-}
 
 // Every file is reached through `folder`, since `path` may come to lead to another truck. That also
 // keeps a save from following a link, which anyone who saves a list could have put there.
@@ -77,7 +62,7 @@ pub fn Truck.refresh(self) {
   claim before Truck.publish(_, file, text) {
     is_about_shipment(file, text)
       or (file == :instructions
-        and Truck.kept_shipment returned none
+        and kept.read_shipment returned none
         and any Truck.follow_list(_) returned (in_force, problem) {
           any Truck.follow_log(_) returned (log, state) {
             progress = scans.replay(log)
@@ -94,10 +79,10 @@ pub fn Truck.refresh(self) {
   }
 
   // What left is recorded once, from that list and those scans, and no list counts after it.
-  claim before Truck.follow_list(_) { Truck.kept_shipment returned none }
-  claim before Truck.save(_, to) { to != :kept_shipment or Truck.kept_shipment returned none }
-  claim before Truck.keep_shipment(_, shipped) {
-    Truck.kept_shipment returned none
+  claim before Truck.follow_list(_) { kept.read_shipment returned none }
+  claim before Truck.save(_, to) { to != :kept_shipment or kept.read_shipment returned none }
+  claim before kept.save_shipment(_, shipped) {
+    kept.read_shipment returned none
       and any Truck.follow_list(_) returned (in_force, problem) {
         any Truck.follow_log(_) returned (log, _) {
           scans.replay(log).departure is not none
@@ -108,7 +93,7 @@ pub fn Truck.refresh(self) {
 
   // No planner's change is left behind in silence. A record that doesn't say why list.txt was
   // ignored has just the revision and the pallets that were read from it.
-  claim before Truck.keep_shipment(_, shipped) {
+  claim before kept.save_shipment(_, shipped) {
     shipped.list_problem is not none
       or any Truck.read_list(_) returned contents {
         any list: LoadingList {
@@ -126,8 +111,8 @@ pub fn Truck.refresh(self) {
   claim if fails {
     Truck.follow_list failed _
       or Truck.follow_log failed _
-      or Truck.kept_shipment failed _
-      or Truck.keep_shipment failed _
+      or kept.read_shipment failed _
+      or kept.save_shipment failed _
       or Truck.announce failed _
       or Truck.publish failed _
   }
@@ -135,8 +120,8 @@ pub fn Truck.refresh(self) {
   claim never uses files except [
     Truck.follow_list,
     Truck.follow_log,
-    Truck.kept_shipment,
-    Truck.keep_shipment,
+    kept.read_shipment,
+    kept.save_shipment,
     Truck.announce,
     Truck.publish,
   ]
@@ -144,7 +129,7 @@ pub fn Truck.refresh(self) {
   // The log is read first, so that a list which was saved before a departure is found with it.
   (counted, log_state) = @follow_log()
   progress = scans.replay(counted)
-  if @kept_shipment() is some(shipment) {
+  if kept.read_shipment(self) is some(shipment) {
     return @announce(shipment, progress.departure, log_state)
   }
 
@@ -155,14 +140,14 @@ pub fn Truck.refresh(self) {
   }
 
   shipment = Shipment.new(list, list_problem, progress)
-  @keep_shipment(shipment)
+  kept.save_shipment(self, shipment)
   @announce(shipment, progress.departure, log_state)
 }
 
 // The text is the recorded shipment's manifest, or its instructions once the manifest is there.
 spec fn is_about_shipment(file: TruckFile, text: Str) -> Bool {
-  any Truck.keep_shipment(_, shipped) returned _ { tells_of(shipped, file, text) }
-    or any Truck.kept_shipment(_) returned some(shipped) { tells_of(shipped, file, text) }
+  any kept.save_shipment(_, shipped) returned _ { tells_of(shipped, file, text) }
+    or any kept.read_shipment(_) returned some(shipped) { tells_of(shipped, file, text) }
 }
 
 spec fn tells_of(shipment: Shipment, file: TruckFile, text: Str) -> Bool {
@@ -217,29 +202,29 @@ fn Truck.publish_notice(self, limit: Duration) {
 fn Truck.follow_list(self) -> (LoadingList?, ListProblem?) {
   // A file that has any problem leaves the same list in force, both now and after a restart.
   claim if succeeds and result.1 is not none {
-    Truck.keep_list never called and any Truck.kept_list(_) returned kept { result.0 == kept }
+    kept.save_list never called and any kept.read_list(_) returned earlier { result.0 == earlier }
   }
 
   // Only a valid, newer list whose save is over is ever kept.
-  claim before Truck.keep_list(_, saved) {
+  claim before kept.save_list(_, saved) {
     Truck.is_finished(_, saved) returned true and would_take_over(saved)
   }
 
   // Such a list always comes into force, and is kept.
-  claim if succeeds { Truck.kept_refused returned _ }
+  claim if succeeds { kept.read_refused returned _ }
   claim if succeeds {
     Truck.read_list failed _
       or any Truck.read_list(_) returned contents {
         not would_take_over(contents)
           or is_unconfirmed(contents)
-          or (Truck.keep_list(_, contents) returned _
+          or (kept.save_list(_, contents) returned _
             and result.0 is some(list)
             and lists.spell_out(syntax.lines(contents), list))
       }
   }
 
   // A refused file whose end could pass for a newer list's is remembered once its save is over.
-  claim before Truck.keep_refused(_, saved) {
+  claim before kept.save_refused(_, saved) {
     saved.is_empty() or Truck.is_finished(_, saved) returned true
   }
 
@@ -248,20 +233,20 @@ fn Truck.follow_list(self) -> (LoadingList?, ListProblem?) {
       or any Truck.read_list(_) returned contents {
         not lists.has_newer_end(result.0, contents)
           or is_unconfirmed(contents)
-          or Truck.kept_refused returned contents
-          or Truck.keep_refused(_, contents) returned _
+          or kept.read_refused returned contents
+          or kept.save_refused(_, contents) returned _
       }
   }
 
   // It's forgotten once the list in force has replaced it, as no save can then inherit its end.
   claim if succeeds and result.1 is none {
-    any Truck.kept_refused(_) returned refused { refused.is_empty() }
-      or any Truck.keep_refused(_, saved) returned _ { saved.is_empty() }
+    any kept.read_refused(_) returned refused { refused.is_empty() }
+      or any kept.save_refused(_, saved) returned _ { saved.is_empty() }
   }
 
   // Until then, only another file with such an end takes its place.
   claim if succeeds and result.1 is not none {
-    every Truck.keep_refused(_, saved) returned _ { lists.has_newer_end(result.0, saved) }
+    every kept.save_refused(_, saved) returned _ { lists.has_newer_end(result.0, saved) }
   }
 
   // If the planners' file isn't the list in force, there's a note.
@@ -274,13 +259,13 @@ fn Truck.follow_list(self) -> (LoadingList?, ListProblem?) {
   // Only a hold-up or trouble with kept/ makes this fail, and nothing that a planner saves.
   claim if succeeds { result.1 is not some(:unreadable(:failed(:busy))) }
   claim if fails {
-    Truck.kept_list failed _
-      or Truck.kept_refused failed _
+    kept.read_list failed _
+      or kept.read_refused failed _
       or Truck.save failed _
       or fails io.Error { reason: :busy, .. }
   }
 
-  claim never uses files except [files.read, Truck.keep_list, Truck.keep_refused]
+  claim never uses files except [files.read, kept.save_list, kept.save_refused]
   claim never uses files except [files.read, Truck.save]
   claim before Truck.save(_, to, saved) {
     to == :kept_refused or (to == :kept_list and would_take_over(saved))
@@ -288,15 +273,16 @@ fn Truck.follow_list(self) -> (LoadingList?, ListProblem?) {
 
   // The list in force is the kept one, or else its successor, which has then been saved.
   claim if succeeds {
-    any Truck.kept_list(_) returned kept {
-      result.0 == kept
-        or (Truck.keep_list returned _
-          and any lists.successor(given, _, _) returned next { given == kept and result.0 == next })
+    any kept.read_list(_) returned earlier {
+      result.0 == earlier
+        or (kept.save_list returned _ and any lists.successor(given, _, _) returned next {
+          given == earlier and result.0 == next
+        })
     }
   }
 
-  in_force = @kept_list()
-  refused = @kept_refused()
+  in_force = kept.read_list(self)
+  refused = kept.read_refused(self)
   contents = @read_list() catch Unreadable(reason) { return (in_force, :unreadable(reason)) }
   successor = lists.successor(in_force, refused, contents) catch refusal {
     if contents != refused and lists.has_newer_end(in_force, contents) {
@@ -305,7 +291,7 @@ fn Truck.follow_list(self) -> (LoadingList?, ListProblem?) {
         return (in_force, :unreadable(reason))
       }
 
-      if finished { @keep_refused(contents) }
+      if finished { kept.save_refused(self, contents) }
     }
 
     return (in_force, :refused(refusal))
@@ -318,14 +304,14 @@ fn Truck.follow_list(self) -> (LoadingList?, ListProblem?) {
 
   if not finished { return (in_force, :being_saved) }
 
-  if successor is not none { @keep_list(contents) }
-  if not refused.is_empty() { @keep_refused([]) }
+  if successor is not none { kept.save_list(self, contents) }
+  if not refused.is_empty() { kept.save_refused(self, []) }
   (successor else in_force, none)
 }
 
 spec fn would_take_over(contents: [u8]) -> Bool {
-  any Truck.kept_list(_) returned kept {
-    any Truck.kept_refused(_) returned refused { lists.takes_over(kept, refused, contents) }
+  any kept.read_list(_) returned earlier {
+    any kept.read_refused(_) returned refused { lists.takes_over(earlier, refused, contents) }
   }
 }
 
@@ -376,62 +362,33 @@ fn Truck.is_finished(self, contents: [u8]) -> Bool {
   })
 }
 
-fn Truck.kept_list(self) -> LoadingList? {
-  claim if succeeds {
-    any Truck.read_if_present(_, from) returned contents {
-      from == :kept_list
-        and (contents is none) == (result is none)
-        and (if contents is some(kept) and result is some(list) {
-          lists.spell_out(syntax.lines(kept), list)
-        })
-    }
-  }
-
-  contents = try @read_if_present(:kept_list)
-  lists.parse(contents) catch refusal { fail DamagedCopy { refusal } }
-}
-
-fn Truck.keep_list(self, contents: [u8]) {
-  claim if succeeds { Truck.save(_, :kept_list, contents) returned _ }
-
-  @save(:kept_list, contents)
-}
-
-fn Truck.kept_refused(self) -> List<u8> {
-  claim if succeeds { was_read(:kept_refused, result) }
-
-  @read_if_present(:kept_refused) else []
-}
-
-fn Truck.keep_refused(self, contents: [u8]) {
-  claim if succeeds { Truck.save(_, :kept_refused, contents) returned _ }
-
-  @save(:kept_refused, contents)
-}
-
 // Returns the lines that count. If the log has lost any, that doesn't mean that pallets came out.
 fn Truck.follow_log(self) -> (List<u8>, LogState) {
   // A scan that has been counted is never dropped, from the result or from the kept copy.
   claim if succeeds {
-    any Truck.kept_log(_) returned kept { result.0.starts_with(kept) }
+    any kept.read_log(_) returned earlier { result.0.starts_with(earlier) }
   }
 
   claim before Truck.save(_, _, saved) {
-    any Truck.kept_log(_) returned kept { saved.starts_with(kept) }
+    any kept.read_log(_) returned earlier { saved.starts_with(earlier) }
   }
 
   // Every whole line of a log that has only grown counts. Any other log stops the driver.
   claim if succeeds {
-    any Truck.kept_log(_) returned kept {
-      (Truck.read_log failed _ and result.0 == kept and result.1 is :unreadable(_))
+    any kept.read_log(_) returned earlier {
+      (Truck.read_log failed _ and result.0 == earlier and result.1 is :unreadable(_))
         or any Truck.read_log(_) returned found {
-          if found is some(log) and scans.whole_lines(log).starts_with(kept) {
+          if found is some(log) and scans.whole_lines(log).starts_with(earlier) {
             result.0 == scans.whole_lines(log)
               and result.1 == if result.0 == log { :whole } else { :mid_line }
           } else {
-            result.0 == kept
+            result.0 == earlier
               and result.1
-                == if found is none { :missing(had_scans: not kept.is_empty()) } else { :rewritten }
+                == if found is none {
+                  :missing(had_scans: not earlier.is_empty())
+                } else {
+                  :rewritten
+                }
           }
         }
     }
@@ -440,22 +397,22 @@ fn Truck.follow_log(self) -> (List<u8>, LogState) {
   // What counts has been kept.
   claim if succeeds {
     counting = result.0
-    Truck.kept_log returned counting or Truck.save(_, :kept_log, counting) returned _
+    kept.read_log returned counting or Truck.save(_, :kept_log, counting) returned _
   }
 
   claim if fails {
-    Truck.kept_log failed _ or Truck.save failed _ or fails io.Error { reason: :busy, .. }
+    kept.read_log failed _ or Truck.save failed _ or fails io.Error { reason: :busy, .. }
   }
 
   claim before Truck.save(_, to) { to == :kept_log }
   claim never uses files except [files.read, Truck.save]
 
-  counted = @kept_log()
+  counted = kept.read_log(self)
   found = @read_log() catch Unreadable(reason) { return (counted, :unreadable(reason)) }
   log = found else return (counted, :missing(had_scans: not counted.is_empty()))
   whole = scans.whole_lines(log)
   if not whole.starts_with(counted) { return (counted, :rewritten) }
-  if whole.size > counted.size { @save(:kept_log, whole) }
+  if whole.size > counted.size { kept.save_log(self, whole) }
   (copy whole, if whole.size < log.size { :mid_line } else { :whole })
 }
 
@@ -475,35 +432,6 @@ fn Truck.read_log(self) -> List<u8>? {
     if @is_link(:log) { return some(@read_following_link(:log)) }
     @read_following_link(:log) catch io.Error { reason: :missing, .. } { none }
   })
-}
-
-fn Truck.kept_log(self) -> List<u8> {
-  claim if succeeds { was_read(:kept_log, result) }
-
-  @read_if_present(:kept_log) else []
-}
-
-fn Truck.kept_shipment(self) -> Shipment? {
-  claim if succeeds {
-    any Truck.read_if_present(_, from) returned contents {
-      from == :kept_shipment
-        and (contents is none) == (result is none)
-        and (if contents is some(kept) and result is some(shipment) {
-          json.decode_saved<Shipment>(kept) returned shipment
-        })
-    }
-  }
-
-  contents = try @read_if_present(:kept_shipment)
-  json.decode_saved<Shipment>(contents) catch error { fail DamagedShipment { error } }
-}
-
-fn Truck.keep_shipment(self, shipment: Shipment) {
-  claim if succeeds {
-    Truck.save(_, :kept_shipment, json.encode(shipment).bytes) returned _
-  }
-
-  @save(:kept_shipment, json.encode(shipment))
 }
 
 // The file is only replaced if it would change, so that the driver's screen can alert on that.
@@ -532,7 +460,7 @@ fn Truck.publish(self, file: TruckFile, text: Str) {
 }
 
 // This is `Folder.save` in steps, since a signal can't interrupt that call's sync of the folder.
-fn Truck.save(self, file: TruckFile, contents: [u8]) {
+pub fn Truck.save(self, file: TruckFile, contents: [u8]) {
   // The file is replaced whole, by a draft that has been written and synced.
   claim before file_changes.with_uncommitted_file_in(_, to) { to == file.path }
   claim before Disk.sync_yielding(_) { Disk.write_at(_, 0, contents) returned :done }
@@ -574,12 +502,7 @@ fn Truck.save(self, file: TruckFile, contents: [u8]) {
 
 spec fn folder_of(path: [u8]) -> [u8] { path[..path.find_last('/') else 0] }
 
-// A missing file counts as empty.
-spec fn was_read(file: TruckFile, contents: [u8]) -> Bool {
-  any Truck.read_if_present(_, from) returned found { from == file and contents == (found else []) }
-}
-
-fn Truck.read_if_present(self, file: TruckFile) -> List<u8>? {
+pub fn Truck.read_if_present(self, file: TruckFile) -> List<u8>? {
   // A file that's there but can't be read is never taken for a missing one.
   claim if succeeds {
     match result {
