@@ -5,7 +5,7 @@ import ./lists { LoadingList }
 import ./shipment { Shipment }
 import ./syntax
 import ./truck { Truck }
-import ./layout
+import ./layout { TruckFile }
 
 // What's in kept/ isn't a list that this program could have put there.
 pub data DamagedCopy { refusal: lists.Refusal }
@@ -91,6 +91,6 @@ pub fn save_shipment(truck: Truck, shipment: Shipment) {
 }
 
 // A missing file counts as empty.
-spec fn was_read(file: layout.TruckFile, contents: [u8]) -> Bool {
+spec fn was_read(file: TruckFile, contents: [u8]) -> Bool {
   any Truck.read_if_present(_, from) returned found { from == file and contents == (found else []) }
 }

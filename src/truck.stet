@@ -11,8 +11,10 @@ import ./instructions { ListProblem, LogState, Situation }
 import ./kept
 import ./layout { TruckFile, kept_folder, top_folder }
 import ./links
+import ./list_file { follow_list, read_list_file }
 import ./lists { LoadingList }
 import ./lock { Lock, open_locked }
+import ./log_file { follow_log }
 import ./obstacles { Unreadable, is_hold_up, reading }
 import ./scans { Departure }
 import ./shipment { Shipment }
@@ -63,8 +65,8 @@ pub fn Truck.refresh(self) {
     is_about_shipment(file, text)
       or (file == :instructions
         and kept.read_shipment returned none
-        and any Truck.follow_list(_) returned (in_force, problem) {
-          any Truck.follow_log(_) returned (log, state) {
+        and any follow_list(_) returned (in_force, problem) {
+          any follow_log(_) returned (log, state) {
             progress = scans.replay(log)
             progress.departure is none
               and text
@@ -79,38 +81,36 @@ pub fn Truck.refresh(self) {
   }
 
   // What left is recorded once, from that list and those scans, and no list counts after it.
-  claim before Truck.follow_list(_) { kept.read_shipment returned none }
+  claim before follow_list(_) { kept.read_shipment returned none }
   claim before Truck.save(_, to) { to != :kept_shipment or kept.read_shipment returned none }
   claim before kept.save_shipment(_, shipped) {
-    kept.read_shipment returned none
-      and any Truck.follow_list(_) returned (in_force, problem) {
-        any Truck.follow_log(_) returned (log, _) {
-          scans.replay(log).departure is not none
-            and shipped == Shipment.new(in_force, problem, scans.replay(log))
-        }
+    kept.read_shipment returned none and any follow_list(_) returned (in_force, problem) {
+      any follow_log(_) returned (log, _) {
+        scans.replay(log).departure is not none
+          and shipped == Shipment.new(in_force, problem, scans.replay(log))
       }
+    }
   }
 
   // No planner's change is left behind in silence. A record that doesn't say why list.txt was
   // ignored has just the revision and the pallets that were read from it.
   claim before kept.save_shipment(_, shipped) {
-    shipped.list_problem is not none
-      or any Truck.read_list(_) returned contents {
-        any list: LoadingList {
-          lists.spell_out(syntax.lines(contents), list)
-            and shipped.heading.revision == list.revision
-            and shipped.order == list.order
-        }
+    shipped.list_problem is not none or any read_list_file(_) returned contents {
+      any list: LoadingList {
+        lists.spell_out(syntax.lines(contents), list)
+          and shipped.heading.revision == list.revision
+          and shipped.order == list.order
       }
+    }
   }
 
   // A list that was saved before the departure was logged is there to be found.
-  claim before Truck.follow_list(_) { Truck.follow_log returned _ }
+  claim before follow_list(_) { follow_log returned _ }
 
   claim if succeeds { Truck.publish(_, :instructions, _) returned _ }
   claim if fails {
-    Truck.follow_list failed _
-      or Truck.follow_log failed _
+    follow_list failed _
+      or follow_log failed _
       or kept.read_shipment failed _
       or kept.save_shipment failed _
       or Truck.announce failed _
@@ -118,8 +118,8 @@ pub fn Truck.refresh(self) {
   }
 
   claim never uses files except [
-    Truck.follow_list,
-    Truck.follow_log,
+    follow_list,
+    follow_log,
     kept.read_shipment,
     kept.save_shipment,
     Truck.announce,
@@ -127,13 +127,13 @@ pub fn Truck.refresh(self) {
   ]
 
   // The log is read first, so that a list which was saved before a departure is found with it.
-  (counted, log_state) = @follow_log()
+  (counted, log_state) = follow_log(self)
   progress = scans.replay(counted)
   if kept.read_shipment(self) is some(shipment) {
     return @announce(shipment, progress.departure, log_state)
   }
 
-  (list, list_problem) = @follow_list()
+  (list, list_problem) = follow_list(self)
   if progress.departure is none {
     situation = Situation { list, list_problem, progress, log_state }
     return @publish(:instructions, situation.instructions())
@@ -169,7 +169,7 @@ fn Truck.announce(self, shipment: Shipment, logged: Departure?, log_state: LogSt
   if @is_link(:manifest) { @folder.remove(TruckFile.manifest.path) }
   @publish(:manifest, shipment.manifest())
 
-  is_list_ignored = (not shipment.is_list(@read_list())) catch Unreadable(_) { true }
+  is_list_ignored = (not shipment.is_list(read_list_file(self))) catch Unreadable(_) { true }
   @publish(:instructions, shipment.instructions(is_list_ignored, logged, log_state))
 }
 
@@ -196,242 +196,6 @@ pub fn Truck.withdraw(self) {
 
 fn Truck.publish_notice(self, limit: Duration) {
   tasks.limit_waits(limit, () => @publish(:instructions, instructions.withdrawn))
-}
-
-// Returns the list in force, and what's wrong with the planners' file if it isn't that list.
-fn Truck.follow_list(self) -> (LoadingList?, ListProblem?) {
-  // A file that has any problem leaves the same list in force, both now and after a restart.
-  claim if succeeds and result.1 is not none {
-    kept.save_list never called and any kept.read_list(_) returned earlier { result.0 == earlier }
-  }
-
-  // Only a valid, newer list whose save is over is ever kept.
-  claim before kept.save_list(_, saved) {
-    Truck.is_finished(_, saved) returned true and would_take_over(saved)
-  }
-
-  // Such a list always comes into force, and is kept.
-  claim if succeeds { kept.read_refused returned _ }
-  claim if succeeds {
-    Truck.read_list failed _
-      or any Truck.read_list(_) returned contents {
-        not would_take_over(contents)
-          or is_unconfirmed(contents)
-          or (kept.save_list(_, contents) returned _
-            and result.0 is some(list)
-            and lists.spell_out(syntax.lines(contents), list))
-      }
-  }
-
-  // A refused file whose end could pass for a newer list's is remembered once its save is over.
-  claim before kept.save_refused(_, saved) {
-    saved.is_empty() or Truck.is_finished(_, saved) returned true
-  }
-
-  claim if succeeds {
-    Truck.read_list failed _
-      or any Truck.read_list(_) returned contents {
-        not lists.has_newer_end(result.0, contents)
-          or is_unconfirmed(contents)
-          or kept.read_refused returned contents
-          or kept.save_refused(_, contents) returned _
-      }
-  }
-
-  // It's forgotten once the list in force has replaced it, as no save can then inherit its end.
-  claim if succeeds and result.1 is none {
-    any kept.read_refused(_) returned refused { refused.is_empty() }
-      or any kept.save_refused(_, saved) returned _ { saved.is_empty() }
-  }
-
-  // Until then, only another file with such an end takes its place.
-  claim if succeeds and result.1 is not none {
-    every kept.save_refused(_, saved) returned _ { lists.has_newer_end(result.0, saved) }
-  }
-
-  // If the planners' file isn't the list in force, there's a note.
-  claim if succeeds and result.1 is none {
-    any Truck.read_list(_) returned contents {
-      result.0 is some(list) and lists.spell_out(syntax.lines(contents), list)
-    }
-  }
-
-  // Only a hold-up or trouble with kept/ makes this fail, and nothing that a planner saves.
-  claim if succeeds { result.1 is not some(:unreadable(:failed(:busy))) }
-  claim if fails {
-    kept.read_list failed _
-      or kept.read_refused failed _
-      or Truck.save failed _
-      or fails io.Error { reason: :busy, .. }
-  }
-
-  claim never uses files except [files.read, kept.save_list, kept.save_refused]
-  claim never uses files except [files.read, Truck.save]
-  claim before Truck.save(_, to, saved) {
-    to == :kept_refused or (to == :kept_list and would_take_over(saved))
-  }
-
-  // The list in force is the kept one, or else its successor, which has then been saved.
-  claim if succeeds {
-    any kept.read_list(_) returned earlier {
-      result.0 == earlier
-        or (kept.save_list returned _ and any lists.successor(given, _, _) returned next {
-          given == earlier and result.0 == next
-        })
-    }
-  }
-
-  in_force = kept.read_list(self)
-  refused = kept.read_refused(self)
-  contents = @read_list() catch Unreadable(reason) { return (in_force, :unreadable(reason)) }
-  successor = lists.successor(in_force, refused, contents) catch refusal {
-    if contents != refused and lists.has_newer_end(in_force, contents) {
-      // A writer that's still at work may yet fill in the middle, and that list has to count.
-      finished = @is_finished(contents) catch Unreadable(reason) {
-        return (in_force, :unreadable(reason))
-      }
-
-      if finished { kept.save_refused(self, contents) }
-    }
-
-    return (in_force, :refused(refusal))
-  }
-
-  if successor is none and refused.is_empty() { return (in_force, none) }
-  finished = @is_finished(contents) catch Unreadable(reason) {
-    return (in_force, :unreadable(reason))
-  }
-
-  if not finished { return (in_force, :being_saved) }
-
-  if successor is not none { kept.save_list(self, contents) }
-  if not refused.is_empty() { kept.save_refused(self, []) }
-  (successor else in_force, none)
-}
-
-spec fn would_take_over(contents: [u8]) -> Bool {
-  any kept.read_list(_) returned earlier {
-    any kept.read_refused(_) returned refused { lists.takes_over(earlier, refused, contents) }
-  }
-}
-
-spec fn is_unconfirmed(contents: [u8]) -> Bool {
-  Truck.is_finished(_, contents) returned false or Truck.is_finished(_, contents) failed _
-}
-
-fn Truck.read_list(self) -> List<u8> {
-  claim if succeeds { Truck.read_following_link(_, :list) returned result }
-  claim if fails { Truck.read_following_link failed _ }
-
-  reading(() => @read_following_link(:list))
-}
-
-// A writer that fills in a list's ends before its middle can make it look whole too soon. If one
-// was at work when `contents` was read, it either has the file open still or has changed it since.
-// Where Linux can't say who has a file open, this relies on the list's ends.
-fn Truck.is_finished(self, contents: [u8]) -> Bool {
-  claim if succeeds {
-    any Folder.is_open_for_writing(_) returned is_open {
-      if is_open == true {
-        not result
-      } else {
-        any Truck.read_following_link(_, from) returned now {
-          from == :list and result == (now == contents)
-        }
-      }
-    }
-  }
-
-  // The question is about the list itself, since there's no answer for a link to it.
-  claim before Folder.is_open_for_writing(_, asked) {
-    any Truck.resolve(_, file) returned target { file == :list and target == asked }
-  }
-
-  // In the other order, a writer could change the file and close it between the two.
-  claim before Truck.read(_) { Folder.is_open_for_writing returned _ }
-  claim if fails {
-    Truck.resolve failed _
-      or Folder.is_open_for_writing failed _
-      or Truck.read_following_link failed _
-  }
-
-  reading(() => {
-    target = @resolve(:list)
-    is_open = tasks.limit_waits(timing.lease_wait, () => @folder.is_open_for_writing(target))
-    is_open != true and @read_following_link(:list) == contents
-  })
-}
-
-// Returns the lines that count. If the log has lost any, that doesn't mean that pallets came out.
-fn Truck.follow_log(self) -> (List<u8>, LogState) {
-  // A scan that has been counted is never dropped, from the result or from the kept copy.
-  claim if succeeds {
-    any kept.read_log(_) returned earlier { result.0.starts_with(earlier) }
-  }
-
-  claim before Truck.save(_, _, saved) {
-    any kept.read_log(_) returned earlier { saved.starts_with(earlier) }
-  }
-
-  // Every whole line of a log that has only grown counts. Any other log stops the driver.
-  claim if succeeds {
-    any kept.read_log(_) returned earlier {
-      (Truck.read_log failed _ and result.0 == earlier and result.1 is :unreadable(_))
-        or any Truck.read_log(_) returned found {
-          if found is some(log) and scans.whole_lines(log).starts_with(earlier) {
-            result.0 == scans.whole_lines(log)
-              and result.1 == if result.0 == log { :whole } else { :mid_line }
-          } else {
-            result.0 == earlier
-              and result.1
-                == if found is none {
-                  :missing(had_scans: not earlier.is_empty())
-                } else {
-                  :rewritten
-                }
-          }
-        }
-    }
-  }
-
-  // What counts has been kept.
-  claim if succeeds {
-    counting = result.0
-    kept.read_log returned counting or Truck.save(_, :kept_log, counting) returned _
-  }
-
-  claim if fails {
-    kept.read_log failed _ or Truck.save failed _ or fails io.Error { reason: :busy, .. }
-  }
-
-  claim before Truck.save(_, to) { to == :kept_log }
-  claim never uses files except [files.read, Truck.save]
-
-  counted = kept.read_log(self)
-  found = @read_log() catch Unreadable(reason) { return (counted, :unreadable(reason)) }
-  log = found else return (counted, :missing(had_scans: not counted.is_empty()))
-  whole = scans.whole_lines(log)
-  if not whole.starts_with(counted) { return (counted, :rewritten) }
-  if whole.size > counted.size { kept.save_log(self, whole) }
-  (copy whole, if whole.size < log.size { :mid_line } else { :whole })
-}
-
-fn Truck.read_log(self) -> List<u8>? {
-  // A link to nothing isn't taken for a missing log, since the scans may be under another name.
-  claim if succeeds {
-    match result {
-      some(log) => Truck.read_following_link(_, :log) returned log
-      none => Truck.is_link(_, :log) returned false
-        and Truck.read_following_link(_, :log) failed io.Error { reason: :missing, .. }
-    }
-  }
-
-  claim if fails { Truck.is_link failed _ or Truck.read_following_link failed _ }
-
-  reading(() => {
-    if @is_link(:log) { return some(@read_following_link(:log)) }
-    @read_following_link(:log) catch io.Error { reason: :missing, .. } { none }
-  })
 }
 
 // The file is only replaced if it would change, so that the driver's screen can alert on that.
@@ -515,11 +279,17 @@ pub fn Truck.read_if_present(self, file: TruckFile) -> List<u8>? {
 }
 
 // The list or the log may be a link to another file in the folder.
-fn Truck.read_following_link(self, file: TruckFile) -> List<u8> {
+pub fn Truck.read_following_link(self, file: TruckFile) -> List<u8> {
   claim before Truck.read(_, from) { Truck.resolve(_, file) returned from }
   claim if succeeds { Truck.read returned result }
 
   @read(@resolve(file))
+}
+
+// Returns none where Linux can't say.
+pub fn Truck.is_open_for_writing(self, file: TruckFile) -> Bool? {
+  target = @resolve(file)
+  tasks.limit_waits(timing.lease_wait, () => @folder.is_open_for_writing(target))
 }
 
 // This refuses a link, and a named pipe, which could hold up the instructions forever.
@@ -546,4 +316,4 @@ fn Truck.resolve(self, file: TruckFile) -> Text {
   if @is_link(file) { links.follow(@folder, @path, file.path) } else { file.path }
 }
 
-fn Truck.is_link(self, file: TruckFile) -> Bool { @folder.stat(file.path)?.kind == :link }
+pub fn Truck.is_link(self, file: TruckFile) -> Bool { @folder.stat(file.path)?.kind == :link }
