@@ -9,6 +9,7 @@ import tasks
 import unix
 import ./lock { InUse }
 import ./outbox { Outbox }
+import ./refresh { refresh, refresh_when_free, withdraw }
 import ./timing
 import ./truck { Truck }
 import ./watcher
@@ -23,8 +24,8 @@ Options is cli.Cli { folder as "FOLDER" }
 
 const stop_signals: List<unix.SignalKind> = [:int, :term, :hup, :quit, :xcpu]
 
-// No other code can get round the claims in truck.stet. Every file is written by Truck.save.
-claim never uses files except [files.read, Truck.open, Truck.refresh, Truck.withdraw]
+// No other code can get round the claims in refresh.stet. Every file is written by Truck.save.
+claim never uses files except [files.read, Truck.open, refresh, withdraw]
 claim never uses Disk.write_at except [Truck.save]
 
 // A write to standard error can wait forever, so none is made while the driver relies on this run.
@@ -32,15 +33,14 @@ claim never uses Log except [cli.report, Truck.open, Outbox.send_what_fits, Outb
 
 claim before Outbox.send_all(_) {
   Truck.open failed _
-    or (last Truck.withdraw returned _
-      and after Truck.refresh returned _ { Truck.withdraw returned _ })
+    or (last withdraw returned _ and after refresh returned _ { withdraw returned _ })
 }
 
 type Ending { exit_code: u8, leaves_instructions: Bool = false }
 
 fn run(options: Options, edit messages: Outbox) -> Ending {
   // A run that has the folder tries to withdraw its instructions, unless it's a good `--once`.
-  claim Truck.open failed _ or Truck.withdraw called or (options.once and Truck.refresh returned _)
+  claim Truck.open failed _ or withdraw called or (options.once and refresh returned _)
 
   opened = Truck.open(options.folder.path()) catch e {
     match e {
@@ -53,7 +53,7 @@ fn run(options: Options, edit messages: Outbox) -> Ending {
 
   {
     if options.once {
-      opened.refresh_when_free(timing.once_patience)
+      refresh_when_free(opened, timing.once_patience)
     } else {
       watcher.run(opened, edit messages)
     }
@@ -73,7 +73,7 @@ fn report_failure(failure: LogLine, edit messages: Outbox) {
 }
 
 fn sign_off(opened: Truck, exit_code: u8, edit messages: Outbox) -> Ending {
-  as_cleanup(() => opened.withdraw()) catch e {
+  as_cleanup(() => withdraw(opened)) catch e {
     messages.add("the instructions may be out of date: {e}")
     return Ending { exit_code, leaves_instructions: true }
   }

@@ -5,6 +5,7 @@ import tasks
 import unix
 import ./layout { TruckFile }
 import ./outbox { Outbox }
+import ./refresh { refresh_when_free, withdraw }
 import ./timing
 import ./truck { Truck }
 
@@ -27,12 +28,12 @@ fn refresh_or_withdraw(watched: Truck, edit reported: io.Error?, edit messages: 
   {
     // Linux doesn't report that a folder above was moved, or that a link now leads elsewhere.
     watched.check_in_place()
-    watched.refresh_when_free(timing.watcher_patience)
+    refresh_when_free(watched, timing.watcher_patience)
   } catch io.Error(failure) {
     if failure.reason is :missing or tasks.is_canceled() { fail failure }
     is_new = reported != failure
     if is_new { messages.add("{failure}; trying again") }
-    watched.withdraw() catch e {
+    withdraw(watched) catch e {
       if is_new { messages.add("the instructions may be out of date: {e}") }
     }
 
