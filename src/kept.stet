@@ -1,11 +1,11 @@
 // A truck's kept/, which is what outlasts a restart: copies of the list in force, a refused list
 // and the scans that were counted, and the record of what left.
 import json
+import ./layout { TruckFile }
 import ./lists { LoadingList }
 import ./shipment { Shipment }
 import ./syntax
 import ./truck { Truck }
-import ./layout { TruckFile }
 
 // What's in kept/ isn't a list that this program could have put there.
 pub data DamagedCopy { refusal: lists.Refusal }
@@ -43,16 +43,23 @@ pub fn save_list(truck: Truck, contents: [u8]) {
   truck.save(:kept_list, contents)
 }
 
+// This is empty if no refused file is remembered.
 pub fn read_refused(truck: Truck) -> List<u8> {
   claim if succeeds { was_read(:kept_refused, result) }
 
   truck.read_if_present(:kept_refused) else []
 }
 
-pub fn save_refused(truck: Truck, contents: [u8]) {
+pub fn remember_refused(truck: Truck, contents: [u8]) {
   claim if succeeds { Truck.save(_, :kept_refused, contents) returned _ }
 
   truck.save(:kept_refused, contents)
+}
+
+pub fn forget_refused(truck: Truck) {
+  claim if succeeds { Truck.save(_, :kept_refused, []) returned _ }
+
+  truck.save(:kept_refused, [])
 }
 
 pub fn read_log(truck: Truck) -> List<u8> {

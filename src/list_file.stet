@@ -3,130 +3,146 @@ import io { Folder }
 import ./instructions { ListProblem }
 import ./kept
 import ./lists { LoadingList }
-import ./obstacles { Unreadable, reading }
+import ./obstacles { Unreadable, is_hold_up, reading }
 import ./syntax
 import ./truck { Truck }
 
 // Returns the list in force, and what's wrong with the planners' file if it isn't that list.
 pub fn follow_list(truck: Truck) -> (LoadingList?, ListProblem?) {
-  // A file that has any problem leaves the same list in force, both now and after a restart.
-  claim if succeeds and result.1 is not none {
-    kept.save_list never called and any kept.read_list(_) returned earlier { result.0 == earlier }
+  // What list.txt holds is judged once, against what's in kept/. Nothing else here writes a file.
+  claim before follow_contents(_, in_force, refused, contents) {
+    kept.read_list returned in_force
+      and kept.read_refused returned refused
+      and read_list_file returned contents
+      and follow_contents never called
   }
 
-  // Only a valid, newer list whose save is over is ever kept.
-  claim before kept.save_list(_, saved) {
-    is_finished(_, saved) returned true and would_take_over(saved)
-  }
+  claim never uses files except [files.read, follow_contents]
 
-  // Such a list always comes into force, and is kept.
-  claim if succeeds { kept.read_refused returned _ }
+  // That gives the answer, unless the file can't be read, which gets a note and changes nothing.
   claim if succeeds {
-    read_list_file failed _ or any read_list_file(_) returned contents {
-      not would_take_over(contents)
-        or is_unconfirmed(contents)
-        or (kept.save_list(_, contents) returned _
-          and result.0 is some(list)
-          and lists.spell_out(syntax.lines(contents), list))
+    any kept.read_list(_) returned in_force {
+      any follow_contents(_) returned (successor, problem) {
+        result.0 == (successor else in_force) and result.1 == problem
+      }
+        or ((read_list_file failed _ or is_finished failed _)
+          and result.0 == in_force
+          and result.1 is some(:unreadable(_))
+          and Truck.save never called)
     }
   }
 
-  // A refused file whose end could pass for a newer list's is remembered once its save is over.
-  claim before kept.save_refused(_, saved) {
-    saved.is_empty() or is_finished(_, saved) returned true
-  }
-
-  claim if succeeds {
-    read_list_file failed _ or any read_list_file(_) returned contents {
-      not lists.has_newer_end(result.0, contents)
-        or is_unconfirmed(contents)
-        or kept.read_refused returned contents
-        or kept.save_refused(_, contents) returned _
-    }
-  }
-
-  // It's forgotten once the list in force has replaced it, as no save can then inherit its end.
-  claim if succeeds and result.1 is none {
-    any kept.read_refused(_) returned refused { refused.is_empty() }
-      or any kept.save_refused(_, saved) returned _ { saved.is_empty() }
-  }
-
-  // Until then, only another file with such an end takes its place.
-  claim if succeeds and result.1 is not none {
-    every kept.save_refused(_, saved) returned _ { lists.has_newer_end(result.0, saved) }
-  }
-
-  // If the planners' file isn't the list in force, there's a note.
-  claim if succeeds and result.1 is none {
-    any read_list_file(_) returned contents {
-      result.0 is some(list) and lists.spell_out(syntax.lines(contents), list)
-    }
-  }
-
-  // Only a hold-up or trouble with kept/ makes this fail, and nothing that a planner saves.
+  // A hold-up or trouble with kept/ makes this fail, and nothing that a planner saves does.
   claim if succeeds { result.1 is not some(:unreadable(:failed(:busy))) }
+  claim if succeeds { kept.read_refused returned _ }
   claim if fails {
     kept.read_list failed _
       or kept.read_refused failed _
       or Truck.save failed _
-      or fails io.Error { reason: :busy, .. }
-  }
-
-  claim never uses files except [files.read, kept.save_list, kept.save_refused]
-  claim never uses files except [files.read, Truck.save]
-  claim before Truck.save(_, to, saved) {
-    to == :kept_refused or (to == :kept_list and would_take_over(saved))
-  }
-
-  // The list in force is the kept one, or else its successor, which has then been saved.
-  claim if succeeds {
-    any kept.read_list(_) returned earlier {
-      result.0 == earlier
-        or (kept.save_list returned _ and any lists.successor(given, _, _) returned next {
-          given == earlier and result.0 == next
-        })
-    }
+      or any read_list_file(_) failed io.Error(e) { is_hold_up(e) }
+      or any is_finished(_) failed io.Error(e) { is_hold_up(e) }
   }
 
   in_force = kept.read_list(truck)
   refused = kept.read_refused(truck)
-  contents = read_list_file(truck) catch Unreadable(reason) {
+  (successor, problem) = {
+    follow_contents(truck, in_force, refused, read_list_file(truck))
+  } catch Unreadable(reason) {
     return (in_force, :unreadable(reason))
   }
 
-  successor = lists.successor(in_force, refused, contents) catch refusal {
-    if contents != refused and lists.has_newer_end(in_force, contents) {
-      // A writer that's still at work may yet fill in the middle, and that list has to count.
-      finished = is_finished(truck, contents) catch Unreadable(reason) {
-        return (in_force, :unreadable(reason))
-      }
+  (successor else in_force, problem)
+}
 
-      if finished { kept.save_refused(truck, contents) }
+// Brings kept/ up to date with one reading of list.txt. Returns the list that takes over, if one
+// does, and any reason for ignoring the file.
+fn follow_contents(
+  truck: Truck,
+  in_force: LoadingList?,
+  refused: [u8],
+  contents: [u8],
+) -> (LoadingList?, ListProblem?) {
+  spec takes_over = lists.takes_over(in_force, refused, contents)
+
+  // The list in force. A valid, newer list takes over once its save is over, and no other does.
+  claim if succeeds {
+    if takes_over and not is_finished(_, contents) returned false {
+      kept.save_list(_, contents) returned _ and result.0 is not none and result.1 is none
+    } else {
+      result.0 is none
     }
-
-    return (in_force, :refused(refusal))
   }
 
-  if successor is none and refused.is_empty() { return (in_force, none) }
-  finished = is_finished(truck, contents) catch Unreadable(reason) {
-    return (in_force, :unreadable(reason))
+  // The note. There's one unless the file gives exactly the list that's now in force.
+  claim if succeeds and result.1 is none {
+    (result.0 else in_force) is some(list) and lists.spell_out(syntax.lines(contents), list)
   }
 
-  if not finished { return (in_force, :being_saved) }
+  // The refused file. One whose end could pass for a newer list's is remembered once it's finished.
+  claim if succeeds
+      and lists.has_newer_end(result.0 else in_force, contents)
+      and contents != refused {
+    kept.remember_refused(_, contents) returned _ or is_finished(_, contents) returned false
+  }
 
-  if successor is not none { kept.save_list(truck, contents) }
-  if not refused.is_empty() { kept.save_refused(truck, []) }
-  (successor else in_force, none)
+  // It's forgotten once the list in force has replaced it, as no save can then inherit its end.
+  claim if succeeds and result.1 is none { refused.is_empty() or kept.forget_refused returned _ }
+
+  // Until then, all that can change in kept/ is that another file with such an end takes its place.
+  claim if succeeds and result.1 is not none {
+    kept.save_list never called
+      and every Truck.save(_, _, saved) returned _ { lists.has_newer_end(in_force, saved) }
+  }
+
+  // What's written, even if this then fails. The `never uses` makes that cover every write.
+  claim never uses files except [files.read, Truck.save]
+  claim before Truck.save(_, to, saved) {
+    is_finished(_, contents) returned true and match to {
+      :kept_list => saved == contents and takes_over
+      :kept_refused => saved == contents or saved.is_empty()
+      else => false
+    }
+  }
+
+  verdict = judge(in_force, refused, contents)
+
+  // Not even a refused file is kept while its writer is at work, since that may yet fill in the
+  // middle, and the list then has to count.
+  if verdict.changes_kept() and not is_finished(truck, contents) {
+    return (none, verdict.problem else :being_saved)
+  }
+
+  if verdict.successor is not none { kept.save_list(truck, contents) }
+  match verdict.refused_file {
+    :leave => {}
+    :remember => kept.remember_refused(truck, contents)
+    :forget => kept.forget_refused(truck)
+  }
+
+  (verdict.successor, verdict.problem)
 }
 
-spec fn would_take_over(contents: [u8]) -> Bool {
-  any kept.read_list(_) returned earlier {
-    any kept.read_refused(_) returned refused { lists.takes_over(earlier, refused, contents) }
-  }
+// What a reading of list.txt calls for, provided that its save is over.
+type Verdict {
+  successor: LoadingList? = none,
+  problem: ListProblem? = none,
+  refused_file: RefusedFile,
 }
 
-spec fn is_unconfirmed(contents: [u8]) -> Bool {
-  is_finished(_, contents) returned false or is_finished(_, contents) failed _
+type RefusedFile = leave | remember | forget
+
+fn Verdict.changes_kept(self) -> Bool { @successor is not none or @refused_file is not :leave }
+
+fn judge(in_force: LoadingList?, refused: [u8], contents: [u8]) -> Verdict {
+  successor = lists.successor(in_force, refused, contents) catch refusal {
+    is_new_risk = contents != refused and lists.has_newer_end(in_force, contents)
+    return Verdict {
+      problem: :refused(refusal),
+      refused_file: if is_new_risk { :remember } else { :leave },
+    }
+  }
+
+  Verdict { successor, refused_file: if refused.is_empty() { :leave } else { :forget } }
 }
 
 pub fn read_list_file(truck: Truck) -> List<u8> {

@@ -2,7 +2,7 @@
 import io
 import ./instructions { LogState }
 import ./kept
-import ./obstacles { Unreadable, reading }
+import ./obstacles { Unreadable, is_hold_up, reading }
 import ./scans
 import ./truck { Truck }
 
@@ -22,17 +22,12 @@ pub fn follow_log(truck: Truck) -> (List<u8>, LogState) {
     any kept.read_log(_) returned earlier {
       (read_log_file failed _ and result.0 == earlier and result.1 is :unreadable(_))
         or any read_log_file(_) returned found {
-          if found is some(log) and scans.whole_lines(log).starts_with(earlier) {
-            result.0 == scans.whole_lines(log)
+          match found {
+            some(log) if scans.whole_lines(log).starts_with(earlier) => result.0
+                == scans.whole_lines(log)
               and result.1 == if result.0 == log { :whole } else { :mid_line }
-          } else {
-            result.0 == earlier
-              and result.1
-                == if found is none {
-                  :missing(had_scans: not earlier.is_empty())
-                } else {
-                  :rewritten
-                }
+            some(_) => result.0 == earlier and result.1 == :rewritten
+            none => result.0 == earlier and result.1 == :missing(had_scans: not earlier.is_empty())
           }
         }
     }
@@ -44,10 +39,14 @@ pub fn follow_log(truck: Truck) -> (List<u8>, LogState) {
     kept.read_log returned counting or Truck.save(_, :kept_log, counting) returned _
   }
 
+  // Only a hold-up or trouble with kept/ makes this fail.
   claim if fails {
-    kept.read_log failed _ or Truck.save failed _ or fails io.Error { reason: :busy, .. }
+    kept.read_log failed _
+      or Truck.save failed _
+      or any read_log_file(_) failed io.Error(e) { is_hold_up(e) }
   }
 
+  // The kept copy is all that it writes.
   claim before Truck.save(_, to) { to == :kept_log }
   claim never uses files except [files.read, Truck.save]
 

@@ -83,6 +83,7 @@ pub fn refresh(truck: Truck) {
   // A list that was saved before the departure was logged is there to be found.
   claim before follow_list(_) { follow_log returned _ }
 
+  // The instructions are brought up to date unless one of these steps fails.
   claim if succeeds { Truck.publish(_, :instructions, _) returned _ }
   claim if fails {
     follow_list failed _
@@ -93,6 +94,7 @@ pub fn refresh(truck: Truck) {
       or Truck.publish failed _
   }
 
+  // No file is reached in any other way, which the claims above wouldn't see.
   claim never uses files except [
     follow_list,
     follow_log,
