@@ -1,4 +1,4 @@
-// A slow, plain version of the rules in NOTES.md. It shares no code with the program.
+// A slow, plain version of the rules in README.md and NOTES.md. It shares no code with the program.
 
 pub data Model {
   revision: Int,
