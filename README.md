@@ -134,9 +134,9 @@ From then on, no list comes into force and no scan counts. The instructions only
 
 The proofs are about one refresh, in which loadwatch reads the folder and brings its files up to date. They start from the bytes that it read, and don't rule out a crash.
 
-- **The moves take the trailer that the scans describe to exactly the list,** through the one door, and no shorter series does. They never unload a pallet if it and all those in front of it are right, fetch one that's already here, or leave a listed one behind. Scanning the first move leaves one fewer.
-- **The driver reads just those moves, or DONE if there are none,** unless one of the first six reasons for STOP applies or the truck has left.
-- **A list comes into force exactly when it's valid and newer, and shows no sign of being half saved.** Those signs are a zero byte, an end that looks left over from a refused list, a writer that Linux reports, and a second reading that differs. Otherwise the same list stays in force, and list.txt counts as ignored unless it gives exactly that list.
+- **The moves take the trailer that the scans describe to exactly the list,** through the one door, and no shorter series does. They never unload a pallet if it and all those in front of it are right, fetch one that's already here, or leave a listed one behind. While the list stays the same, scanning the first move leaves one fewer.
+- **The driver reads just those moves, or DONE if there are none,** until the truck leaves. They read STOP instead exactly when one of the first six reasons in its table applies, so there's never a move while a seal is on.
+- **Until a departure is recorded, a list comes into force exactly when it's valid and newer, and shows no sign of being half saved.** Those signs are a zero byte, an end that looks left over from a refused list, a writer that Linux reports, and a second reading that differs. Otherwise the same list stays in force, and list.txt counts as ignored unless it gives exactly that list.
 - **Every whole line of a log that has only grown counts,** in order, up to a departure. With any other log, the kept scans count. Unloading a pallet from further in raises a doubt that only a `TRAILER` line can end. Without such a line or a doubt, no pallet is counted out unless its own label was scanned.
 - **The record of a departure has exactly the pallets that were inside when its seal went on,** going by the scans. It's only saved if there's none yet, it reads back as it was saved, and no list comes into force after it.
 - **The manifest is written from that record, before the instructions say GONE.** Both say "left matching" or "wasn't confirmed" exactly as the table above has it. The manifest of a new record has a note unless list.txt gave exactly the list in force.
